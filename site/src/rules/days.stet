@@ -1,0 +1,25 @@
+import time
+
+// A day is counted from January 1, 1970, so that waiting is plain addition.
+pub type Day = Int
+
+pub table Weekday | short: Str {
+  monday          | "Mon"
+  tuesday         | "Tue"
+  wednesday       | "Wed"
+  thursday        | "Thu"
+  friday          | "Fri"
+  saturday        | "Sat"
+  sunday          | "Sun"
+}
+
+pub fn weekday(day: Day) -> Weekday {
+  // Day 0 was a Thursday.
+  Weekday.all[(day.floor_mod(7) + 3) % 7]
+}
+
+pub fn date_of(day: Day) -> time.Date { time.Date.from_day_number(day) }
+
+test "weekdays agree with the calendar" (date: time.Date) {
+  expect Int(weekday(date.day_number())) + 1 == date.weekday()
+}

@@ -1,0 +1,44 @@
+// A way is one procedure for getting a paper. A paper may have several, or none.
+import ./days { Day, Weekday, weekday }
+import ./papers { Paper }
+import ./slots { Slot }
+
+pub data Office { name: Text, open_on: List<Weekday> }
+
+pub fn Office.is_open(self, day: Day) -> Bool { @open_on.has(weekday(day)) }
+
+// Nothing is issued on the spot. So the errands of one day can be run in any order, and no two
+// errands can ever vouch for each other.
+pub type Days = Int where it >= 1
+
+pub data Way {
+  key id: Text,
+  task: Text,
+  office: Office,
+  slots: List<Slot>,
+  gives: Paper,
+  wait: Days,
+  // This counts the day that the paper arrives. It's none for a paper that never expires.
+  lasts: Days? = none,
+}
+
+// One copy of a paper, and the days on which it can be shown, including both ends.
+pub data Holding { paper: Paper, from: Day, until: Day? = none }
+
+pub fn Holding.has_expired(self, day: Day) -> Bool { @until is some(last) and day > last }
+
+pub fn Holding.covers(self, paper: Paper, day: Day) -> Bool {
+  claim result == (paper == @paper and @from <= day <= (@until else day))
+
+  paper == @paper and @from <= day and not @has_expired(day)
+}
+
+// The copy that someone gets by applying on `day`.
+pub fn Way.issue(self, day: Day) -> Holding {
+  claim result.paper == @gives and result.from == day + @wait
+  claim (result.until is none) == (@lasts is none)
+  claim if @lasts is some(lasts) { result.until == result.from + lasts - 1 }
+
+  from = day + @wait
+  Holding { paper: @gives, from, until: @lasts.map(lasts => from + lasts - 1) }
+}
