@@ -62,9 +62,12 @@ fn extend_each(beginnings: [List<Paper>], choices: [Paper]) -> List<List<Paper>>
   found
 }
 
+pub spec fn is_fillable(slots: [Slot], in_hand: [Paper]) -> Bool {
+  any papers: List<Paper> { fills(papers, slots) and is_drawn_from(papers, in_hand) }
+}
+
 pub fn can_fill(slots: [Slot], in_hand: [Paper]) -> Bool {
-  claim result
-    == any papers: List<Paper> { fills(papers, slots) and is_drawn_from(papers, in_hand) }
+  claim result == is_fillable(slots, in_hand)
 
   not fillings(slots, in_hand).is_empty()
 }
