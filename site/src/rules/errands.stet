@@ -14,10 +14,17 @@ pub fn Errand.issue(self) -> Holding { @way.issue(@day) }
 
 pub fn Errand.finishes_file(self) -> Bool { @way.gives == :file }
 
+// Whether the errand's paper has arrived by `day`, and hasn't expired.
+pub spec fn provides(errand: Errand, paper: Paper, day: Day) -> Bool {
+  way = errand.way
+  age = day - (errand.day + way.wait)
+  way.gives == paper and age >= 0 and (if way.lasts is some(lasts) { age < lasts })
+}
+
 // Whether she'll have a valid copy on `day`, either one that she holds or one from an errand.
-pub fn Situation.is_in_hand(self, errands: [Errand], paper: Paper, day: Day) -> Bool {
-  @held.any(holding => holding.covers(paper, day))
-    or errands.any(errand => errand.issue().covers(paper, day))
+pub spec fn is_in_hand(situation: Situation, errands: [Errand], paper: Paper, day: Day) -> Bool {
+  (any holding in situation.held { holding.covers(paper, day) })
+    or (any errand in errands { provides(errand, paper, day) })
 }
 
 // Whether the office is open and takes these papers, if she has them.
@@ -28,17 +35,39 @@ pub fn Situation.allows(self, errand: Errand) -> Bool {
     and fills(errand.brings, errand.way.slots)
 }
 
-pub fn Situation.can_run(self, errand: Errand, others: [Errand]) -> Bool {
-  @allows(errand) and errand.brings.all(paper => @is_in_hand(others, paper, errand.day))
+pub spec fn can_run(situation: Situation, errand: Errand, others: [Errand]) -> Bool {
+  situation.allows(errand)
+    and every paper in errand.brings { is_in_hand(situation, others, paper, errand.day) }
 }
 
-pub fn Situation.is_workable(self, errands: [Errand]) -> Bool {
-  errands.all(errand => @can_run(errand, errands))
+pub spec fn is_workable(situation: Situation, errands: [Errand]) -> Bool {
+  every errand in errands { can_run(situation, errand, errands) }
+}
+
+pub fn Errand.covers(self, paper: Paper, day: Day) -> Bool {
+  claim result == provides(self, paper, day)
+
+  @way.gives == paper and @issue().covers(paper, day)
+}
+
+pub fn Situation.will_have(self, errands: [Errand], paper: Paper, day: Day) -> Bool {
+  claim result == is_in_hand(self, errands, paper, day)
+
+  @held.any(holding => holding.covers(paper, day))
+    or errands.any(errand => errand.covers(paper, day))
+}
+
+pub fn Situation.works(self, errands: [Errand]) -> Bool {
+  claim result == is_workable(self, errands)
+
+  errands.all(errand => {
+    @allows(errand) and errand.brings.all(paper => @will_have(errands, paper, errand.day))
+  })
 }
 
 // The brief's two rules, worded apart from the code above: nobody is turned away at a counter.
 pub proof fn nobody_is_turned_away(situation: Situation, errands: [Errand], errand: Errand) {
-  require situation.is_workable(errands) and errands.has(errand)
+  require is_workable(situation, errands) and errands.has(errand)
   claim every paper in errand.brings {
     (any held in situation.held {
       held.paper == paper and held.from <= errand.day <= (held.until else errand.day)

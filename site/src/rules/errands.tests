@@ -13,31 +13,31 @@ fn trip(desk_day: Day) -> List<Errand> {
 
 test "a paper can be shown from the day it arrives to its last valid day" {
   after = each(0..8)
-  expect situation.is_workable(trip(monday + after)) == (after is 2 | 3 | 4)
+  expect situation.works(trip(monday + after)) == (after is 2 | 3 | 4)
 }
 
 test "a held paper counts on its last day, and not the day after" {
-  expect Situation { ..situation, held: [held(:passport, until: monday + 2)] }.is_workable(
+  expect Situation { ..situation, held: [held(:passport, until: monday + 2)] }.works(
     trip(monday + 2)
   )
-  expect not Situation { ..situation, held: [held(:passport, until: monday + 1)] }.is_workable(
+  expect not Situation { ..situation, held: [held(:passport, until: monday + 1)] }.works(
     trip(monday + 2)
   )
 }
 
 test "no errand comes before the start, or takes a way that isn't open to her" {
-  expect not Situation { ..situation, start: monday + 1 }.is_workable(trip(monday + 2))
-  expect not Situation { ..situation, ways: [desk] }.is_workable(trip(monday + 2))
+  expect not Situation { ..situation, start: monday + 1 }.works(trip(monday + 2))
+  expect not Situation { ..situation, ways: [desk] }.works(trip(monday + 2))
 }
 
 test "an office is only visited on the days that it opens" {
   after = each(0..7)
   booth = way(:photos, [], open_on: [:friday])
   errand = Errand { way: booth, day: monday + after, brings: [] }
-  expect Situation { ..situation, ways: [booth] }.is_workable([errand]) == (after == 4)
+  expect Situation { ..situation, ways: [booth] }.works([errand]) == (after == 4)
 }
 
 test "a paper that's in hand still can't be shown twice" {
   twice = Errand { way: desk, day: monday + 2, brings: [:medical, :medical] }
-  expect not situation.can_run(twice, trip(monday + 2))
+  expect not situation.works(trip(monday + 2) + [twice])
 }

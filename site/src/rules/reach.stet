@@ -1,6 +1,6 @@
 // What could be had if there were all the time in the world, and nothing more expired.
 import ./days { Day }
-import ./errands { Errand, Situation }
+import ./errands { Errand, Situation, is_workable }
 import ./papers { Paper }
 import ./slots { can_fill, fills, is_drawn_from, is_fillable }
 import ./ways { Way }
@@ -23,12 +23,14 @@ pub fn within_reach(ways: [Way], in_hand: [Paper]) -> List<Paper> {
   papers
 }
 
+pub spec fn lapses_before(errand: Errand, day: Day) -> Bool {
+  errand.way.lasts is some(lasts) and errand.day + errand.way.wait + lasts <= day
+}
+
 // The papers that are valid on `day` or are still on their way.
 pub fn unexpired(situation: Situation, errands: [Errand], day: Day) -> List<Paper> {
   claim every holding in situation.held { holding.has_expired(day) or result.has(holding.paper) }
-  claim every errand in errands {
-    errand.issue().has_expired(day) or result.has(errand.way.gives)
-  }
+  claim every errand in errands { lapses_before(errand, day) or result.has(errand.way.gives) }
 
   Paper.all.filter(paper => {
     situation.held.any(holding => holding.paper == paper and not holding.has_expired(day))
@@ -44,11 +46,11 @@ pub proof fn stays_within(
   from: Day,
   errand: Errand,
 ) {
-  require situation.is_workable(errands) and errands.has(errand) and errand.day >= from
+  require is_workable(situation, errands) and errands.has(errand) and errand.day >= from
   require is_closed(situation.ways, papers)
   require every holding in situation.held { holding.has_expired(from) or papers.has(holding.paper) }
   require every early in errands {
-    early.day >= from or early.issue().has_expired(from) or papers.has(early.way.gives)
+    early.day >= from or lapses_before(early, from) or papers.has(early.way.gives)
   }
 
   claim papers.has(errand.way.gives)

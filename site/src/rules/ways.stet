@@ -23,7 +23,8 @@ pub data Way {
 }
 
 // One copy of a paper, and the days on which it can be shown, including both ends.
-pub data Holding { paper: Paper, from: Day, until: Day? = none }
+// A supposed one stands for a paper that she hasn't been asked about yet.
+pub data Holding { paper: Paper, from: Day, until: Day? = none, is_supposed: Bool = false }
 
 pub fn Holding.has_expired(self, day: Day) -> Bool { @until is some(last) and day > last }
 

@@ -1,0 +1,81 @@
+part of survey
+
+spec fn goes(errands: [Errand], way: Way, day: Day) -> Bool {
+  any errand in errands { errand.way == way and errand.day == day }
+}
+
+// Whether `found` has whatever any workable plan does before `day`.
+spec fn is_complete(situation: Situation, found: [Errand], day: Day) -> Bool {
+  every rival: List<Errand> {
+    if is_workable(situation, rival) {
+      every errand in rival { errand.day >= day or goes(found, errand.way, errand.day) }
+    }
+  }
+}
+
+spec fn misses_no_way(ways: [Way], day: Day, in_hand: [Paper], found: [Errand]) -> Bool {
+  every way in ways {
+    if way.office.is_open(day) and is_fillable(way.slots, in_hand) { goes(found, way, day) }
+  }
+}
+
+proof fn keeps_order(situation: Situation, found: [Errand], today: [Errand]) {
+  require is_in_order(situation, found)
+  require every errand in today { can_run(situation, errand, found) }
+  claim is_in_order(situation, found + today)
+}
+
+// Whatever a rival brings on `day` was applied for earlier, so the survey has it in hand too.
+proof fn keeps_complete(
+  situation: Situation,
+  found: [Errand],
+  today: [Errand],
+  day: Day,
+  in_hand: [Paper],
+) {
+  require is_complete(situation, found, day) and misses_no_way(situation.ways, day, in_hand, today)
+  require every paper: Paper {
+    in_hand.has(paper) == is_in_hand(situation, found, paper, day)
+  }
+
+  claim is_complete(situation, found + today, day + 1)
+
+  prove every rival: List<Errand> {
+    if is_workable(situation, rival) {
+      every errand in rival { errand.day != day or goes(today, errand.way, day) }
+    }
+  } by {
+    prove every errand in rival {
+      if errand.day == day { goes(today, errand.way, day) }
+    } by {
+      prove fills(errand.brings, errand.way.slots) and is_drawn_from(errand.brings, in_hand)
+    }
+  }
+}
+
+proof fn stays_stuck(situation: Situation, found: [Errand], day: Day, reachable: [Paper]) {
+  require is_complete(situation, found, day)
+    and every errand in found { not errand.finishes_file() }
+  require is_closed(situation.ways, reachable) and not reachable.has(:file)
+  require every holding in situation.held {
+    holding.has_expired(day) or reachable.has(holding.paper)
+  }
+
+  require every errand in found {
+    lapses_before(errand, day) or reachable.has(errand.way.gives)
+  }
+
+  claim can_never_finish(situation)
+
+  prove every rival: List<Errand> {
+    if is_workable(situation, rival) {
+      every errand in rival { not errand.finishes_file() }
+    }
+  } by {
+    prove every errand in rival {
+      if errand.day >= day { reachable.has(errand.way.gives) }
+    } by {
+      stays_within(situation, rival, reachable, day, errand)
+    }
+  }
+}

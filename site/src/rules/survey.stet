@@ -1,0 +1,105 @@
+// Walks forward through the calendar, and pretends to run every errand on every day that it could
+// be run. An extra paper never does any harm, so no real plan can get ahead of this one.
+import ./days { Day }
+import ./efforts { effort_of, least_efforts }
+import ./errands { Errand, Situation, can_run, is_in_hand, is_workable }
+import ./papers { Paper }
+import ./reach { is_closed, lapses_before, stays_within, unexpired, within_reach }
+import ./slots { fillings, fills, is_drawn_from, is_fillable }
+import ./ways { Way }
+
+part proofs/survey
+
+pub const days_searched = 365
+
+// Every errand that could be run, in order of their days, and the effort behind each.
+pub data Leads { errands: List<Errand>, efforts: List<Int> }
+
+pub type Survey = finishes(leads: Leads, last: Size) | stuck(reachable: List<Paper>) | too_far
+
+pub spec fn is_in_order(situation: Situation, errands: [Errand]) -> Bool {
+  every i in 0..errands.size { can_run(situation, errands[i], errands[..i]) }
+}
+
+pub spec fn cannot_finish_before(situation: Situation, day: Day) -> Bool {
+  every rival: List<Errand> {
+    if is_workable(situation, rival) {
+      every errand in rival { not errand.finishes_file() or errand.day >= day }
+    }
+  }
+}
+
+pub spec fn can_never_finish(situation: Situation) -> Bool {
+  every rival: List<Errand> {
+    if is_workable(situation, rival) {
+      every errand in rival { not errand.finishes_file() }
+    }
+  }
+}
+
+pub fn survey(situation: Situation) -> Survey {
+  claim match result {
+    :finishes(leads, last) => last < leads.errands.size
+      and leads.errands[last].finishes_file()
+      and is_in_order(situation, leads.errands)
+      and cannot_finish_before(situation, leads.errands[last].day)
+    :stuck(_) => can_never_finish(situation)
+    :too_far => cannot_finish_before(situation, situation.start + days_searched)
+  }
+
+  var leads = Leads { errands: [], efforts: [] }
+  for day in situation.start..situation.start + days_searched {
+    invariant is_in_order(situation, leads.errands) and is_complete(situation, leads.errands, day)
+    invariant every errand in leads.errands { not errand.finishes_file() }
+
+    reachable = within_reach(situation.ways, unexpired(situation, leads.errands, day))
+    if not reachable.has(:file) {
+      proof stays_stuck(situation, leads.errands, day, reachable)
+      return :stuck(reachable)
+    }
+
+    prove cannot_finish_before(situation, day)
+    leads.add_day(situation, day)
+    if leads.errands.find_where(errand => errand.finishes_file()) is some(last) {
+      return :finishes(leads, last)
+    }
+  }
+
+  :too_far
+}
+
+fn Leads.add_day(edit self, situation: Situation, day: Day) {
+  proved require day >= situation.start
+  proved require is_in_order(situation, @errands) and is_complete(situation, @errands, day)
+  claim is_in_order(situation, @errands) and is_complete(situation, @errands, day + 1)
+  claim every errand in @errands { errand.day == day or (old @errands).has(errand) }
+
+  least = least_efforts(situation, @errands, @efforts, day)
+  today = errands_on(situation, day, least)
+  proof keeps_order(situation, @errands, today)
+  proof keeps_complete(situation, @errands, today, day, least.keys())
+  @efforts += today.map(errand => effort_of(errand.brings, least))
+  @errands += today
+}
+
+// One errand for each way that can be taken on `day`, bringing the papers of least effort.
+fn errands_on(situation: Situation, day: Day, least: Map<Paper, Int>) -> List<Errand> {
+  proved require day >= situation.start
+  claim every errand in result {
+    errand.day == day and situation.allows(errand) and is_drawn_from(errand.brings, least.keys())
+  }
+
+  claim misses_no_way(situation.ways, day, least.keys(), result)
+
+  in_hand = least.keys()
+  var found = List<Errand>()
+  for i, way in situation.ways {
+    invariant misses_no_way(situation.ways[..i], day, in_hand, found)
+
+    if not way.office.is_open(day) { continue }
+    brings = fillings(way.slots, in_hand).min_by(papers => effort_of(papers, least)) else continue
+    found.push(Errand { way, day, brings })
+  }
+
+  found
+}

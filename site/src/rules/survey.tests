@@ -1,0 +1,47 @@
+import ./samples { held, monday, way }
+import ./ways { Holding, Way }
+
+fn finishing_day(ways: [Way], holdings: [Holding]) -> Day? {
+  :finishes(leads, last) =
+    survey(Situation { ways, held: holdings, start: monday }) else return none
+  leads.errands[last].day
+}
+
+test "waits add up, and a closed office adds more" {
+  clinic = way(:medical, [], wait: 5)
+  expect finishing_day([clinic, way(:file, [[:medical]])], []) == monday + 5
+  expect finishing_day([clinic, way(:file, [[:medical]], open_on: [:tuesday])], []) == monday + 8
+}
+
+test "a longer chain wins if it's quicker" {
+  ways = [
+    way(:lease, [], wait: 9),
+    way(:guarantee, [], wait: 2),
+    way(:lease, [[:guarantee]], wait: 3),
+    way(:file, [[:lease]]),
+  ]
+  expect finishing_day(ways, []) == monday + 5
+}
+
+test "a paper that expires is fetched late enough to last" {
+  ways = [
+    way(:medical, [], lasts: 2, open_on: [:monday]),
+    way(:lease, [], wait: 4),
+    way(:file, [[:medical], [:lease]]),
+  ]
+  expect finishing_day(ways, []) == monday + 8
+}
+
+test "she's stuck if a paper that can't be replaced runs out a day too soon" {
+  ways = [way(:lease, [], wait: 4), way(:file, [[:visa], [:lease]])]
+  expect finishing_day(ways, [held(:visa, until: monday + 4)]) == monday + 4
+  late = Situation { ways, held: [held(:visa, until: monday + 3)], start: monday }
+  expect survey(late) == :stuck([:lease])
+}
+
+test "the search covers a year, and no more" {
+  ways = [way(:file, [[:visa]])]
+  expect finishing_day(ways, [Holding { paper: :visa, from: monday + 364 }]) == monday + 364
+  late = Situation { ways, held: [Holding { paper: :visa, from: monday + 365 }], start: monday }
+  expect survey(late) == :too_far
+}
