@@ -1,5 +1,6 @@
 // Small countries for the tests of the rules.
 import ./days { Day, Weekday }
+import ./errands { Errand, Situation }
 import ./papers { Paper }
 import ./slots { Slot }
 import ./ways { Days, Holding, Office, Way }
@@ -26,3 +27,60 @@ pub fn way(
 }
 
 pub fn held(paper: Paper, until: Day? = none) -> Holding { Holding { paper, from: 0, until } }
+
+// Generated countries use few papers and short times, so that their errands get in each other's
+// way.
+type Small = Int where 0 <= it <= 4
+
+pub data SampleWay {
+  gives: Small,
+  needs: [(Small, Small); 2],
+  slot_count: Small,
+  wait: Small,
+  lasts: Small?,
+  closed_on: [Weekday; 3],
+}
+
+pub data SampleHolding { paper: Small, arrives: Small, lasts: Small? }
+pub data Sample { ways: [SampleWay; 6], desk: SampleWay, held: [SampleHolding; 2] }
+
+const sample_papers: [Paper; 5] = [:passport, :visa, :lease, :payslip, :bank_account]
+
+fn SampleWay.to_way(self, gives: Paper, least_slots: Int) -> Way {
+  needs = @needs[..max(least_slots, @slot_count % 3)].map(((usual, other)) => {
+    accepts: List<Paper> = if usual == other {
+      [sample_papers[usual]]
+    } else {
+      [sample_papers[usual], sample_papers[other]]
+    }
+
+    accepts
+  })
+
+  way(
+    gives,
+    needs,
+    wait: @wait + 1,
+    lasts: @lasts.map(days => days * 2 + 1),
+    open_on: Weekday.all.filter(day => not @closed_on.has(day)),
+  )
+}
+
+pub fn Sample.situation(self) -> Situation {
+  Situation {
+    ways: @ways.map(it => it.to_way(sample_papers[it.gives], 0)) + [@desk.to_way(:file, 2)],
+    held: @held.map(it => Holding {
+      paper: sample_papers[it.paper],
+      from: monday + it.arrives,
+      until: it.lasts.map(days => monday + it.arrives + days),
+    }),
+    start: monday,
+  }
+}
+
+// Each errand as "days after the start: paper it gives <- papers it brings".
+pub fn outline(errands: [Errand]) -> List<Text> {
+  errands.map(
+    errand => "{errand.day - monday}: {errand.way.gives.name} <- {errand.brings.map(paper => paper.name).join(" ")}".trim()
+  )
+}

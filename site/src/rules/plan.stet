@@ -1,0 +1,55 @@
+import ./days { Day }
+import ./errands { Errand, Situation, is_workable }
+import ./papers { Paper }
+import ./survey { can_never_finish, cannot_finish_before, days_searched, survey }
+import ./trace { trace_back }
+
+// Only this file can make or change a plan, so every plan that the page shows keeps these claims.
+pub type Plan {
+  pub readonly situation: Situation,
+  pub readonly errands: List<Errand>,
+  pub readonly finish: Day,
+}
+  claim is_workable(@situation, @errands)
+  claim any errand in @errands { errand.finishes_file() and errand.day == @finish }
+  claim cannot_finish_before(@situation, @finish)
+  claim every i in 1..@errands.size { @errands[i - 1].day <= @errands[i].day }
+
+// When she's stuck, `reachable` has the papers that she could still get.
+pub type Outcome = planned(Plan) | stuck(reachable: List<Paper>) | too_far
+
+pub fn quickest(situation: Situation) -> Outcome {
+  claim match result {
+    :planned(plan) => plan.situation == situation
+    :stuck(_) => can_never_finish(situation)
+    :too_far => cannot_finish_before(situation, situation.start + days_searched)
+  }
+
+  match survey(situation) {
+    :finishes(leads, last) => :planned(Plan {
+      situation,
+      errands: in_order(trace_back(situation, leads, last)),
+      finish: leads.errands[last].day,
+    })
+    :stuck(reachable) => :stuck(reachable)
+    :too_far => :too_far
+  }
+}
+
+// Swaps in other errands if they work too, and finish on the same day.
+pub fn Plan.adopt(edit self, errands: [Errand]) -> Bool {
+  claim @situation == old @situation and @finish == old @finish
+
+  finishes = errands.any(errand => errand.finishes_file() and errand.day == @finish)
+  if not finishes or not @situation.works(errands) { return false }
+  @errands = in_order(errands)
+  true
+}
+
+fn in_order(errands: [Errand]) -> List<Errand> {
+  claim every errand in result { errands.has(errand) }
+  claim every errand in errands { result.has(errand) }
+  claim every i in 1..result.size { result[i - 1].day <= result[i].day }
+
+  errands.sorted_by(errand => (errand.day, Int(errand.way.gives)))
+}

@@ -1,0 +1,80 @@
+import ./days { weekday }
+import ./samples { Sample, held, monday, outline, way }
+import ./ways { Holding, Way }
+
+fn plan_for(ways: [Way], holdings: [Holding] = []) -> Plan {
+  :planned(plan) =
+    quickest(Situation { ways, held: holdings, start: monday }) else panic("there's no plan")
+  plan
+}
+
+test "the way with fewer errands is taken when both are in time" {
+  plan = plan_for([
+    way(:guarantee, []),
+    way(:lease, [[:guarantee]]),
+    way(:lease, [], wait: 5),
+    way(:visa, [], wait: 5),
+    way(:file, [[:lease], [:visa]]),
+  ])
+  expect outline(plan.errands) == ["0: visa <-", "0: lease <-", "5: file <- lease visa"]
+}
+
+test "a paper is fetched twice if one copy can't last for both errands" {
+  plan = plan_for([
+    way(:medical, [], lasts: 2),
+    way(:visa, [[:medical]], wait: 5),
+    way(:file, [[:visa], [:medical]]),
+  ])
+  expect outline(plan.errands)
+    == ["0: medical <-", "1: visa <- medical", "5: medical <-", "6: file <- visa medical"]
+}
+
+test "a paper that she's known to hold is preferred to a supposed one" {
+  plan = plan_for(
+    [way(:file, [[:lease, :visa]])],
+    [Holding { ..held(:lease), is_supposed: true }, held(:visa)],
+  )
+  expect outline(plan.errands) == ["0: file <- visa"]
+}
+
+test "a plan won't adopt errands that don't work, or that finish later" {
+  var plan = plan_for([way(:visa, []), way(:file, [[:visa]])])
+  [visa, file] = copy plan.errands else panic("there are two errands")
+  expect not plan.adopt([file]) and not plan.adopt([visa])
+  expect not plan.adopt([visa, Errand { ..file, day: file.day + 1 }])
+  expect plan.adopt([file, visa]) and plan.errands == [visa, file]
+}
+
+// A plain model for the sample countries, whose ways have at most two slots. It keeps a calendar of
+// the days on which each paper is in hand, and shares no code with the planner.
+fn model_finish(situation: Situation, days: Int) -> Day? {
+  var calendar = Set<(Paper, Day)>()
+  end = monday + days
+  for holding in situation.held {
+    for day in holding.from..=(holding.until else end) { calendar.add((holding.paper, day)) }
+  }
+
+  for day in monday..end {
+    for it in situation.ways {
+      has_papers = match it.slots.map(
+        slot => slot.accepts.filter(paper => calendar.has((paper, day)))
+      ) {
+        [only] => not only.is_empty()
+        [first, second] => first.any(one => second.any(other => one != other))
+        else => true
+      }
+
+      if not has_papers or not it.office.open_on.has(weekday(day)) { continue }
+      if it.gives == :file { return day }
+      for age in 0..(it.lasts else days) { calendar.add((it.gives, day + it.wait + age)) }
+    }
+  }
+
+  none
+}
+
+test "the finishing day is the one that a plain model finds" (sample: Sample) {
+  situation = sample.situation()
+  finish = if quickest(situation) is :planned(plan) { some(plan.finish) } else { none }
+  expect finish == model_finish(situation, 80)
+}

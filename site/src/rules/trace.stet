@@ -1,0 +1,60 @@
+// Picks the errands that are needed out of the survey, which ran them all.
+import ./days { Day }
+import ./errands { Errand, Situation, is_in_hand, is_workable, provides }
+import ./papers { Paper }
+import ./survey { Leads, is_in_order }
+
+// Works back from the errand at `last`. Each paper comes from the lead of least effort, and from
+// the latest of those, whose copy lasts longest.
+pub fn trace_back(situation: Situation, leads: Leads, last: Size) -> List<Errand> {
+  proved require last < leads.errands.size and is_in_order(situation, leads.errands)
+  claim is_workable(situation, result) and result.has(leads.errands[last])
+
+  var kept: List<Errand> = [leads.errands[last]]
+  for i in reverse 0..last {
+    invariant kept.has(leads.errands[last])
+    invariant every errand in kept {
+      can_run_on_either(situation, errand, kept, leads.errands[..i])
+    }
+
+    if is_needed(situation, kept, leads, i) { kept.push(leads.errands[i]) }
+  }
+
+  kept
+}
+
+spec fn can_run_on_either(
+  situation: Situation,
+  errand: Errand,
+  kept: [Errand],
+  left: [Errand],
+) -> Bool {
+  situation.allows(errand) and every paper in errand.brings {
+    is_in_hand(situation, kept, paper, errand.day) or is_in_hand(situation, left, paper, errand.day)
+  }
+}
+
+// Whether a kept errand still lacks the paper from the lead at `at`, and has no easier source for
+// it.
+fn is_needed(situation: Situation, kept: [Errand], leads: Leads, at: Size) -> Bool {
+  lead = leads.errands[at]
+  paper = lead.way.gives
+  kept.any(later => {
+    later.brings.has(paper)
+      and lead.covers(paper, later.day)
+      and not situation.will_have(kept, paper, later.day)
+      and not has_easier_lead(leads, at, paper, later.day)
+  })
+}
+
+fn has_easier_lead(leads: Leads, than: Size, paper: Paper, day: Day) -> Bool {
+  claim if result {
+    any earlier in leads.errands[..than] { provides(earlier, paper, day) }
+  }
+
+  for i, earlier in leads.errands[..than] {
+    if leads.efforts[i] < leads.efforts[than] and earlier.covers(paper, day) { return true }
+  }
+
+  false
+}
