@@ -57,12 +57,14 @@ pub fn Situation.will_have(self, errands: [Errand], paper: Paper, day: Day) -> B
     or errands.any(errand => errand.covers(paper, day))
 }
 
+pub fn Situation.has_papers_for(self, errand: Errand, others: [Errand]) -> Bool {
+  errand.brings.all(paper => @will_have(others, paper, errand.day))
+}
+
 pub fn Situation.works(self, errands: [Errand]) -> Bool {
   claim result == is_workable(self, errands)
 
-  errands.all(errand => {
-    @allows(errand) and errand.brings.all(paper => @will_have(errands, paper, errand.day))
-  })
+  errands.all(errand => @has_papers_for(errand, errands) and @allows(errand))
 }
 
 // The brief's two rules, worded apart from the code above: nobody is turned away at a counter.
