@@ -40,10 +40,22 @@ pub fn quickest(situation: Situation) -> Outcome {
 pub fn Plan.adopt(edit self, errands: [Errand]) -> Bool {
   claim @situation == old @situation and @finish == old @finish
 
-  finishes = errands.any(errand => errand.finishes_file() and errand.day == @finish)
-  if not finishes or not @situation.works(errands) { return false }
+  if not finishes_on(errands, @finish) or not @situation.works(errands) { return false }
   @errands = in_order(errands)
   true
+}
+
+// The same finish for someone who holds no more than this plan counted on, if `errands` reach it.
+pub fn Plan.moved_to(self, situation: Situation, errands: [Errand]) -> Plan? {
+  proved require cannot_finish_before(situation, @finish)
+  claim if result is some(moved) { moved.situation == situation and moved.finish == @finish }
+
+  if not finishes_on(errands, @finish) or not situation.works(errands) { return none }
+  Plan { situation, errands: in_order(errands), finish: @finish }
+}
+
+fn finishes_on(errands: [Errand], day: Day) -> Bool {
+  errands.any(errand => errand.finishes_file() and errand.day == day)
 }
 
 fn in_order(errands: [Errand]) -> List<Errand> {

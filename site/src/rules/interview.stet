@@ -1,0 +1,89 @@
+// Decides what to ask next. It plans as if she held every paper that she hasn't been asked about,
+// and asks only about those that this hopeful plan leans on. Once it leans on none, it's her plan.
+import ./errands { Errand, Situation, is_workable }
+import ./papers { Paper }
+import ./plan { Plan, quickest }
+import ./slots { Slot }
+import ./survey { can_never_finish, cannot_finish_before, days_searched }
+import ./tidy { repack, tidy }
+import ./ways { Holding, Way }
+
+part proofs/interview
+
+// A way, and the paper that would go in one of its slots.
+pub data Demand { way: Way, slot: Slot, paper: Paper }
+
+// `trail` leads from the onboarding desk to the office that would take this paper.
+pub data Question { paper: Paper, trail: List<Demand> }
+
+// When she's stuck, `reachable` has the papers that she could still get, or might hold.
+pub type Advice = ask(Question) | go(Plan) | stuck(reachable: List<Paper>) | too_far
+
+// Whether `actual` is what she has told us, plus any papers that she hasn't been asked about.
+pub spec fn could_be(actual: Situation, known: Situation, unasked: [Paper]) -> Bool {
+  actual.ways == known.ways
+    and actual.start == known.start
+    and every holding in actual.held { known.held.has(holding) or unasked.has(holding.paper) }
+}
+
+pub fn advise(known: Situation, unasked: [Paper]) -> Advice {
+  claim if result is :go(plan) { plan.situation == known }
+  claim if result is :ask(question) { unasked.has(question.paper) }
+
+  // The questions never stop while one that's left could change the verdict.
+  claim every actual: Situation {
+    if could_be(actual, known, unasked) {
+      match result {
+        :ask(_) => true
+        :go(plan) => cannot_finish_before(actual, plan.finish)
+        :stuck(_) => can_never_finish(actual)
+        :too_far => cannot_finish_before(actual, known.start + days_searched)
+      }
+    }
+  }
+
+  hopeful = supposing(known, unasked)
+  proof hope_is_never_slower(known, unasked, hopeful)
+  match quickest(hopeful) {
+    :planned(found) => {
+      var plan = found
+      tidy(edit plan)
+      errands = repack(known, plan.errands)
+      if plan.moved_to(known, errands) is some(hers) { return :go(hers) }
+      :ask(first_question(known, errands, unasked))
+    }
+    :stuck(reachable) => :stuck(reachable)
+    :too_far => :too_far
+  }
+}
+
+fn supposing(known: Situation, unasked: [Paper]) -> Situation {
+  claim is_hopeful(result, known, unasked)
+
+  supposed = unasked.map(paper => Holding { paper, from: known.start, is_supposed: true })
+  Situation { ..known, held: known.held + supposed }
+}
+
+// Starts from the desk, so that a paper is asked about before those that would only help to get it.
+fn first_question(known: Situation, errands: [Errand], unasked: [Paper]) -> Question {
+  claim unasked.has(result.paper)
+
+  for errand in reverse errands {
+    for paper in errand.brings {
+      if unasked.has(paper) and not known.will_have(errands, paper, errand.day) {
+        return Question { paper, trail: trail_to(errands, errand, paper) }
+      }
+    }
+  }
+
+  panic("a hopeful plan that doesn't work for her has to bring a supposed paper")
+}
+
+fn trail_to(errands: [Errand], errand: Errand, paper: Paper) -> List<Demand> {
+  at = errand.brings.find(paper) else panic("the errand brings this paper")
+  demand = Demand { way: errand.way, slot: errand.way.slots[at], paper }
+  gives = errand.way.gives
+  user = errands.last_where(later => later.brings.has(gives) and errand.covers(gives, later.day))
+    else return [demand]
+  trail_to(errands, user, gives) + [demand]
+}

@@ -1,0 +1,81 @@
+import ./rondavia { all_ways }
+import ./samples { Sample, held, monday, outline }
+
+data Interview { asked: List<Paper>, advice: Advice }
+
+// Answers each question from what she really holds.
+fn interview(actual: Situation) -> Interview {
+  var known = Situation { ..actual, held: [] }, asked = List<Paper>()
+  loop {
+    advice = advise(known, Paper.all.filter(paper => paper != :file and not asked.has(paper)))
+    :ask(question) = advice else return Interview { asked, advice }
+    expect question.trail[0].way.gives == :file and question.trail.last()?.paper == question.paper
+    asked.push(question.paper)
+    known.held += actual.held.filter(holding => holding.paper == question.paper)
+  }
+}
+
+fn in_rondavia(papers: [Paper]) -> Situation {
+  Situation { ways: all_ways, held: papers.map(paper => held(paper)), start: monday }
+}
+
+test "someone who has all that the desk wants is asked about nothing else" {
+  papers: List<Paper> = [
+    :passport, :residence_card, :contract, :bank_account, :lease, :tax_number, :insurance,
+  ]
+  done = interview(in_rondavia(papers))
+  expect done.asked == papers
+  expect done.advice is :go(plan) and plan.errands.size == 1 and plan.finish == monday
+}
+
+test "a missing paper leads only to the questions about getting it" {
+  done = interview(in_rondavia([
+    :passport, :residence_card, :contract, :bank_account, :lease, :tax_number,
+  ]))
+  expect done.asked[6..] == [:insurance, :medical]
+  :go(plan) = done.advice else panic("there's a plan")
+  expect outline(plan.errands) == [
+    "0: medical <- passport",
+    "2: insurance <- tax_number bank_account medical",
+    "7: file <- passport residence_card contract bank_account lease tax_number insurance",
+  ]
+}
+
+test "the questions stop as soon as no answer could help" {
+  done = interview(in_rondavia([:contract]))
+  expect done.advice is :stuck(_) and not done.asked.has(:payslip)
+}
+
+fn expect_as_good_as_asking_everything(actual: Situation) {
+  done = interview(actual)
+  match quickest(actual) {
+    :planned(best) => {
+      :go(plan) = done.advice else panic("there's a plan")
+      expect plan.finish == best.finish
+
+      // She's never sent for a paper that she might have in her bag.
+      expect plan.errands.all(errand => errand.finishes_file() or done.asked.has(errand.way.gives))
+    }
+    else => expect done.advice is :stuck(_) | :too_far
+  }
+}
+
+test "in any small country, the interview ends as well as asking everything would" (
+  sample: Sample,
+) {
+  expect_as_good_as_asking_everything(sample.situation())
+}
+
+test "in Rondavia, the interview ends as well as asking everything would" (
+  others: List<(Paper, u8)>,
+  visa_days: u8,
+) {
+  holdings = others
+    .filter(((paper, _)) => paper != :file)
+    .map(((paper, days)) => held(paper, until: monday + days))
+  expect_as_good_as_asking_everything(Situation {
+    ways: all_ways,
+    held: holdings + [held(:passport), held(:visa, until: monday + visa_days)],
+    start: monday,
+  })
+}
