@@ -1,0 +1,62 @@
+// All that she has told the page, in the form that's saved.
+import json { Json }
+import time
+import ./days { Day }
+import ./errands { Situation }
+import ./papers { Paper }
+import ./ways { Holding, Way }
+
+// The range catches a half-typed year, and leaves room to add any waiting time.
+pub type Date = time.Date where 2000 <= it.year <= 2199, "Enter a year from 2000 to 2199."
+
+// `arrives` is none for a paper that she has already, and `expires` is its last valid day.
+pub data Dates { arrives: Date? = none, expires: Date? = none }
+
+// `dates` is none if she doesn't have the paper.
+pub data Reply { key paper: Paper, dates: Dates? = none }
+
+// `first_day` is none until she has begun.
+pub data Answers { first_day: Date? = none, replies: List<Reply> = [] }
+
+pub Dates is Json
+pub Reply is Json
+pub Answers is Json
+
+pub fn Answers.reply_about(self, paper: Paper) -> Reply? {
+  @replies.first_where(reply => reply.paper == paper)
+}
+
+pub fn Answers.record(edit self, reply: Reply) {
+  if @replies.find_where(earlier => earlier.paper == reply.paper) is some(at) {
+    @replies[at] = reply
+  } else {
+    @replies.push(reply)
+  }
+}
+
+pub fn Answers.unasked(self) -> List<Paper> {
+  Paper.all.filter(paper => paper != :file and @reply_about(paper) is none)
+}
+
+// A plan never has an errand in the past, even if her first day has gone by.
+pub fn Answers.start(self, today: Day) -> Day {
+  claim result >= today
+  claim if @first_day is some(first) { result == max(today, first.day_number()) }
+
+  first = @first_day else return today
+  max(today, first.day_number())
+}
+
+pub fn Answers.situation(self, ways: [Way], today: Day) -> Situation {
+  start = @start(today)
+  Situation { ways, held: @replies.filter_map(reply => reply.holding(start)), start }
+}
+
+fn Reply.holding(self, start: Day) -> Holding? {
+  dates = try @dates
+  Holding {
+    paper: @paper,
+    from: dates.arrives?.day_number() else start,
+    until: dates.expires?.day_number(),
+  }
+}

@@ -1,0 +1,38 @@
+fn march(day: Int) -> Date {
+  time.Date.of(2027, 3, day) else panic("March has no such day")
+}
+
+test "her answers become holdings with the same dates" {
+  answers = Answers {
+    first_day: march(8),
+    replies: [
+      Reply { paper: :passport, dates: Dates { expires: march(20) } },
+      Reply { paper: :lease },
+      Reply { paper: :tax_number, dates: Dates { arrives: march(12) } },
+    ],
+  }
+
+  expect answers.situation([], march(1).day_number()).held == [
+    Holding { paper: :passport, from: march(8).day_number(), until: march(20).day_number() },
+    Holding { paper: :tax_number, from: march(12).day_number() },
+  ]
+  expect answers.unasked().size == 15 and not answers.unasked().has(:lease)
+}
+
+test "she starts on her first day, or today if that has passed" {
+  answers = Answers { first_day: march(8) }
+  expect answers.start(march(1).day_number()) == march(8).day_number()
+  expect answers.start(march(9).day_number()) == march(9).day_number()
+}
+
+test "a second reply about a paper takes the place of the first" {
+  var answers = Answers {}
+  answers.record(Reply { paper: :lease, dates: Dates {} })
+  answers.record(Reply { paper: :visa })
+  answers.record(Reply { paper: :lease })
+  expect answers.replies == [Reply { paper: :lease }, Reply { paper: :visa }]
+}
+
+test "answers are read back as they were saved" (answers: Answers) {
+  expect json.try_decode<Answers>(json.encode(answers)) == answers
+}
