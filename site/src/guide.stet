@@ -1,0 +1,37 @@
+// The page's state: her answers, which are saved in the browser, and the advice that follows.
+import locale
+import storage
+import time
+import ./rules/answers { Answers, Date, Reply }
+import ./rules/days { Day }
+import ./rules/interview { advise }
+import ./rules/rondavia { all_ways }
+
+live saved = storage.slot("answers", Answers {})
+
+pub var today = local_day()
+
+pub live told = @saved.value
+pub live situation = @told.situation(all_ways, @today)
+pub live advice = advise(@situation, @told.unasked())
+
+fn local_day() -> Day {
+  now = Clock.now()
+  (locale.local_date(now) else time.date(now)).day_number()
+}
+
+// A tab that's left open overnight mustn't go on offering yesterday's errands.
+task follow_the_calendar {
+  loop {
+    await sleep(1m)
+    if local_day() != @today { @today = local_day() }
+  }
+}
+
+pub fn set_first_day(day: Date) { @saved.change(it => it.first_day = day) }
+
+pub fn record(reply: Reply) { @saved.change(it => it.record(reply)) }
+
+pub fn take_back_last_reply() {
+  @saved.change(it => { _ = it.replies.pop() })
+}

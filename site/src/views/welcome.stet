@@ -1,0 +1,30 @@
+import icons { Icon }
+import ../guide
+import ../rules/answers { Date }
+import ../rules/days { date_of }
+
+pub view Welcome() {
+  var first_day: Date? = Date.of(date_of(guide.today))
+
+  <section class="hero">
+    <div class="pitch">
+      <p class="eyebrow">"Welcome to the Republic of Rondavia"</p>
+      <h1>"You need papers to get papers."</h1>
+      <p class="lede">
+        "The bank wants a lease. The landlord wants a payslip. Payroll wants a bank account. "
+        "Say what you already hold, and leave with dated errands and the earliest day that the "
+        "onboarding desk can finish your file."
+      </p>
+      <form on.submit={if @first_day is some(day) { guide.set_first_day(day) }}>
+        <label>
+          "First day you can run errands"
+          <input type="date" required value={edit @first_day}/>
+        </label>
+        <button class="primary">"Start" <Icon name={icons.arrow_right}/></button>
+      </form>
+      <p class="muted">
+        "Rondavia is invented, and so are its rules. Your answers stay in this browser."
+      </p>
+    </div>
+  </section>
+}

@@ -1,0 +1,48 @@
+// How days, lists and papers are put into words.
+import locale
+import ../rules/days { Day, date_of, weekday }
+import ../rules/papers { Paper }
+
+// As in "Mon, Mar 1".
+pub fn short_day(day: Day) -> Text {
+  "{weekday(day).short}, {locale.date(date_of(day), :month_and_day)}"
+}
+
+// As in "Mar 1, 2027", for a day that may be years off.
+pub fn day_with_year(day: Day) -> Text { locale.date(date_of(day), :medium) }
+
+pub fn full_day(day: Day) -> Text { locale.date(date_of(day), :full) }
+
+// The sentences are in English whatever the browser's language is, so their lists are too.
+pub fn listed(items: [Text], last_word: Str) -> Text {
+  if items.size <= 1 { return items.join("") }
+  "{items[..items.size - 1].join(", ")} {last_word} {items[items.size - 1]}"
+}
+
+pub fn any_of(papers: [Paper]) -> Text { listed(papers.map(paper => paper.with_article()), "or") }
+
+expect any_of([:lease]) == "a lease"
+expect any_of([:lease, :visa, :payslip]) == "a lease, an entry visa or a payslip"
+
+// Helps her to recognize a paper that she's asked about.
+pub table description(paper: Paper) -> Str {
+  :passport            => "The one that your own country issued."
+  :visa                => "The sticker in your passport that let you into Rondavia."
+  :contract            => "The original, signed by you and by your new employer."
+  :birth_certificate   => "The original from home. A photocopy won't do."
+  :driving_license     => "One from any country will do, if it has your photo on it."
+  :translation         => "Your birth certificate in Rondavian, with the translator's seal."
+  :photos              => "Four recent portraits against a gray wall, without a smile."
+  :guarantee           => "A letter in which your employer vouches for your rent and your debts."
+  :lodging_slip        => "The stamped slip that a guesthouse gets from the police for each guest."
+  :host_letter         => "A signed letter from a friend or a relative who's putting you up."
+  :medical             => "From a Rondavian clinic. It's only good for ten days."
+  :bank_account        => "One in Rondavia, with the letter that confirms it."
+  :lease               => "A rental agreement in your name, for a home in Rondavia."
+  :payslip             => "A recent one, from a Rondavian employer."
+  :address_certificate => "The town hall's record of where you live."
+  :tax_number          => "Eleven digits on a green card, from the Revenue Office."
+  :insurance           => "The card that shows you belong to the Health Fund."
+  :residence_card      => "The plastic card that lets you live and work in Rondavia."
+  :file                => "All that the onboarding desk needs."
+}

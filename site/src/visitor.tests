@@ -1,0 +1,39 @@
+// Steps that the page tests share. Their clock starts on Monday, March 1, 2027.
+import test_tabs { BrowserTab, css, open_tab }
+
+pub fn headline(tab: BrowserTab) -> Text { tab.texts(css("h1")).join(" | ") }
+
+pub fn begin(first_day: Str = "2027-03-01") -> BrowserTab {
+  tab = open_tab("/")
+  tab.type("First day you can run errands", first_day)
+  tab.click("Start")
+  tab
+}
+
+// Answers every question that comes. `held` pairs the words of a question, such as "a passport",
+// with the last valid day, which is empty for a paper that doesn't expire.
+pub fn answer_all(tab: BrowserTab, held: [(Str, Str)]) {
+  while headline(tab).starts_with("Do you have") {
+    asked = headline(tab)
+    (_, expires) = held.first_where(((paper, _)) => asked == "Do you have {paper}?") else {
+      tab.click("No")
+      continue
+    }
+
+    tab.click("Yes")
+    if expires.is_empty() { continue }
+    tab.type("Valid through", expires)
+    tab.click("Save")
+  }
+}
+
+// Someone who has just landed, with no more than she needed to get on the plane.
+pub fn newcomer(visa_expires: Str = "2027-05-30") -> BrowserTab {
+  tab = begin()
+  answer_all(tab, [
+    ("a passport", "2031-01-01"),
+    ("an entry visa", visa_expires),
+    ("a work contract", ""),
+  ])
+  tab
+}
