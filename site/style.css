@@ -16,7 +16,7 @@
   --font-size: 1rem;
 }
 
-body { background: var(--desk); }
+html, body { background: var(--desk); }
 h1, h2, h3, p { margin: 0; }
 h1:focus { outline: none; }
 
@@ -68,3 +68,31 @@ h1:focus { outline: none; }
 }
 
 .paper-icon svg { width: 56%; height: 56%; }
+
+.chapters { display: grid; grid-template-columns: minmax(0, 1fr); gap: 2.25rem; }
+.chapters h2 { font-size: 1.5rem; }
+
+.verdict { display: flex; flex-wrap: wrap; gap: 1rem 1.5rem; align-items: center; }
+.verdict > div { display: grid; flex: 1 1 20rem; gap: 0.6rem; }
+.verdict h1 { font-size: clamp(1.7rem, 4.5vw, 2.5rem); line-height: 1.1; }
+
+.stamp {
+  display: grid;
+  margin: 0.5rem;
+  padding: 0.5rem 1rem;
+  border: 5px double;
+  border-radius: 8px;
+  font: 700 0.85rem var(--font-typed);
+  letter-spacing: 0.1em;
+  text-align: center;
+  text-transform: uppercase;
+  color: var(--tone, var(--green-ink));
+  rotate: -7deg;
+  animation: stamp 0.3s ease-in;
+}
+
+.stamp b { font-size: 1.8rem; letter-spacing: 0; }
+
+@keyframes stamp { from { scale: 1.5; opacity: 0; } }
+@media (prefers-reduced-motion: reduce) { .stamp { animation: none; } }
+@media (max-width: 40rem) { .stamp { display: none; } }

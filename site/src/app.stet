@@ -1,8 +1,8 @@
 import icons { Icon }
 import ./guide
+import ./views/plan_page { PlanPage }
 import ./views/question { QuestionCard }
 import ./views/welcome { Welcome }
-import ./views/words { full_day }
 
 view Page() {
   <div class="page">
@@ -25,7 +25,7 @@ view Advice() {
 
   match guide.advice {
     :ask(question) => <QuestionCard key={question.paper} question={question}/>
-    :go(plan) => <h1 id="headline" tabindex="-1">{full_day(plan.finish)}</h1>
+    :go(plan) => <PlanPage plan={plan}/>
     :stuck(_) | :too_far => <h1 id="headline" tabindex="-1">"No date can be promised."</h1>
   }
 }

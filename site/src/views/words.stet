@@ -1,7 +1,8 @@
 // How days, lists and papers are put into words.
 import locale
-import ../rules/days { Day, date_of, weekday }
+import ../rules/days { Day, Weekday, date_of, weekday }
 import ../rules/papers { Paper }
+import ../rules/ways { Holding, Office }
 
 // As in "Mon, Mar 1".
 pub fn short_day(day: Day) -> Text {
@@ -12,6 +13,28 @@ pub fn short_day(day: Day) -> Text {
 pub fn day_with_year(day: Day) -> Text { locale.date(date_of(day), :medium) }
 
 pub fn full_day(day: Day) -> Text { locale.date(date_of(day), :full) }
+
+pub fn validity(holding: Holding) -> Text {
+  ready = "ready on {short_day(holding.from)}"
+  until = holding.until else return ready
+  "{ready} and valid through {day_with_year(until)}"
+}
+
+// Three or more days in a row are written as a range.
+pub fn opening_days(office: Office) -> Text {
+  days = office.open_on
+  if days == Weekday.all { return "every day" }
+  if days.size >= 3 and Int(days[days.size - 1]) - Int(days[0]) == days.size - 1 {
+    return "{days[0].short}–{days[days.size - 1].short}"
+  }
+
+  listed(days.map(day => day.short), "and")
+}
+
+expect opening_days(Office { name: "", open_on: [:tuesday, :wednesday, :thursday] }) == "Tue–Thu"
+
+expect opening_days(Office { name: "", open_on: [:monday, :wednesday, :friday] })
+  == "Mon, Wed and Fri"
 
 // The sentences are in English whatever the browser's language is, so their lists are too.
 pub fn listed(items: [Text], last_word: Str) -> Text {

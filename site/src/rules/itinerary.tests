@@ -1,0 +1,48 @@
+import ./errands { Situation }
+import ./plan { quickest }
+import ./samples { Sample, held, monday, way }
+import ./tidy { tidy }
+
+fn tidy_steps(situation: Situation) -> List<Step> {
+  :planned(found) = quickest(situation) else return []
+  var plan = found
+  tidy(edit plan)
+  steps_of(plan)
+}
+
+test "a step can wait until its paper would come late, or one that it brings expires" {
+  steps = tidy_steps(Situation {
+    ways: [
+      way(:photos, [], wait: 2, open_on: [:monday, :thursday]),
+      way(:medical, [], lasts: 3),
+      way(:lease, [[:visa]]),
+      way(:tax_number, [], wait: 9),
+      way(:file, [[:photos], [:medical], [:lease], [:tax_number]]),
+    ],
+    held: [held(:visa, until: monday + 4)],
+    start: monday,
+  })
+
+  expect steps.map(step => (step.errand.way.gives, step.latest - monday, step.is_held_back)) == [
+    (:photos, 7, false), (:lease, 4, false), (:tax_number, 0, false), (:medical, 8, true),
+    (:file, 9, false),
+  ]
+  expect steps[1].proofs[0].from_step is none
+  expect steps[4].proofs.map(it => it.from_step else 0) == [1, 4, 2, 3]
+}
+
+test "any of the steps can be put off together" (sample: Sample, is_put_off: [Bool; 8]) {
+  situation = sample.situation()
+  expect situation.works(tidy_steps(situation).map(step => {
+    Errand {
+      ..step.errand,
+      day: if is_put_off[step.number % 8] { step.latest } else { step.errand.day },
+    }
+  }))
+}
+
+test "a step that's held back gets a paper that would have expired" (sample: Sample) {
+  for step in tidy_steps(sample.situation()) {
+    if step.is_held_back { expect step.errand.way.lasts is not none }
+  }
+}

@@ -1,0 +1,70 @@
+import icons { Icon }
+import ../rules/itinerary { Step, by_day }
+import ./paper_icon { PaperIcon }
+import ./words { opening_days, short_day, validity }
+
+pub view Errands(steps: List<Step>) {
+  <section class="errands">
+    <h2>"Your errands"</h2>
+    for day, steps_that_day in by_day(steps) {
+      <div class="day">
+        <h3>{short_day(day)}</h3>
+        <div class="cards">
+          for step in steps_that_day key step.number { <StepCard step={step}/> }
+        </div>
+      </div>
+    }
+  </section>
+}
+
+view StepCard(step: Step) {
+  way = step.errand.way
+
+  <article class="sheet step" class.last={step.errand.finishes_file()}>
+    <header>
+      <PaperIcon paper={way.gives}/>
+      <div>
+        <h4>"{step.number}. {way.task}"</h4>
+        <p class="muted office">"{way.office.name}, open {opening_days(way.office)}"</p>
+      </div>
+      if step.latest > step.errand.day {
+        <p class="room">"Can wait until {short_day(step.latest)}"</p>
+      } else if not step.errand.finishes_file() {
+        <p class="room tight">"Keep to this day"</p>
+      }
+    </header>
+    <dl>
+      <dt>"Bring"</dt>
+      <dd><Proofs step={step}/></dd>
+      if not step.errand.finishes_file() {
+        <dt>"Get"</dt>
+        <dd class="outcome">
+          <strong>{way.gives.title}</strong> ", {validity(step.errand.issue())}"
+        </dd>
+      }
+    </dl>
+    if step.is_held_back and step.used_on.last() is some(last_use) {
+      <p class="note">
+        <Icon name={icons.hourglass}/>
+        "Don't go sooner, or it will expire before you show it on {short_day(last_use)}."
+      </p>
+    }
+  </article>
+}
+
+view Proofs(step: Step) {
+  if step.proofs.is_empty() {
+    "No papers"
+  } else {
+    <ul class="proofs">
+      for i, it in step.proofs key i {
+        <li>
+          <small>{it.label}</small>
+          <span>
+            {it.holding.paper.title} if it.from_step is some(number) { <i>" (errand {number})"</i> }
+          </span>
+        </li>
+      }
+    </ul>
+  }
+}

@@ -1,0 +1,31 @@
+import locale
+import ../rules/days { date_of }
+import ../rules/itinerary { steps_of }
+import ../rules/plan { Plan }
+import ./errands { Errands }
+import ./words { full_day, short_day }
+
+pub view PlanPage(plan: Plan) {
+  live steps = steps_of(plan)
+
+  <div class="chapters">
+    <section class="sheet verdict">
+      <div>
+        <p class="eyebrow">"The earliest your file can be finished"</p>
+        <h1 id="headline" tabindex="-1">{full_day(plan.finish)}</h1>
+        <p class="summary">{summary(plan)}</p>
+      </div>
+      <p class="stamp" aria-hidden="true">
+        "Ready by" <b>{locale.date(date_of(plan.finish), :month_and_day)}</b>
+      </p>
+    </section>
+    <Errands steps={@steps}/>
+  </div>
+}
+
+fn summary(plan: Plan) -> Text {
+  errands = plan.errands.size.with_noun("errand", "errands")
+  days = plan.finish - plan.situation.start
+  if days == 0 { return "{errands}, on the day you start." }
+  "{errands}, ending {days.with_noun("day", "days")} after you start on {short_day(plan.situation.start)}. No other order is quicker."
+}

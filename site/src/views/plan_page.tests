@@ -1,0 +1,87 @@
+import test_tabs { css }
+import ../visitor { answer_all, begin, headline, newcomer }
+
+with test_tabs
+
+// The dates were worked out by hand from the rule book. The residence card needs a lease, which
+// needs a guarantee. The bank takes the tax number as a second identity, and the first medical
+// certificate has expired by the time the Health Fund can see her.
+test "a newcomer's errands are listed under their days" {
+  tab = newcomer()
+  expect tab.texts(css(".summary"))
+    == ["10 errands, ending 28 days after you start on Mon, Mar 1. No other order is quicker."]
+  expect tab.texts(css(".day h3, .step h4")) == [
+    "Mon, Mar 1", "1. Have photos taken", "2. Ask for an employer's guarantee",
+    "3. Have a medical exam",
+    "Wed, Mar 3", "4. Rent a home on a guarantee",
+    "Tue, Mar 9", "5. Apply for a tax number", "6. Apply for a residence card",
+    "Mon, Mar 15", "7. Have a medical exam", "8. Open a bank account",
+    "Wed, Mar 24", "9. Join the Health Fund",
+    "Mon, Mar 29", "10. Finish the file",
+  ]
+}
+
+test "each errand says what it gets, and how long it can wait" {
+  tab = newcomer()
+  expect tab.texts(css(".outcome"))[1..5] == [
+    "Employer's guarantee, ready on Wed, Mar 3 and valid through Mar 23, 2027",
+    "Medical certificate, ready on Wed, Mar 3 and valid through Mar 12, 2027",
+    "Lease, ready on Tue, Mar 9 and valid through Mar 7, 2028",
+    "Tax number, ready on Mon, Mar 15",
+  ]
+  tight = "Keep to this day"
+  expect tab.texts(css(".room")) == [
+    "Can wait until Mon, Mar 8",
+    tight,
+    "Can wait until Thu, Mar 4",
+    tight,
+    tight,
+    "Can wait until Thu, Mar 11",
+    "Can wait until Mon, Mar 22",
+    "Can wait until Fri, Mar 19",
+    tight,
+  ]
+  expect tab.texts(css(".step .note"))
+    == ["Don't go sooner, or it will expire before you show it on Wed, Mar 24."]
+}
+
+test "the desk is shown a separate paper for each proof" {
+  tab = newcomer()
+  expect tab.texts(css(".last .proofs small"))
+    == ["Identity", "Right to work", "Employment", "Account", "Address", "Tax", "Insurance"]
+  expect tab.texts(css(".last .proofs span")) == [
+    "Passport",
+    "Residence card (errand 6)",
+    "Work contract",
+    "Bank account (errand 8)",
+    "Lease (errand 4)",
+    "Tax number (errand 5)",
+    "Health card (errand 9)",
+  ]
+}
+
+test "a visa that would run out is extended first" {
+  tab = newcomer(visa_expires: "2027-03-08")
+  expect tab.is_visible("4. Extend the entry visa") and headline(tab) == "Monday, March 29, 2027"
+}
+
+test "a visa that lasts to the very day it's shown isn't extended" {
+  tab = newcomer(visa_expires: "2027-03-09")
+  expect tab.count(css(".step")) == 10 and tab.is_visible("6. Apply for a residence card")
+}
+
+test "with everything in hand, she waits only for the desk to open" {
+  tab = begin(first_day: "2027-03-06")
+  later = "2028-01-01"
+  answer_all(tab, [
+    ("a passport", later),
+    ("a residence card", later),
+    ("a work contract", ""),
+    ("a bank account", ""),
+    ("a lease", later),
+    ("a tax number", ""),
+    ("a health card", later),
+  ])
+  expect headline(tab) == "Monday, March 8, 2027"
+  expect tab.texts(css(".step h4")) == ["1. Finish the file"]
+}
