@@ -11,6 +11,7 @@
   --red-ink: light-dark(#ad2e24, #f2948a);
   --green-ink: light-dark(#1d6b45, #7fd0a3);
   --manila: light-dark(#ecdcb3, #37301f);
+  --manila-ink: light-dark(#5c5138, #bdb294);
   --font-heading: "Iowan Old Style", Charter, Georgia, "Liberation Serif", serif;
   --font-typed: ui-monospace, "SF Mono", Menlo, Consolas, "Liberation Mono", monospace;
   --font-size: 1rem;
@@ -18,6 +19,7 @@
 
 html, body { background: var(--desk); }
 h1, h2, h3, p { margin: 0; }
+h2 { font-family: var(--font-heading); font-weight: 700; }
 h1:focus { outline: none; }
 
 .page { max-width: 74rem; margin-inline: auto; padding: 0 clamp(0.9rem, 3vw, 2rem) 4rem; }
@@ -40,6 +42,10 @@ h1:focus { outline: none; }
   font: 700 1.25rem var(--font-heading);
   color: var(--ink);
 }
+
+.workspace { display: grid; grid-template-columns: minmax(0, 1fr) 18rem; gap: 2rem; align-items: start; }
+
+@media (max-width: 58rem) { .workspace { grid-template-columns: minmax(0, 1fr); } }
 
 .sheet {
   padding: clamp(1rem, 3vw, 1.75rem);

@@ -1,5 +1,7 @@
 import icons { Icon }
+import widgets/toasts
 import ./guide
+import ./views/folder { Folder }
 import ./views/plan_page { PlanPage }
 import ./views/question { QuestionCard }
 import ./views/welcome { Welcome }
@@ -10,8 +12,13 @@ view Page() {
       <p class="wordmark"><Icon name={icons.stamp}/> "Papers to Get Papers"</p>
     </header>
     <main>
-      if guide.told.first_day is none { <Welcome/> } else { <Advice/> }
+      if guide.told.first_day is none {
+        <Welcome/>
+      } else {
+        <div class="workspace"><Advice/> <Folder/></div>
+      }
     </main>
+    <toasts.ToastList/>
   </div>
 }
 

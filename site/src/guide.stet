@@ -2,6 +2,7 @@
 import locale
 import storage
 import time
+import widgets/toasts
 import ./rules/answers { Answers, Date, Reply }
 import ./rules/days { Day }
 import ./rules/interview { advise }
@@ -34,4 +35,12 @@ pub fn record(reply: Reply) { @saved.change(it => it.record(reply)) }
 
 pub fn take_back_last_reply() {
   @saved.change(it => { _ = it.replies.pop() })
+}
+
+pub action start_over() {
+  overlap if running
+
+  before = copy @told
+  @saved.set(Answers {})
+  if await toasts.show_with_button("Your answers were cleared.", "Undo") { @saved.set(before) }
 }

@@ -1,0 +1,47 @@
+.folder {
+  position: relative;
+  display: grid;
+  gap: 1.1rem;
+  margin-top: 2rem;
+  padding: 1.1rem;
+  border-radius: 0 8px 8px;
+  background: var(--manila);
+  --muted-foreground: var(--manila-ink);
+}
+
+/* The heading is the folder's tab. */
+.folder > h2 {
+  position: absolute;
+  bottom: 100%;
+  padding: 0.55rem 2.2rem 0.1rem 1.1rem;
+  border-radius: 8px 0 0;
+  font-size: 1.1rem;
+  background: var(--manila);
+  clip-path: polygon(0 0, calc(100% - 1.2rem) 0, 100% 100%, 0 100%);
+}
+
+section { display: grid; gap: 0.4rem; }
+form { display: flex; flex-direction: row; gap: 0.5rem; align-items: end; }
+label { flex: 1; }
+.muted { font-size: 0.9rem; }
+.folder > button { justify-self: start; }
+
+.held {
+  display: flex;
+  gap: 0.6rem;
+  align-items: center;
+  padding: 0.45rem 0.6rem;
+  border-radius: 4px;
+  background: var(--sheet);
+  box-shadow: 0 1px 2px #00000026;
+  text-align: start;
+}
+
+.held span { display: grid; flex: 1; line-height: 1.25; }
+.held b { font-size: 0.95rem; }
+.held small { font-size: 0.8rem; color: var(--muted-foreground); }
+.held > :global(svg) { color: var(--muted-foreground); }
+
+.tags { display: flex; flex-wrap: wrap; gap: 0.3rem; }
+.tags button { padding: 0.2rem 0.5rem; border: 1px dashed var(--muted-foreground); border-radius: 4px; font-size: 0.85rem; }
+.tags button:hover { background: var(--sheet); }

@@ -1,0 +1,88 @@
+// All that she has told the page, where she can change any of it.
+import icons { Icon }
+import ../guide
+import ../rules/answers { Date, Dates }
+import ../rules/days { Day }
+import ../rules/papers { Paper }
+import ./paper_icon { PaperIcon }
+import ./reply_dialog { ReplyDialog }
+import ./words { day_with_year }
+
+pub view Folder() {
+  var changing: Paper? = none
+  live missing = guide.told.replies.filter(reply => reply.dates is none)
+  live unasked = guide.told.unasked()
+
+  <aside class="folder" aria-label="Your folder">
+    <h2>"Your folder"</h2>
+    <FirstDay key={guide.told.first_day}/>
+    <section>
+      <h3 class="eyebrow">"You hold"</h3>
+      if @missing.size == guide.told.replies.size { <p class="muted">"Nothing so far."</p> }
+      for reply in guide.told.replies {
+        dates = reply.dates else continue
+        <button
+          class="plain held"
+          aria-label="Change {reply.paper.noun()}"
+          on.click={@changing = reply.paper}
+        >
+          <PaperIcon paper={reply.paper}/>
+          <span>
+            <b>{reply.paper.title}</b> <small>{standing(dates, guide.situation.start)}</small>
+          </span>
+          <Icon name={icons.pencil}/>
+        </button>
+      }
+    </section>
+    <Tags
+      title="You don't have"
+      papers={@missing.map(reply => reply.paper)}
+      on.pick={@changing = value}
+    />
+    if guide.advice is not :ask(_) {
+      <Tags title="No need to ask" papers={@unasked} on.pick={@changing = value}/>
+    }
+    <button class="ghost small" on.click={guide.start_over()}>
+      <Icon name={icons.rotate_ccw}/> "Start over"
+    </button>
+    if @changing is some(paper) { <ReplyDialog paper={paper} on.close={@changing = none}/> }
+  </aside>
+}
+
+// The date is only taken on request, since each half-typed one would bring a new plan.
+view FirstDay() {
+  var day: Date? = guide.told.first_day
+
+  <form on.submit={if @day is some(chosen) { guide.set_first_day(chosen) }}>
+    <label>"First day" <input type="date" required value={edit @day}/></label>
+    if @day != guide.told.first_day { <button class="primary">"Set"</button> }
+  </form>
+  if guide.told.first_day is some(first) and first.day_number() < guide.today {
+    <p class="muted">"That day has passed, so errands start from today."</p>
+  }
+}
+
+view Tags(title: Str, papers: List<Paper>, on.pick: Paper) {
+  if not papers.is_empty() {
+    <section>
+      <h3 class="eyebrow">{title}</h3>
+      <div class="tags">
+        for paper in papers {
+          <button class="plain" aria-label="Change {paper.noun()}" on.click={on.pick(paper)}>
+            {paper.title}
+          </button>
+        }
+      </div>
+    </section>
+  }
+}
+
+fn standing(dates: Dates, start: Day) -> Text {
+  until = dates.expires?.day_number()
+  if until is some(last) and last < start { return "Ran out on {day_with_year(last)}" }
+  if dates.arrives?.day_number() is some(first) and first > start {
+    return "Arrives on {day_with_year(first)}"
+  }
+
+  if until is some(last) { "Valid through {day_with_year(last)}" } else { "Doesn't expire" }
+}

@@ -1,0 +1,82 @@
+import test_tabs { css, open_tab, wait }
+import ../visitor { begin, headline, newcomer }
+
+with test_tabs
+
+test "the folder lists what she holds, with its dates" {
+  tab = newcomer(visa_expires: "2027-04-02")
+  expect tab.texts(css(".held b")) == ["Passport", "Work contract", "Entry visa"]
+  expect tab.texts(css(".held small"))
+    == ["Valid through Jan 1, 2031", "Doesn't expire", "Valid through Apr 2, 2027"]
+  expect tab.count(css(".tags button")) == 15
+}
+
+// With a lease on March 1, the tax number comes on the 7th, the account on the 13th, and the health
+// card on Sunday the 21st.
+test "changing an answer changes the plan" {
+  tab = newcomer()
+  tab.click("Change lease")
+  tab.click("Yes")
+  tab.click("A year or more")
+  tab.click("Save")
+  expect headline(tab) == "Monday, March 22, 2027" and tab.count(css("dialog")) == 0
+}
+
+test "a change that's canceled half way is forgotten" {
+  tab = newcomer()
+  tab.click("Change entry visa")
+  tab.click("Yes")
+  expect tab.value("Valid through") == "2027-05-30"
+  tab.type("Valid through", "2027-03-01")
+  tab.click("Cancel")
+  expect tab.is_visible("Valid through May 30, 2027") and headline(tab) == "Monday, March 29, 2027"
+}
+
+test "a paper that's on its way isn't used before it arrives" {
+  tab = newcomer()
+  tab.click("Change health card")
+  tab.click("It's on its way")
+  tab.type("Arrives on", "2027-03-26")
+  tab.click("A year or more")
+  tab.click("Save")
+  expect tab.is_visible("Arrives on Mar 26, 2027") and headline(tab) == "Friday, March 26, 2027"
+}
+
+test "a new first day moves the plan once it's set" {
+  tab = newcomer()
+  tab.type("First day", "2027-03-08")
+  expect headline(tab) == "Monday, March 29, 2027"
+  tab.click("Set")
+  expect headline(tab) == "Monday, April 5, 2027"
+}
+
+test "a first day in the past gives no errand in the past" {
+  tab = newcomer()
+  tab.type("First day", "2027-02-01")
+  tab.click("Set")
+  expect tab.is_visible("That day has passed, so errands start from today.")
+  expect tab.texts(css(".day h3"))[0] == "Mon, Mar 1"
+}
+
+test "a tab that's left open overnight plans from the new day" {
+  tab = newcomer()
+  wait(24h)
+  expect tab.texts(css(".day h3"))[0] == "Tue, Mar 2"
+}
+
+test "starting over can be undone" {
+  tab = newcomer()
+  tab.click("Start over")
+  expect headline(tab) == "You need papers to get papers."
+  tab.click("Undo")
+  expect headline(tab) == "Monday, March 29, 2027"
+}
+
+test "two tabs fill in the same folder" {
+  first = begin()
+  second = open_tab("/")
+  first.click("No")
+  second.click("No")
+  expect first.texts(css(".tags button"))[..2] == ["Passport", "Residence card"]
+  expect headline(first) == headline(second)
+}

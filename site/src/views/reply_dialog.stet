@@ -1,0 +1,25 @@
+import widgets/dialog
+import ../guide
+import ../rules/answers { Dates }
+import ../rules/papers { Paper }
+import ./question { ReplyChoices }
+import ./words { description }
+
+// Asks about one paper again.
+pub view ReplyDialog(paper: Paper, on.close) {
+  <dialog.Dialog aria-label={paper.title} on.close={on.close()}>
+    <div class="stack">
+      <h2>"Do you have {paper.with_article()}?"</h2>
+      <p class="muted">{description(paper)}</p>
+      <ReplyChoices
+        paper={paper}
+        given={guide.told.reply_about(paper)?.dates else Dates {}}
+        on.reply={
+          guide.record(value)
+          on.close()
+        }
+      />
+      <button class="ghost" on.click={on.close()}>"Cancel"</button>
+    </div>
+  </dialog.Dialog>
+}
