@@ -4,6 +4,7 @@ import ./guide
 import ./views/folder { Folder }
 import ./views/plan_page { PlanPage }
 import ./views/question { QuestionCard }
+import ./views/stuck_page { StuckPage, TooFarPage }
 import ./views/welcome { Welcome }
 
 view Page() {
@@ -33,6 +34,7 @@ view Advice() {
   match guide.advice {
     :ask(question) => <QuestionCard key={question.paper} question={question}/>
     :go(plan) => <PlanPage plan={plan}/>
-    :stuck(_) | :too_far => <h1 id="headline" tabindex="-1">"No date can be promised."</h1>
+    :stuck(reachable) => <StuckPage reachable={reachable}/>
+    :too_far => <TooFarPage/>
   }
 }

@@ -23,6 +23,7 @@
 section { display: grid; gap: 0.4rem; }
 form { display: flex; flex-direction: row; gap: 0.5rem; align-items: end; }
 label { flex: 1; }
+form button { align-self: end; }
 .muted { font-size: 0.9rem; }
 .folder > button { justify-self: start; }
 

@@ -4,6 +4,7 @@
   gap: 2rem 3rem;
   align-items: center;
   padding-block: 1.5rem;
+  --behind: var(--desk);
 }
 
 .pitch { display: grid; gap: 1.1rem; }
@@ -12,4 +13,4 @@ h1 { font-size: clamp(2.4rem, 6vw, 3.9rem); line-height: 1.03; }
 
 form { display: flex; flex-flow: row wrap; gap: 0.75rem; align-items: end; }
 form input, form button { min-height: 2.9rem; font-size: 1.05rem; }
-form button { padding-inline: 1.5rem; }
+form button { align-self: end; padding-inline: 1.5rem; }

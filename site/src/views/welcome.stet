@@ -2,6 +2,7 @@ import icons { Icon }
 import ../guide
 import ../rules/answers { Date }
 import ../rules/days { date_of }
+import ./ring { Ring }
 
 pub view Welcome() {
   var first_day: Date? = Date.of(date_of(guide.today))
@@ -26,5 +27,6 @@ pub view Welcome() {
         "Rondavia is invented, and so are its rules. Your answers stay in this browser."
       </p>
     </div>
+    <Ring papers={[:bank_account, :lease, :payslip]}>"Where do you start?"</Ring>
   </section>
 }

@@ -47,6 +47,11 @@ pub fn any_of(papers: [Paper]) -> Text { listed(papers.map(paper => paper.with_a
 expect any_of([:lease]) == "a lease"
 expect any_of([:lease, :visa, :payslip]) == "a lease, an entry visa or a payslip"
 
+pub fn circle_in_words(circle: [Paper]) -> Text {
+  needed = (circle[1..] + circle[..1]).map(paper => paper.with_article())
+  "To get {circle[0].with_article()} you need {needed.join(", which needs ")}."
+}
+
 // Helps her to recognize a paper that she's asked about.
 pub table description(paper: Paper) -> Str {
   :passport            => "The one that your own country issued."

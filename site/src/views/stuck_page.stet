@@ -1,0 +1,110 @@
+// What she sees when no plan can finish her file. It explains why, and promises no date.
+import icons { Icon }
+import ../guide
+import ../rules/knots { Knot, find_knots }
+import ../rules/papers { Paper }
+import ../rules/rondavia { all_ways }
+import ../rules/ways { Way }
+import ./paper_icon { PaperIcon }
+import ./reply_dialog { ReplyDialog }
+import ./ring { Ring }
+import ./words { any_of, circle_in_words, day_with_year }
+
+pub view StuckPage(reachable: List<Paper>) {
+  var changing: Paper? = none
+  live knots = find_knots(guide.situation.ways, reachable)
+  live has_circle = @knots.any(knot => not knot.circles().is_empty())
+
+  <div class="chapters stuck">
+    <NoDate
+      headline={
+        if @has_circle {
+          "Your papers are waiting for each other."
+        } else {
+          "A paper that you need is out of reach."
+        }
+      }
+    >
+      "No order of errands can finish your file. Take this page to the onboarding desk, since it "
+      "will take a paper from elsewhere, or an exception."
+    </NoDate>
+    for i, knot in @knots key i { <KnotSheet knot={knot} on.change={@changing = value}/> }
+    if @changing is some(paper) { <ReplyDialog paper={paper} on.close={@changing = none}/> }
+  </div>
+}
+
+pub view TooFarPage() {
+  <div class="stuck">
+    <NoDate headline="Your file can't be finished within a year.">
+      "This guide looks no further than that. Check the dates on the papers that are on their way."
+    </NoDate>
+  </div>
+}
+
+view NoDate(headline: Str, children: view()) {
+  <section class="sheet verdict">
+    <div>
+      <p class="eyebrow">"No date can be promised"</p>
+      <h1 id="headline" tabindex="-1">{headline}</h1>
+      <p>children()</p>
+    </div>
+    <p class="stamp" aria-hidden="true">"File" <b>"On hold"</b></p>
+  </section>
+}
+
+view KnotSheet(knot: Knot, on.change: Paper) {
+  circles = knot.circles()
+
+  <section class="sheet knot">
+    if circles.first() is some(main) {
+      <div class="named">
+        <Ring papers={main}>"no way in"</Ring>
+        <div class="stack">
+          <h2>"An unbreakable circle"</h2>
+          <p class="circle main">{circle_in_words(main)}</p>
+          if circles.size > 1 {
+            <h3 class="eyebrow">"Tied up with it"</h3>
+          }
+          for i, other in circles[1..] key i { <p class="circle">{circle_in_words(other)}</p> }
+        </div>
+      </div>
+    } else {
+      <h2>"A dead end"</h2>
+    }
+    <h3 class="eyebrow">"Why every door is shut"</h3>
+    <ul>
+      for paper in knot.papers() {
+        <Blocked knot={knot} paper={paper} on.change={on.change(paper)}/>
+      }
+    </ul>
+  </section>
+}
+
+view Blocked(knot: Knot, paper: Paper, on.change) {
+  ways = all_ways.filter(way => way.gives == paper)
+
+  <li class="blocked">
+    <PaperIcon paper={paper}/>
+    <div>
+      <h4>{paper.title}</h4>
+      if guide.situation.last_valid_day(paper) is some(last) {
+        <p class="lapsed">
+          "Yours is only valid through {day_with_year(last)}, which isn't long enough."
+        </p>
+      }
+      if ways.is_empty() { <p>"No office in Rondavia issues one."</p> }
+      for way in ways { <ShutWay knot={knot} way={way}/> }
+    </div>
+    <button
+      class="ghost small"
+      aria-label="Change my answer about {paper.with_article()}"
+      on.click={on.change()}
+    >
+      <Icon name={icons.pencil}/> "Change"
+    </button>
+  </li>
+}
+
+view ShutWay(knot: Knot, way: Way) {
+  <p>"{way.task}: needs {knot.lacks(way).map(group => any_of(group)).join(", and also ")}."</p>
+}
