@@ -102,3 +102,5 @@ h1:focus { outline: none; }
 @keyframes stamp { from { scale: 1.5; opacity: 0; } }
 @media (prefers-reduced-motion: reduce) { .stamp { animation: none; } }
 @media (max-width: 40rem) { .stamp { display: none; } }
+
+@media print { .screen-only { display: none; } }

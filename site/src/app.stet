@@ -24,9 +24,9 @@ view Page() {
 }
 
 view Advice() {
-  // The button that she pressed goes with its question, so the focus moves to what comes next.
+  // The button that she pressed goes away with the old advice, so the focus moves to the new.
   task move_focus {
-    restart on guide.told.replies.size
+    restart on guide.told.replies.size, guide.told.ruled_out.size
 
     Window.focus("headline")
   }

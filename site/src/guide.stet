@@ -37,6 +37,14 @@ pub fn take_back_last_reply() {
   @saved.change(it => { _ = it.replies.pop() })
 }
 
+pub fn rule_out(way_id: Text) {
+  @saved.change(it => {
+    if not it.ruled_out.has(way_id) { it.ruled_out.push(way_id) }
+  })
+}
+
+pub fn allow(way_id: Text) { @saved.change(it => it.ruled_out.retain(id => id != way_id)) }
+
 pub action start_over() {
   overlap if running
 

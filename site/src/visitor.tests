@@ -37,3 +37,15 @@ pub fn newcomer(visa_expires: Str = "2027-05-30") -> BrowserTab {
   ])
   tab
 }
+
+// The number that the plan gives to the first errand with this task.
+pub fn number_of(tab: BrowserTab, task: Str) -> Int {
+  at = tab.texts(css(".step h4")).find_where(title => title.ends_with(task))
+    else panic("the plan has no such errand")
+  at + 1
+}
+
+pub fn rule_out(tab: BrowserTab, task: Str) {
+  tab.click("I can't do this: errand {number_of(tab, task)}")
+  answer_all(tab, [])
+}

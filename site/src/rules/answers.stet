@@ -15,8 +15,13 @@ pub data Dates { arrives: Date? = none, expires: Date? = none }
 // `dates` is none if she doesn't have the paper.
 pub data Reply { key paper: Paper, dates: Dates? = none }
 
-// `first_day` is none until she has begun.
-pub data Answers { first_day: Date? = none, replies: List<Reply> = [] }
+pub data Answers {
+  // This is none until she has begun.
+  first_day: Date? = none,
+  replies: List<Reply> = [],
+  // The ids of the ways that she can't or won't take.
+  ruled_out: List<Text> = [],
+}
 
 pub Dates is Json
 pub Reply is Json
@@ -48,8 +53,16 @@ pub fn Answers.start(self, today: Day) -> Day {
 }
 
 pub fn Answers.situation(self, ways: [Way], today: Day) -> Situation {
+  claim result.start >= today
+  claim every way in result.ways { ways.has(way) and not @ruled_out.has(way.id) }
+  claim every way in ways { result.ways.has(way) or @ruled_out.has(way.id) }
+
   start = @start(today)
-  Situation { ways, held: @replies.filter_map(reply => reply.holding(start)), start }
+  Situation {
+    ways: ways.filter(way => not @ruled_out.has(way.id)),
+    held: @replies.filter_map(reply => reply.holding(start)),
+    start,
+  }
 }
 
 fn Reply.holding(self, start: Day) -> Holding? {

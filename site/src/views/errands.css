@@ -23,6 +23,9 @@ dd { margin: 0; font-size: 0.95rem; }
 
 .note { display: flex; gap: 0.5rem; align-items: center; font-size: 0.9rem; color: var(--red-ink); }
 
+footer { display: flex; flex-wrap: wrap; gap: 0.25rem; justify-content: end; margin: -0.5rem -0.4rem -0.5rem 0; }
+footer button { color: var(--muted-foreground); }
+
 @media (max-width: 40rem) {
   .day { grid-template-columns: minmax(0, 1fr); }
   .day h3 { padding-top: 0.4rem; }

@@ -1,4 +1,5 @@
 import icons { Icon }
+import ../guide
 import ../rules/itinerary { Step, by_day }
 import ./paper_icon { PaperIcon }
 import ./words { opening_days, short_day, validity }
@@ -49,7 +50,20 @@ view StepCard(step: Step) {
         "Don't go sooner, or it will expire before you show it on {short_day(last_use)}."
       </p>
     }
+    if not step.errand.finishes_file() { <StepButtons step={step}/> }
   </article>
+}
+
+view StepButtons(step: Step) {
+  <footer class="screen-only">
+    <button
+      class="ghost small"
+      aria-label="I can't do this: errand {step.number}"
+      on.click={guide.rule_out(step.errand.way.id)}
+    >
+      <Icon name={icons.ban}/> "I can't do this"
+    </button>
+  </footer>
 }
 
 view Proofs(step: Step) {

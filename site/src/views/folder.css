@@ -46,3 +46,6 @@ form button { align-self: end; }
 .tags { display: flex; flex-wrap: wrap; gap: 0.3rem; }
 .tags button { padding: 0.2rem 0.5rem; border: 1px dashed var(--muted-foreground); border-radius: 4px; font-size: 0.85rem; }
 .tags button:hover { background: var(--sheet); }
+
+.entry { display: flex; gap: 0.5rem; align-items: baseline; justify-content: space-between; font-size: 0.9rem; }
+.entry button { flex: none; }

@@ -4,6 +4,7 @@ import ../guide
 import ../rules/answers { Date, Dates }
 import ../rules/days { Day }
 import ../rules/papers { Paper }
+import ../rules/rondavia { all_ways }
 import ./paper_icon { PaperIcon }
 import ./reply_dialog { ReplyDialog }
 import ./words { day_with_year }
@@ -42,6 +43,7 @@ pub view Folder() {
     if guide.advice is not :ask(_) {
       <Tags title="No need to ask" papers={@unasked} on.pick={@changing = value}/>
     }
+    <RuledOut/>
     <button class="ghost small" on.click={guide.start_over()}>
       <Icon name={icons.rotate_ccw}/> "Start over"
     </button>
@@ -59,6 +61,24 @@ view FirstDay() {
   </form>
   if guide.told.first_day is some(first) and first.day_number() < guide.today {
     <p class="muted">"That day has passed, so errands start from today."</p>
+  }
+}
+
+view RuledOut() {
+  ways = all_ways.filter(way => guide.told.ruled_out.has(way.id))
+
+  if not ways.is_empty() {
+    <section>
+      <h3 class="eyebrow">"You can't"</h3>
+      for way in ways {
+        <p class="entry">
+          <span>{way.task}</span>
+          <button class="link" aria-label="Allow: {way.task}" on.click={guide.allow(way.id)}>
+            "Allow"
+          </button>
+        </p>
+      }
+    </section>
   }
 }
 

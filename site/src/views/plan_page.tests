@@ -1,5 +1,5 @@
 import test_tabs { css }
-import ../visitor { answer_all, begin, headline, newcomer }
+import ../visitor { answer_all, begin, headline, newcomer, rule_out }
 
 with test_tabs
 
@@ -84,4 +84,16 @@ test "with everything in hand, she waits only for the desk to open" {
   ])
   expect headline(tab) == "Monday, March 8, 2027"
   expect tab.texts(css(".step h4")) == ["1. Finish the file"]
+}
+
+// The guesthouse slip comes on March 4, and the provisional address on Sunday the 14th. The
+// Migration Bureau next opens on Tuesday the 16th, and takes 14 days over the residence card.
+test "an errand that she can't do is replaced by another way, until she allows it again" {
+  tab = newcomer()
+  rule_out(tab, "Ask for an employer's guarantee")
+  expect headline(tab) == "Tuesday, March 30, 2027" and tab.is_focused(css("h1"))
+  expect tab.has_text(css(".errands"), "Register a provisional address")
+  expect not tab.has_text(css(".errands"), "guarantee")
+  tab.click("Allow: Ask for an employer's guarantee")
+  expect headline(tab) == "Monday, March 29, 2027" and tab.has_text(css(".errands"), "guarantee")
 }

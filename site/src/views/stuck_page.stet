@@ -106,5 +106,14 @@ view Blocked(knot: Knot, paper: Paper, on.change) {
 }
 
 view ShutWay(knot: Knot, way: Way) {
-  <p>"{way.task}: needs {knot.lacks(way).map(group => any_of(group)).join(", and also ")}."</p>
+  if knot.ways.has(way) {
+    <p>"{way.task}: needs {knot.lacks(way).map(group => any_of(group)).join(", and also ")}."</p>
+  } else {
+    <p>
+      "{way.task}: you ruled this out. "
+      <button class="link" aria-label="Allow it again: {way.task}" on.click={guide.allow(way.id)}>
+        "Allow it again"
+      </button>
+    </p>
+  }
 }

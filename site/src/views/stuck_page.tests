@@ -1,5 +1,5 @@
 import test_tabs { css }
-import ../visitor { answer_all, begin, headline, newcomer }
+import ../visitor { answer_all, begin, headline, newcomer, rule_out }
 
 with test_tabs
 
@@ -44,4 +44,27 @@ test "a paper that won't come for over a year gives no date either" {
   tab.click("Save")
   answer_all(tab, [("a residence card", "2035-01-01")])
   expect headline(tab) == "Your file can't be finished within a year."
+}
+
+test "with both ways around it ruled out, the circle of the brief is named in full" {
+  tab = newcomer()
+  rule_out(tab, "Ask for an employer's guarantee")
+  rule_out(tab, "Check in at the guesthouse")
+  expect tab.texts(css(".circle.main")) == [
+    "To get a bank account you need a lease, which needs a payslip, which needs a bank account.",
+  ]
+  expect tab.texts(css(".seal")) == ["Bank account", "Lease", "Payslip"]
+  expect tab.is_visible(
+    "Open a bank account: needs a lease, an address certificate or a residence card."
+  )
+  tab.click("Allow it again: Ask for an employer's guarantee")
+  expect headline(tab) == "Monday, March 29, 2027"
+}
+
+test "ruling out the only way to a paper is a dead end, and isn't called a circle" {
+  tab = newcomer()
+  rule_out(tab, "Have photos taken")
+  expect headline(tab) == "A paper that you need is out of reach."
+  expect tab.is_visible("A dead end") and tab.count(css(".ring")) == 0
+  expect tab.texts(css(".blocked h4")) == ["Photo strip", "Residence card"]
 }
