@@ -1,7 +1,10 @@
 import locale
 import ../rules/days { date_of }
+import ../rules/detours { find_detours }
 import ../rules/itinerary { steps_of }
 import ../rules/plan { Plan }
+import ../rules/rondavia { all_ways }
+import ./broken_circles { BrokenCircles }
 import ./errands { Errands }
 import ./words { full_day, short_day }
 
@@ -19,6 +22,7 @@ pub view PlanPage(plan: Plan) {
         "Ready by" <b>{locale.date(date_of(plan.finish), :month_and_day)}</b>
       </p>
     </section>
+    <BrokenCircles found={find_detours(plan, all_ways)}/>
     <Errands steps={@steps}/>
   </div>
 }

@@ -1,0 +1,31 @@
+import test_tabs { css }
+import ../visitor { answer_all, begin, newcomer, rule_out }
+
+with test_tabs
+
+test "the guarantee breaks the circle of the brief at the rental agency" {
+  tab = newcomer()
+  expect tab.texts(css(".detours .seal")) == ["Lease", "Payslip", "Bank account"]
+  expect tab.texts(css(".way-out"))
+    == ["On Wed, Mar 3, you get a lease with an employer's guarantee in place of a payslip."]
+}
+
+test "without a guarantee, the same circle is broken at the bank" {
+  tab = newcomer()
+  rule_out(tab, "Ask for an employer's guarantee")
+  expect tab.texts(css(".way-out"))
+    == ["On Fri, Mar 19, you get a bank account with an address certificate in place of a lease."]
+}
+
+test "extending a visa breaks a second circle" {
+  tab = newcomer(visa_expires: "2027-03-04")
+  expect tab.texts(css(".detours .seal"))[..2] == ["Entry visa", "Residence card"]
+  expect tab.count(css(".way-out")) == 2
+}
+
+test "someone who has a lease was never in the circle" {
+  tab = begin()
+  later = "2028-01-01"
+  answer_all(tab, [("a passport", later), ("an entry visa", later), ("a lease", later)])
+  expect tab.is_visible("Your errands") and tab.count(css(".detours")) == 0
+}
