@@ -1,5 +1,6 @@
 import icons { Icon }
 import widgets/toasts
+import widgets/tooltips
 import ./guide
 import ./views/folder { Folder }
 import ./views/plan_page { PlanPage }
@@ -20,6 +21,7 @@ view Page() {
       }
     </main>
     <toasts.ToastList/>
+    <tooltips.Tooltips/>
   </div>
 }
 

@@ -1,12 +1,11 @@
-import locale
-import ../rules/days { date_of }
 import ../rules/detours { find_detours }
 import ../rules/itinerary { steps_of }
 import ../rules/plan { Plan }
 import ../rules/rondavia { all_ways }
 import ./broken_circles { BrokenCircles }
 import ./errands { Errands }
-import ./words { full_day, short_day }
+import ./timeline { Timeline }
+import ./words { full_day, month_and_day, short_day }
 
 pub view PlanPage(plan: Plan) {
   live steps = steps_of(plan)
@@ -19,9 +18,10 @@ pub view PlanPage(plan: Plan) {
         <p class="summary">{summary(plan)}</p>
       </div>
       <p class="stamp" aria-hidden="true">
-        "Ready by" <b>{locale.date(date_of(plan.finish), :month_and_day)}</b>
+        "Ready by" <b>{month_and_day(plan.finish)}</b>
       </p>
     </section>
+    <Timeline plan={plan} steps={@steps}/>
     <BrokenCircles found={find_detours(plan, all_ways)}/>
     <Errands steps={@steps}/>
   </div>

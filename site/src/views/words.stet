@@ -4,10 +4,10 @@ import ../rules/days { Day, Weekday, date_of, weekday }
 import ../rules/papers { Paper }
 import ../rules/ways { Holding, Office }
 
+pub fn month_and_day(day: Day) -> Text { locale.date(date_of(day), :month_and_day) }
+
 // As in "Mon, Mar 1".
-pub fn short_day(day: Day) -> Text {
-  "{weekday(day).short}, {locale.date(date_of(day), :month_and_day)}"
-}
+pub fn short_day(day: Day) -> Text { "{weekday(day).short}, {month_and_day(day)}" }
 
 // As in "Mar 1, 2027", for a day that may be years off.
 pub fn day_with_year(day: Day) -> Text { locale.date(date_of(day), :medium) }

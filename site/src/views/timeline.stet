@@ -1,0 +1,92 @@
+import ../rules/days { Day }
+import ../rules/itinerary { Step }
+import ../rules/lanes { Lane, lanes_of, marked_mondays }
+import ../rules/plan { Plan }
+import ./words { day_with_year, listed, month_and_day }
+
+// The days that the chart covers, including both ends.
+data Scale { first: Day, last: Day }
+
+// How far along the chart a day begins, in percent. Days outside it are drawn at its edges.
+fn Scale.at(self, day: Day) -> F64 {
+  (F64(day.clamp(@first, @last + 1) - @first) * 100.0 / F64(@last + 1 - @first)).round_to(2)
+}
+
+fn Scale.middle_of(self, day: Day) -> F64 { ((@at(day) + @at(day + 1)) / 2.0).round_to(2) }
+
+pub view Timeline(plan: Plan, steps: List<Step>) {
+  scale = Scale { first: plan.situation.start, last: plan.finish }
+  rows = lanes_of(plan, steps)
+
+  if rows.is_empty() { return }
+
+  <section class="timeline">
+    <h2>"Waiting and expiring"</h2>
+    <div class="sheet">
+      <div class="chart">
+        <div class="calendar" aria-hidden="true">
+          for monday in marked_mondays(scale.first, scale.last) {
+            <span
+              class="tick"
+              class.late={scale.at(monday) > 85.0}
+              style.left="{scale.at(monday)}%"
+            >
+              {month_and_day(monday)}
+            </span>
+          }
+          <span class="finish" style.left="{scale.at(scale.last)}%"></span>
+        </div>
+        for i, lane in rows key i { <LaneRow lane={lane} scale={scale}/> }
+      </div>
+      <Legend/>
+    </div>
+  </section>
+}
+
+view LaneRow(lane: Lane, scale: Scale) {
+  holding = lane.holding
+  end = (holding.until else scale.last) + 1
+
+  <p class="name">
+    <small>
+      if lane.step_number is some(number) { "{number}" } else { "–" }
+    </small>
+    {holding.paper.title}
+  </p>
+  <div class="lane" role="img" aria-label={story(lane)} data-tip={story(lane)}>
+    if holding.from > scale.first {
+      applied = lane.applied_on else scale.first
+      <span
+        class="waiting"
+        style.left="{scale.at(applied)}%"
+        style.right="{(100.0 - scale.at(holding.from)).round_to(2)}%"
+      ></span>
+    }
+    <span
+      class="valid"
+      class.expires={holding.has_expired(scale.last + 1)}
+      style.left="{scale.at(holding.from)}%"
+      style.right="{(100.0 - scale.at(end)).round_to(2)}%"
+    ></span>
+    for i, day in lane.used_on key i {
+      <span class="shown" style.left="{scale.middle_of(day)}%"></span>
+    }
+  </div>
+}
+
+fn story(lane: Lane) -> Text {
+  holding = lane.holding
+  until = if holding.until is some(last) { " through {day_with_year(last)}" } else { "" }
+  shown = listed(lane.used_on.map(month_and_day), "and")
+  "{holding.paper.title}: in hand from {month_and_day(holding.from)}{until}, and shown on {shown}."
+}
+
+view Legend() {
+  <ul class="legend">
+    <li><i class="waiting"></i> "Waiting for it"</li>
+    <li><i class="valid"></i> "In hand"</li>
+    <li><i class="shown"></i> "Shown at an office"</li>
+    <li><i class="valid expires"></i> "Expires"</li>
+    <li><i class="finish"></i> "File finished"</li>
+  </ul>
+}

@@ -1,0 +1,38 @@
+import test_tabs { BrowserTab, css }
+import ../visitor { newcomer }
+
+with test_tabs
+
+// Where each mark begins and ends, in days from the left edge of a chart of 29 days.
+fn days_covered(tab: BrowserTab, selector: Str) -> List<(Int, Int)> {
+  chart = tab.bounding_box(css(".calendar"))
+  tab.bounding_boxes(css(selector)).map(box => {
+    (day_at((box.x - chart.x) / chart.width), day_at((box.x + box.width - chart.x) / chart.width))
+  })
+}
+
+fn day_at(fraction: F64) -> Int {
+  (fraction * 29.0).round().to_int() else panic("the chart has no width")
+}
+
+test "the bars cover the days of waiting, and the days that each paper is valid" {
+  tab = newcomer(visa_expires: "2027-03-12")
+  expect tab.texts(css(".tick")) == ["Mar 1", "Mar 8", "Mar 15", "Mar 22", "Mar 29"]
+  expect tab.texts(css(".name"))[..4]
+    == ["– Entry visa", "1 Photo strip", "2 Employer's guarantee", "3 Medical certificate"]
+  expect days_covered(tab, ".lane .waiting")
+    == [(0, 1), (0, 2), (0, 2), (2, 8), (8, 14), (8, 22), (14, 16), (14, 19), (23, 27)]
+  expect days_covered(tab, ".lane .expires") == [(0, 12), (2, 23), (2, 12), (16, 26)]
+  expect days_covered(tab, ".calendar .finish") == [(28, 29)]
+}
+
+test "a dot marks each day that a paper is shown" {
+  tab = newcomer()
+  chart = tab.bounding_box(css(".calendar"))
+  dots = tab.bounding_boxes(css(".lane[aria-label^='Tax number'] .shown"))
+  half_day = 0.5 / 29.0
+  expect dots.map(dot => day_at((dot.x + dot.width / 2.0 - chart.x) / chart.width - half_day))
+    == [14, 23, 28]
+  expect tab.name_of(css(".lane[aria-label^='Tax number']"))
+    == "Tax number: in hand from Mar 15, and shown on Mar 15, Mar 24 and Mar 29."
+}
