@@ -22,7 +22,12 @@ pub view BrokenCircles(found: List<Detour>) {
 }
 
 fn way_out(detour: Detour) -> Text {
-  instead = listed(detour.instead.map(paper => paper.with_article()), "and")
-  errand = detour.errand
-  "On {short_day(errand.day)}, you get {errand.way.gives.with_article()} with {instead} in place of {detour.circle[1].with_article()}."
+  way = detour.errand.way
+  instead = detour.instead.map(paper => if paper == way.gives {
+    "the one you hold"
+  } else {
+    paper.with_article()
+  })
+
+  "{way.task} on {short_day(detour.errand.day)}. That takes {listed(instead, "and")} in place of {detour.circle[1].with_article()}."
 }

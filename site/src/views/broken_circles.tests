@@ -6,21 +6,25 @@ with test_tabs
 test "the guarantee breaks the circle of the brief at the rental agency" {
   tab = newcomer()
   expect tab.texts(css(".detours .seal")) == ["Lease", "Payslip", "Bank account"]
-  expect tab.texts(css(".way-out"))
-    == ["On Wed, Mar 3, you get a lease with an employer's guarantee in place of a payslip."]
+  expect tab.texts(css(".way-out")) == [
+    "Rent a home on a guarantee on Wed, Mar 3. That takes an employer's guarantee in place of a payslip.",
+  ]
 }
 
 test "without a guarantee, the same circle is broken at the bank" {
   tab = newcomer()
   rule_out(tab, "Ask for an employer's guarantee")
-  expect tab.texts(css(".way-out"))
-    == ["On Fri, Mar 19, you get a bank account with an address certificate in place of a lease."]
+  expect tab.texts(css(".way-out")) == [
+    "Open a bank account on Fri, Mar 19. That takes an address certificate in place of a lease.",
+  ]
 }
 
 test "extending a visa breaks a second circle" {
   tab = newcomer(visa_expires: "2027-03-04")
   expect tab.texts(css(".detours .seal"))[..2] == ["Entry visa", "Residence card"]
   expect tab.count(css(".way-out")) == 2
+  expect tab.texts(css(".way-out"))[0]
+    == "Extend the entry visa on Tue, Mar 2. That takes the one you hold and a work contract in place of a residence card."
 }
 
 test "someone who has a lease was never in the circle" {
