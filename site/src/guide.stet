@@ -3,7 +3,7 @@ import locale
 import storage
 import time
 import widgets/toasts
-import ./rules/answers { Answers, Date, Reply }
+import ./rules/answers { Answers, Date, Reply, Visit }
 import ./rules/days { Day }
 import ./rules/interview { advise }
 import ./rules/rondavia { all_ways }
@@ -44,6 +44,16 @@ pub fn rule_out(way_id: Text) {
 }
 
 pub fn allow(way_id: Text) { @saved.change(it => it.ruled_out.retain(id => id != way_id)) }
+
+pub fn add_visit(visit: Visit) {
+  @saved.change(it => {
+    if not it.visits.has(visit) { it.visits.push(visit) }
+  })
+}
+
+pub fn remove_visit(visit: Visit) {
+  @saved.change(it => it.visits.retain(other => other != visit))
+}
 
 pub action start_over() {
   overlap if running

@@ -15,16 +15,21 @@ pub data Dates { arrives: Date? = none, expires: Date? = none }
 // `dates` is none if she doesn't have the paper.
 pub data Reply { key paper: Paper, dates: Dates? = none }
 
+// An errand that she has run.
+pub data Visit { way_id: Text, date: Date }
+
 pub data Answers {
   // This is none until she has begun.
   first_day: Date? = none,
   replies: List<Reply> = [],
   // The ids of the ways that she can't or won't take.
   ruled_out: List<Text> = [],
+  visits: List<Visit> = [],
 }
 
 pub Dates is Json
 pub Reply is Json
+pub Visit is Json
 pub Answers is Json
 
 pub fn Answers.reply_about(self, paper: Paper) -> Reply? {
@@ -60,7 +65,8 @@ pub fn Answers.situation(self, ways: [Way], today: Day) -> Situation {
   start = @start(today)
   Situation {
     ways: ways.filter(way => not @ruled_out.has(way.id)),
-    held: @replies.filter_map(reply => reply.holding(start)),
+    held: @replies.filter_map(reply => reply.holding(start))
+      + @visits.filter_map(visit => visit.holding(ways)),
     start,
   }
 }
@@ -73,3 +79,8 @@ fn Reply.holding(self, start: Day) -> Holding? {
     until: dates.expires?.day_number(),
   }
 }
+
+// This is none if the visit was saved when the rule book had a way that it no longer has.
+pub fn Visit.way(self, ways: [Way]) -> Way? { ways.first_where(way => way.id == @way_id) }
+
+fn Visit.holding(self, ways: [Way]) -> Holding? { (try @way(ways)).issue(@date.day_number()) }

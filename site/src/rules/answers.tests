@@ -1,3 +1,6 @@
+import ./plan { quickest }
+import ./rondavia { all_ways }
+
 fn march(day: Int) -> Date {
   time.Date.of(2027, 3, day) else panic("March has no such day")
 }
@@ -35,4 +38,27 @@ test "a second reply about a paper takes the place of the first" {
 
 test "answers are read back as they were saved" (answers: Answers) {
   expect json.try_decode<Answers>(json.encode(answers)) == answers
+}
+
+test "someone who keeps to her plan keeps her finishing day" (first_day: u8, visa_days: u8) {
+  start = march(1).day_number() + first_day
+  var answers = Answers {
+    replies: [
+      Reply { paper: :passport, dates: Dates {} },
+      Reply {
+        paper: :visa,
+        dates: Dates { expires: time.Date.from_day_number(start + visa_days) },
+      },
+    ],
+  }
+
+  :planned(plan) = quickest(answers.situation(all_ways, start)) else return
+  for errand in plan.errands {
+    expect quickest(answers.situation(all_ways, errand.day)) is :planned(rest)
+      and rest.finish == plan.finish
+    answers.visits.push(Visit {
+      way_id: errand.way.id,
+      date: time.Date.from_day_number(errand.day),
+    })
+  }
 }

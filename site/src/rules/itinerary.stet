@@ -88,6 +88,11 @@ fn could_go_sooner(plan: Plan, errand: Errand) -> Bool {
   false
 }
 
+// Whether nothing stands in the step's way by `today`, so that she may have run it already.
+pub fn Step.could_be_done(self, today: Day) -> Bool {
+  not @is_held_back and @proofs.all(it => it.from_step is none and it.holding.from <= today)
+}
+
 // The steps of each day that has any.
 pub fn by_day(steps: [Step]) -> Map<Day, List<Step>> {
   var days = Map<Day, List<Step>>()

@@ -1,4 +1,5 @@
 .errands { display: grid; gap: 1rem; }
+.errands:focus { outline: none; }
 .day { display: grid; grid-template-columns: 7rem minmax(0, 1fr); gap: 0.5rem 0.75rem; }
 .day h3 { padding-top: 1.1rem; font: 700 0.95rem var(--font-typed); letter-spacing: 0; color: var(--ink); }
 .cards { display: grid; gap: 0.6rem; }

@@ -1,24 +1,33 @@
 import icons { Icon }
 import ../guide
 import ../rules/itinerary { Step, by_day }
+import ../rules/ways { Way }
 import ./paper_icon { PaperIcon }
+import ./visit_dialog { VisitDialog }
 import ./words { opening_days, short_day, validity }
 
 pub view Errands(steps: List<Step>) {
-  <section class="errands">
+  var finishing: Way? = none
+
+  <section class="errands" id="errands" tabindex="-1">
     <h2>"Your errands"</h2>
     for day, steps_that_day in by_day(steps) {
       <div class="day">
         <h3>{short_day(day)}</h3>
         <div class="cards">
-          for step in steps_that_day key step.number { <StepCard step={step}/> }
+          for step in steps_that_day key step.number {
+            <StepCard step={step} on.done={@finishing = step.errand.way}/>
+          }
         </div>
       </div>
+    }
+    if @finishing is some(way) {
+      <VisitDialog key={way.id} way={way} on.close={@finishing = none}/>
     }
   </section>
 }
 
-view StepCard(step: Step) {
+view StepCard(step: Step, on.done) {
   way = step.errand.way
 
   <article class="sheet step" class.last={step.errand.finishes_file()}>
@@ -50,12 +59,21 @@ view StepCard(step: Step) {
         "Don't go sooner, or it will expire before you show it on {short_day(last_use)}."
       </p>
     }
-    if not step.errand.finishes_file() { <StepButtons step={step}/> }
+    if not step.errand.finishes_file() { <StepButtons step={step} on.done={on.done()}/> }
   </article>
 }
 
-view StepButtons(step: Step) {
+view StepButtons(step: Step, on.done) {
   <footer class="screen-only">
+    if guide.situation.start == guide.today and step.could_be_done(guide.today) {
+      <button
+        class="ghost small"
+        aria-label="I've done this: errand {step.number}"
+        on.click={on.done()}
+      >
+        <Icon name={icons.check}/> "I've done this"
+      </button>
+    }
     <button
       class="ghost small"
       aria-label="I can't do this: errand {step.number}"

@@ -49,3 +49,4 @@ form button { align-self: end; }
 
 .entry { display: flex; gap: 0.5rem; align-items: baseline; justify-content: space-between; font-size: 0.9rem; }
 .entry button { flex: none; }
+.visit small { display: block; font-size: 0.8rem; color: var(--muted-foreground); }

@@ -7,11 +7,13 @@ import ../rules/papers { Paper }
 import ../rules/rondavia { all_ways }
 import ./paper_icon { PaperIcon }
 import ./reply_dialog { ReplyDialog }
-import ./words { day_with_year }
+import ./words { day_with_year, validity }
 
 pub view Folder() {
   var changing: Paper? = none
-  live missing = guide.told.replies.filter(reply => reply.dates is none)
+  live missing = guide.told.replies
+    .map(reply => reply.paper)
+    .filter(paper => not guide.situation.held.any(holding => holding.paper == paper))
   live unasked = guide.told.unasked()
 
   <aside class="folder" aria-label="Your folder">
@@ -19,7 +21,9 @@ pub view Folder() {
     <FirstDay key={guide.told.first_day}/>
     <section>
       <h3 class="eyebrow">"You hold"</h3>
-      if @missing.size == guide.told.replies.size { <p class="muted">"Nothing so far."</p> }
+      if guide.told.replies.all(reply => reply.dates is none) {
+        <p class="muted">"Nothing so far."</p>
+      }
       for reply in guide.told.replies {
         dates = reply.dates else continue
         <button
@@ -35,15 +39,12 @@ pub view Folder() {
         </button>
       }
     </section>
-    <Tags
-      title="You don't have"
-      papers={@missing.map(reply => reply.paper)}
-      on.pick={@changing = value}
-    />
+    <Visits/>
+    <RuledOut/>
+    <Tags title="You don't have" papers={@missing} on.pick={@changing = value}/>
     if guide.advice is not :ask(_) {
       <Tags title="No need to ask" papers={@unasked} on.pick={@changing = value}/>
     }
-    <RuledOut/>
     <button class="ghost small" on.click={guide.start_over()}>
       <Icon name={icons.rotate_ccw}/> "Start over"
     </button>
@@ -60,7 +61,34 @@ view FirstDay() {
     if @day != guide.told.first_day { <button class="primary">"Set"</button> }
   </form>
   if guide.told.first_day is some(first) and first.day_number() < guide.today {
-    <p class="muted">"That day has passed, so errands start from today."</p>
+    <p class="muted">
+      "That day has passed, so errands start from today. Mark any that you've done."
+    </p>
+  }
+}
+
+view Visits() {
+  if not guide.told.visits.is_empty() {
+    <section>
+      <h3 class="eyebrow">"You've done"</h3>
+      for i, visit in guide.told.visits key i {
+        way = visit.way(all_ways) else continue
+        <p class="entry">
+          <span class="visit">
+            {way.task} <small>
+              "{way.gives.title}, {validity(way.issue(visit.date.day_number()))}"
+            </small>
+          </span>
+          <button
+            class="link"
+            aria-label="Undo: {way.task}, {visit.date}"
+            on.click={guide.remove_visit(visit)}
+          >
+            "Undo"
+          </button>
+        </p>
+      }
+    </section>
   }
 }
 

@@ -54,7 +54,9 @@ test "a first day in the past gives no errand in the past" {
   tab = newcomer()
   tab.type("First day", "2027-02-01")
   tab.click("Set")
-  expect tab.is_visible("That day has passed, so errands start from today.")
+  expect tab.is_visible(
+    "That day has passed, so errands start from today. Mark any that you've done."
+  )
   expect tab.texts(css(".day h3"))[0] == "Mon, Mar 1"
 }
 

@@ -1,0 +1,50 @@
+import test_tabs { BrowserTab, css, wait }
+import ../visitor { answer_all, begin, headline, newcomer, number_of }
+
+with test_tabs
+
+fn open_dialog(tab: BrowserTab, task: Str) {
+  tab.click("I've done this: errand {number_of(tab, task)}")
+}
+
+test "an errand that's done leaves the plan, and its paper is awaited" {
+  tab = newcomer()
+  open_dialog(tab, "Ask for an employer's guarantee")
+  tab.click("Mark as done")
+  expect tab.count(css(".step")) == 9 and headline(tab) == "Monday, March 29, 2027"
+  expect tab.texts(css(".visit small"))
+    == ["Employer's guarantee, ready on Wed, Mar 3 and valid through Mar 23, 2027"]
+  expect not tab.is_visible("Change employer's guarantee")
+
+  // The lease can't have been signed yet, so only the photos and the exam can be marked.
+  expect tab.count(css("[aria-label*='done this']")) == 2
+
+  tab.click("Undo: Ask for an employer's guarantee, 2027-03-01")
+  expect tab.count(css(".step")) == 10 and tab.is_visible("Change employer's guarantee")
+}
+
+// Asked for on Thursday the 4th, the guarantee is too late for the Migration Bureau on the 11th.
+test "coming back later, she gets her date back by saying when she went" {
+  tab = newcomer()
+  wait(72h)
+  expect headline(tab) != "Monday, March 29, 2027"
+  open_dialog(tab, "Ask for an employer's guarantee")
+  tab.type("When did you go?", "2027-03-01")
+  tab.click("Mark as done")
+  expect headline(tab) == "Monday, March 29, 2027"
+}
+
+test "she can't have gone in the future, or when the office was shut" {
+  tab = newcomer()
+  open_dialog(tab, "Have a medical exam")
+  tab.type("When did you go?", "2027-03-04")
+  expect tab.is_visible("That day hasn't come yet.") and tab.is_disabled("Mark as done")
+  tab.type("When did you go?", "2027-02-28")
+  expect tab.is_visible("It's only open Mon and Thu.") and tab.is_disabled("Mark as done")
+}
+
+test "nothing can be marked as done before her first day" {
+  tab = begin(first_day: "2027-03-02")
+  answer_all(tab, [("a passport", "2031-01-01"), ("an entry visa", "2027-05-30")])
+  expect tab.is_visible("Your errands") and tab.count(css("[aria-label*='done this']")) == 0
+}
