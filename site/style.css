@@ -103,4 +103,9 @@ h1:focus { outline: none; }
 @media (prefers-reduced-motion: reduce) { .stamp { animation: none; } }
 @media (max-width: 40rem) { .stamp { display: none; } }
 
-@media print { .screen-only { display: none; } }
+@media print {
+  html, body { background: none; }
+  .screen-only { display: none !important; }
+  .workspace { display: block; }
+  .sheet { box-shadow: none; }
+}

@@ -16,7 +16,7 @@ pub view Folder() {
     .filter(paper => not guide.situation.held.any(holding => holding.paper == paper))
   live unasked = guide.told.unasked()
 
-  <aside class="folder" aria-label="Your folder">
+  <aside class="folder screen-only" aria-label="Your folder">
     <h2>"Your folder"</h2>
     <FirstDay key={guide.told.first_day}/>
     <section>

@@ -1,8 +1,11 @@
+import browser
+import icons { Icon }
 import ../rules/detours { find_detours }
 import ../rules/itinerary { steps_of }
 import ../rules/plan { Plan }
 import ../rules/rondavia { all_ways }
 import ./broken_circles { BrokenCircles }
+import ./calendar_file { calendar_file }
 import ./errands { Errands }
 import ./timeline { Timeline }
 import ./words { full_day, month_and_day, short_day }
@@ -16,6 +19,23 @@ pub view PlanPage(plan: Plan) {
         <p class="eyebrow">"The earliest your file can be finished"</p>
         <h1 id="headline" tabindex="-1">{full_day(plan.finish)}</h1>
         <p class="summary">{summary(plan)}</p>
+        <div class="row screen-only">
+          <button
+            class="primary"
+            on.click={
+              Window.focus("errands")
+              Window.scroll_to("errands")
+            }
+          >
+            <Icon name={icons.list_checks}/> "See the errands"
+          </button>
+          <button
+            on.click={Files.download(File([calendar_file(@steps, Clock.now())], "errands.ics"))}
+          >
+            <Icon name={icons.calendar_plus}/> "Add to calendar"
+          </button>
+          <button on.click={Window.print()}><Icon name={icons.printer}/> "Print"</button>
+        </div>
       </div>
       <p class="stamp" aria-hidden="true">
         "Ready by" <b>{month_and_day(plan.finish)}</b>

@@ -97,3 +97,24 @@ test "an errand that she can't do is replaced by another way, until she allows i
   tab.click("Allow: Ask for an employer's guarantee")
   expect headline(tab) == "Monday, March 29, 2027" and tab.has_text(css(".errands"), "guarantee")
 }
+
+test "the calendar file has an event on the day of each errand" {
+  tab = newcomer()
+  tab.click("Add to calendar")
+  [file] = tab.downloads() else panic("one file is downloaded")
+  lines = file.text().replace("\r\n ", "").split_text("\r\n").list()
+  expect file.name == "errands.ics" and lines.has("DTSTAMP:20270301T090000Z")
+  expect lines.filter_map(line => line.strip_prefix("DTSTART;VALUE=DATE:202703"))
+    == ["01", "01", "01", "03", "09", "09", "15", "15", "24", "29"]
+  expect lines.has(
+    `DESCRIPTION:Bring: Passport (Identity)\nGet: Medical certificate\, ready on Wed\, Mar 3 and valid through Mar 12\, 2027`
+  )
+}
+
+test "a printout has the errands, without the buttons or the folder" {
+  tab = newcomer()
+  expect tab.is_visible("Your folder") and tab.is_visible("Print")
+  tab.set_printing(true)
+  expect tab.is_visible("10. Finish the file")
+  expect not tab.is_visible("Your folder") and not tab.is_visible("Print")
+}
