@@ -35,6 +35,8 @@ h1:focus { outline: none; }
   border-bottom: 3px double var(--rule);
 }
 
+.masthead [role=tablist] { border: 0; box-shadow: none; }
+
 .wordmark {
   display: flex;
   gap: 0.5rem;
@@ -49,6 +51,7 @@ h1:focus { outline: none; }
 
 .sheet {
   padding: clamp(1rem, 3vw, 1.75rem);
+  --background: var(--sheet);
   background: var(--sheet);
   border: 1px solid var(--rule);
   border-radius: 6px;

@@ -1,24 +1,54 @@
 import icons { Icon }
+import widgets/tabs
 import widgets/toasts
 import widgets/tooltips
 import ./guide
 import ./views/folder { Folder }
 import ./views/plan_page { PlanPage }
 import ./views/question { QuestionCard }
+import ./views/rule_book { RuleBook }
 import ./views/stuck_page { StuckPage, TooFarPage }
 import ./views/welcome { Welcome }
 
+table Section | label: Str {
+  guide       | "Guide"
+  rules       | "Rule book"
+}
+
 view Page() {
+  var section = Section.guide
+
+  // The button that she pressed goes away with the old advice, so the focus moves to the new.
+  task move_focus {
+    restart on guide.told.first_day, guide.told.replies, guide.told.ruled_out
+
+    Window.focus("headline")
+  }
+
   <div class="page">
     <header class="masthead">
       <p class="wordmark"><Icon name={icons.stamp}/> "Papers to Get Papers"</p>
+      <tabs.Tabs
+        id="sections"
+        class="screen-only"
+        aria-label="Sections"
+        items={Section.all}
+        selected={@section}
+        on.select={@section = value}
+      >
+        view label(tab) { {tab.label} }
+      </tabs.Tabs>
     </header>
     <main>
-      if guide.told.first_day is none {
-        <Welcome/>
-      } else {
-        <div class="workspace"><Advice/> <Folder/></div>
-      }
+      <tabs.Panel id="sections">
+        if @section == :rules {
+          <RuleBook/>
+        } else if guide.told.first_day is none {
+          <Welcome/>
+        } else {
+          <div class="workspace"><Advice/> <Folder/></div>
+        }
+      </tabs.Panel>
     </main>
     <toasts.ToastList/>
     <tooltips.Tooltips/>
@@ -26,13 +56,6 @@ view Page() {
 }
 
 view Advice() {
-  // The button that she pressed goes away with the old advice, so the focus moves to the new.
-  task move_focus {
-    restart on guide.told.replies.size, guide.told.ruled_out.size
-
-    Window.focus("headline")
-  }
-
   match guide.advice {
     :ask(question) => <QuestionCard key={question.paper} question={question}/>
     :go(plan) => <PlanPage plan={plan}/>

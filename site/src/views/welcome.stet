@@ -10,7 +10,7 @@ pub view Welcome() {
   <section class="hero">
     <div class="pitch">
       <p class="eyebrow">"Welcome to the Republic of Rondavia"</p>
-      <h1>"You need papers to get papers."</h1>
+      <h1 id="headline" tabindex="-1">"You need papers to get papers."</h1>
       <p class="lede">
         "The bank wants a lease. The landlord wants a payslip. Payroll wants a bank account. "
         "Say what you already hold, and leave with dated errands and the earliest day that the "

@@ -1,0 +1,81 @@
+import fields
+import extra/data_table
+import ../rules/papers { Paper }
+import ../rules/rondavia { all_ways }
+import ../rules/ways { Way }
+import ./paper_icon { PaperIcon }
+import ./words { listed, opening_days }
+
+// A way, in the plain fields that the table searches and sorts by.
+pub data Entry {
+  id: Text,
+  paper: Text,
+  task: Text,
+  office: Text,
+  bring: Text,
+  wait: Int,
+  lasts: Int?,
+}
+
+pub Entry is fields.Fields
+
+fn entry(way: Way) -> Entry {
+  Entry {
+    id: way.id,
+    paper: way.gives.title,
+    task: way.task,
+    office: way.office.name,
+    bring: way.slots.map(slot => choices(slot.accepts)).join("; "),
+    wait: if way.gives == :file { 0 } else { way.wait },
+    lasts: way.lasts,
+  }
+}
+
+fn choices(papers: [Paper]) -> Text { listed(papers.map(paper => paper.noun()), "or") }
+
+pub view RuleBook() {
+  live columns = [
+    data_table.column("paper", "To get", also_shows: ["task"]),
+    data_table.column("office", "Go to"),
+    data_table.column("bring", "Bring", sortable: false),
+    data_table.column("wait", "Wait", numeric: true, searchable: false),
+    data_table.column("lasts", "Valid for", numeric: true, searchable: false),
+  ]
+  live table = data_table.table(all_ways.map(entry), it => it.id, @columns)
+
+  <div class="chapters">
+    <header class="stack">
+      <h1>"The rule book of Rondavia"</h1>
+      <p>
+        "Every line under “Bring” takes a separate paper, which has to be valid on the day. Nothing "
+        "is issued on the spot. Waits are in calendar days, and papers come by courier on any day of "
+        "the week. No office issues a driving license or a host's letter."
+      </p>
+    </header>
+    <div class="sheet stack">
+      <data_table.Search table={@table} label="Search the rules"/>
+      <data_table.Table table={@table} label="Rules" empty="No rule mentions that.">
+        view cell(it, field) {
+          way = all_ways.first_where(way => way.id == it.id) else return
+          <Cell way={way} field={field}/>
+        }
+      </data_table.Table>
+    </div>
+  </div>
+}
+
+view Cell(way: Way, field: Str) {
+  match field {
+    "paper" => <div class="paper">
+      <PaperIcon paper={way.gives}/>
+      <div><b>{way.gives.title}</b> <small>{way.task}</small></div>
+    </div>
+    "office" => <div>{way.office.name} <small>"Open {opening_days(way.office)}"</small></div>
+    "bring" => <ul>
+      if way.slots.is_empty() { <li>"No papers"</li> }
+      for i, slot in way.slots key i { <li><i>"{slot.label}: "</i> {choices(slot.accepts)}</li> }
+    </ul>
+    "wait" => if way.gives == :file { "None" } else { {way.wait.with_noun("day", "days")} }
+    else => if way.lasts is some(days) { {days.with_noun("day", "days")} } else { "No limit" }
+  }
+}

@@ -1,0 +1,23 @@
+import test_tabs { css, open_tab }
+import ../visitor { headline, newcomer }
+
+with test_tabs
+
+test "the rule book lists every way, and can be searched" {
+  tab = open_tab("/")
+  tab.click("Rule book")
+  expect tab.count(css(".paper")) == all_ways.size
+  tab.type("Search the rules", "postal")
+  tab.press("enter")
+  expect tab.texts(css("tbody li"))
+    == ["Identity: passport or residence card", "Tax: tax number", "Sponsor: employer's guarantee"]
+  expect tab.is_visible("Open Mon–Sat") and tab.is_visible("12 days") and tab.is_visible("No limit")
+}
+
+test "her plan is still there after a look at the rules" {
+  tab = newcomer()
+  tab.click("Rule book")
+  expect headline(tab) == "The rule book of Rondavia"
+  tab.click("Guide")
+  expect headline(tab) == "Monday, March 29, 2027"
+}
