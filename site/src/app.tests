@@ -61,3 +61,13 @@ test "a double click answers one question, and an answer can be taken back" {
   tab.click("Take back my last answer")
   expect headline(tab) == "Do you have a passport?" and tab.is_focused(css("h1"))
 }
+
+test "an example opens a finished folder, and starting over leads back to the others" {
+  tab = open_tab("/")
+  tab.click(css("b", text: "Amara"))
+  expect headline(tab) == "Monday, March 29, 2027"
+  tab.click("Start over")
+  tab.click(css("b", text: "Dalia"))
+  expect tab.texts(css(".seal")) == ["Bank account", "Lease", "Payslip"]
+  expect tab.is_visible("No date can be promised")
+}

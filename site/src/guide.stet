@@ -4,7 +4,8 @@ import storage
 import time
 import widgets/toasts
 import ./rules/answers { Answers, Date, Reply, Visit }
-import ./rules/days { Day }
+import ./rules/days { Day, date_of }
+import ./rules/examples { Example }
 import ./rules/interview { advise }
 import ./rules/rondavia { all_ways }
 
@@ -30,6 +31,11 @@ task follow_the_calendar {
 }
 
 pub fn set_first_day(day: Date) { @saved.change(it => it.first_day = day) }
+
+pub fn open_example(example: Example) {
+  first_day = Date.of(date_of(@today)) else panic("the device's clock is far off")
+  @saved.set(example.answers(first_day))
+}
 
 pub fn record(reply: Reply) { @saved.change(it => it.record(reply)) }
 

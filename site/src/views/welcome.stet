@@ -2,6 +2,8 @@ import icons { Icon }
 import ../guide
 import ../rules/answers { Date }
 import ../rules/days { date_of }
+import ../rules/examples { Example }
+import ./paper_icon { PaperIcon }
 import ./ring { Ring }
 
 pub view Welcome() {
@@ -28,5 +30,21 @@ pub view Welcome() {
       </p>
     </div>
     <Ring papers={[:bank_account, :lease, :payslip]}>"Where do you start?"</Ring>
+  </section>
+  <Examples/>
+}
+
+view Examples() {
+  <section class="examples">
+    <h2 class="eyebrow">"Or try it with someone else's answers"</h2>
+    <div>
+      for example in Example.all {
+        <button class="plain sheet" on.click={guide.open_example(example)}>
+          <PaperIcon paper={example.emblem}/>
+          <b>{example.person}</b>
+          <span class="story">{example.story}</span>
+        </button>
+      }
+    </div>
   </section>
 }
