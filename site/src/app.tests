@@ -71,3 +71,16 @@ test "an example opens a finished folder, and starting over leads back to the ot
   expect tab.texts(css(".seal")) == ["Bank account", "Lease", "Payslip"]
   expect tab.is_visible("No date can be promised")
 }
+
+test "Y and N answer a question, but not while a key is held down or a date is being asked for" {
+  tab = begin()
+  tab.press("y")
+  expect tab.is_focused("Valid through")
+  tab.press_in("A month", "n")
+  expect tab.is_visible("Question 1")
+  tab.click("Back")
+  tab.key_down("n")
+  tab.key_repeat("n")
+  tab.key_up("n")
+  expect tab.is_visible("Question 2") and tab.texts(css(".tags button")) == ["Passport"]
+}

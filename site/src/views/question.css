@@ -3,9 +3,6 @@
 header { display: flex; gap: 1.25rem; align-items: center; min-height: 5.5rem; --icon-size: 4.5rem; }
 h1 { font-size: clamp(1.5rem, 4vw, 2.2rem); line-height: 1.15; margin-bottom: 0.3rem; }
 
-.choices { display: flex; flex-wrap: wrap; gap: 0.6rem; }
-.choices button { flex: 1 1 7rem; min-height: 3.2rem; font-size: 1.05rem; white-space: nowrap; }
-
 .trail { padding-inline: 0.5rem; }
 .trail ol { list-style: none; margin: 0.75rem 0 0; padding: 0; }
 .trail li { position: relative; display: flex; gap: 0.8rem; padding-bottom: 1rem; }

@@ -2,15 +2,13 @@ import widgets/dialog
 import ../guide
 import ../rules/answers { Dates }
 import ../rules/papers { Paper }
-import ./question { ReplyChoices }
+import ./reply_choices { ReplyChoices }
 import ./words { description }
 
 // Asks about one paper again.
 pub view ReplyDialog(paper: Paper, on.close) {
   <dialog.Dialog aria-label={paper.title} on.close={on.close()}>
     <div class="stack">
-      <h2>"Do you have {paper.with_article()}?"</h2>
-      <p class="muted">{description(paper)}</p>
       <ReplyChoices
         paper={paper}
         given={guide.told.reply_about(paper)?.dates else Dates {}}
@@ -18,7 +16,12 @@ pub view ReplyDialog(paper: Paper, on.close) {
           guide.record(value)
           on.close()
         }
-      />
+      >
+        <hgroup>
+          <h2>"Do you have {paper.with_article()}?"</h2>
+          <p>{description(paper)}</p>
+        </hgroup>
+      </ReplyChoices>
       <button class="ghost" on.click={on.close()}>"Cancel"</button>
     </div>
   </dialog.Dialog>

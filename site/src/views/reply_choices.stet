@@ -1,0 +1,56 @@
+import icons { Icon }
+import widgets/shortcuts
+import ../rules/answers { Dates, Reply }
+import ../rules/papers { Paper }
+import ./dates_form { DatesForm }
+
+type Choice = yes | no | coming
+
+// Takes her answer about one paper. `children` are the question's words, which hear the keys too.
+pub view ReplyChoices(paper: Paper, given: Dates = Dates {}, children: view(), on.reply: Reply) {
+  // A choice that's waiting for its dates.
+  var pending: Choice? = none
+  var listener = shortcuts.Listener()
+  live commands = [
+    shortcuts.Command { id: Choice.yes, label: "Yes", keys: "y" },
+    shortcuts.Command { id: Choice.no, label: "No", keys: "n" },
+  ]
+
+  fn choose(choice: Choice) {
+    match choice {
+      :no => on.reply(Reply { paper })
+      :yes if not paper.can_expire => on.reply(Reply { paper, dates: Dates {} })
+      :yes | :coming => @pending = choice
+    }
+  }
+
+  <div
+    class="reply"
+    on.keydown={
+      if @pending is not none or event.repeat { return }
+      if @listener.press(event, @commands) is some(choice) { choose(choice) }
+    }
+  >
+    children()
+    if @pending is some(choice) {
+      <DatesForm
+        paper={paper}
+        given={given}
+        is_coming={choice == :coming}
+        on.save={on.reply(Reply { paper, dates: value })}
+      >
+        <button type="button" class="ghost" on.click={@pending = none}>"Back"</button>
+      </DatesForm>
+    } else {
+      <div class="choices">
+        <button aria-label="Yes" aria-keyshortcuts="y" on.click={choose(:yes)}>
+          <Icon name={icons.check}/> "Yes" <kbd>"Y"</kbd>
+        </button>
+        <button aria-label="No" aria-keyshortcuts="n" on.click={choose(:no)}>
+          <Icon name={icons.x}/> "No" <kbd>"N"</kbd>
+        </button>
+        <button on.click={choose(:coming)}><Icon name={icons.hourglass}/> "It's on its way"</button>
+      </div>
+    }
+  </div>
+}
