@@ -36,12 +36,10 @@ pub fn Answers.reply_about(self, paper: Paper) -> Reply? {
   @replies.first_where(reply => reply.paper == paper)
 }
 
+// A changed reply goes to the end too, so that the last one is always the one to take back.
 pub fn Answers.record(edit self, reply: Reply) {
-  if @replies.find_where(earlier => earlier.paper == reply.paper) is some(at) {
-    @replies[at] = reply
-  } else {
-    @replies.push(reply)
-  }
+  @replies.retain(earlier => earlier.paper != reply.paper)
+  @replies.push(reply)
 }
 
 pub fn Answers.unasked(self) -> List<Paper> {

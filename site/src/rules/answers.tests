@@ -28,12 +28,12 @@ test "she starts on her first day, or today if that has passed" {
   expect answers.start(march(9).day_number()) == march(9).day_number()
 }
 
-test "a second reply about a paper takes the place of the first" {
+test "a second reply about a paper replaces the first, and comes last" {
   var answers = Answers {}
   answers.record(Reply { paper: :lease, dates: Dates {} })
   answers.record(Reply { paper: :visa })
   answers.record(Reply { paper: :lease })
-  expect answers.replies == [Reply { paper: :lease }, Reply { paper: :visa }]
+  expect answers.replies == [Reply { paper: :visa }, Reply { paper: :lease }]
 }
 
 test "answers are read back as they were saved" (answers: Answers) {

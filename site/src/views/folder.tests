@@ -82,3 +82,16 @@ test "two tabs fill in the same folder" {
   expect first.texts(css(".tags button"))[..2] == ["Passport", "Residence card"]
   expect headline(first) == headline(second)
 }
+
+test "the answer that's taken back is the one that she changed last" {
+  tab = begin()
+  tab.click("No")
+  tab.click("No")
+  tab.click("Change passport")
+  tab.click(css("dialog button[aria-label=Yes]"))
+  tab.click("A year or more")
+  tab.click("Save")
+  tab.click("Take back my last answer")
+  expect headline(tab) == "Do you have a passport?"
+  expect tab.texts(css(".tags button")) == ["Residence card"]
+}
