@@ -29,7 +29,6 @@ h1:focus { outline: none; }
   flex-wrap: wrap;
   gap: 0.25rem 1rem;
   align-items: center;
-  justify-content: space-between;
   padding-block: 0.9rem;
   margin-bottom: 1.75rem;
   border-bottom: 3px double var(--rule);
@@ -37,7 +36,15 @@ h1:focus { outline: none; }
 
 .masthead [role=tablist] { border: 0; box-shadow: none; }
 
+.restart { color: var(--muted-foreground); }
+
+@media (max-width: 36rem) {
+  .wordmark { width: 100%; }
+  .restart { order: 1; margin-inline-start: auto; }
+}
+
 .wordmark {
+  margin-inline-end: auto;
   display: flex;
   gap: 0.5rem;
   align-items: center;

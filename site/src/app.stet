@@ -28,6 +28,11 @@ view Page() {
   <div class="page">
     <header class="masthead">
       <p class="wordmark"><Icon name={icons.stamp}/> "Papers to Get Papers"</p>
+      if guide.told.first_day is not none and @section == :guide {
+        <button class="ghost restart screen-only" on.click={guide.start_over()}>
+          <Icon name={icons.rotate_ccw}/> "Start over"
+        </button>
+      }
       <tabs.Tabs
         id="sections"
         class="screen-only"

@@ -30,8 +30,7 @@ test "a question shows the branch that led to it" {
   }
 
   expect tab.texts(css(".trail strong")) == ["Finish the file", "Apply for a new passport"]
-  expect tab.texts(css(".trail p span"))[1]
-    == "Consulate asks for a birth certificate or a passport."
+  expect tab.texts(css(".trail p span"))[1] == "That takes a birth certificate or a passport."
 }
 
 test "a paper that expires isn't accepted without its date" {
@@ -57,7 +56,7 @@ test "a paper that's on its way can't expire before it arrives" {
 test "a double click answers one question, and an answer can be taken back" {
   tab = begin()
   tab.double_click("No")
-  expect tab.is_visible("Question 2")
+  expect tab.is_visible("Question 2 of 18 at most")
   tab.click("Take back my last answer")
   expect headline(tab) == "Do you have a passport?" and tab.is_focused(css("h1"))
 }
@@ -77,10 +76,30 @@ test "Y and N answer a question, but not while a key is held down or a date is b
   tab.press("y")
   expect tab.is_focused("Valid through")
   tab.press_in("A month", "n")
-  expect tab.is_visible("Question 1")
+  expect tab.is_visible("Question 1 of 18 at most")
   tab.click("Back")
   tab.key_down("n")
   tab.key_repeat("n")
   tab.key_up("n")
-  expect tab.is_visible("Question 2") and tab.texts(css(".tags button")) == ["Passport"]
+  expect tab.is_visible("Question 2 of 18 at most")
+    and tab.texts(css(".tags button")) == ["Passport"]
+}
+
+test "every screen fits a narrow phone" {
+  tab = open_tab("/")
+  tab.resize(340, 700)
+  for target in [
+    "Start",
+    "It's on its way",
+    "Start over",
+    css("b", text: "Yuna"),
+    "Start over",
+    css("b", text: "Dalia"),
+    "Rule book",
+  ] {
+    expect not tab.overflows_horizontally(css("html"))
+    tab.click(target)
+  }
+
+  expect not tab.overflows_horizontally(css("html"))
 }

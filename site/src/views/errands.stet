@@ -10,7 +10,12 @@ pub view Errands(steps: List<Step>) {
   var finishing: Way? = none
 
   <section class="errands" id="errands" tabindex="-1">
-    <h2>"Your errands"</h2>
+    <hgroup>
+      <h2>"Your errands"</h2>
+      <p class="screen-only">
+        "Mark each one as you go. If you miss a day, come back: the plan is worked out again from today."
+      </p>
+    </hgroup>
     for day, steps_that_day in by_day(steps) {
       <div class="day">
         <h3>{short_day(day)}</h3>

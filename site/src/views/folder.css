@@ -25,7 +25,6 @@ form { display: flex; flex-direction: row; gap: 0.5rem; align-items: end; }
 label { flex: 1; }
 form button { align-self: end; }
 .muted { font-size: 0.9rem; }
-.folder > button { justify-self: start; }
 
 .held {
   display: flex;

@@ -45,9 +45,6 @@ pub view Folder() {
     if guide.advice is not :ask(_) {
       <Tags title="No need to ask" papers={@unasked} on.pick={@changing = value}/>
     }
-    <button class="ghost small" on.click={guide.start_over()}>
-      <Icon name={icons.rotate_ccw}/> "Start over"
-    </button>
     if @changing is some(paper) { <ReplyDialog paper={paper} on.close={@changing = none}/> }
   </aside>
 }

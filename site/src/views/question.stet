@@ -6,9 +6,11 @@ import ./reply_choices { ReplyChoices }
 import ./words { any_of, description }
 
 pub view QuestionCard(question: Question) {
+  asked = guide.told.replies.size
+
   <section class="question">
     <div class="sheet asking">
-      <p class="eyebrow">"Question {guide.told.replies.size + 1}"</p>
+      <p class="eyebrow">"Question {asked + 1} of {asked + guide.told.unasked().size} at most"</p>
       <ReplyChoices paper={question.paper} on.reply={guide.record(value)}>
         <header>
           <PaperIcon paper={question.paper}/>
@@ -20,7 +22,7 @@ pub view QuestionCard(question: Question) {
       </ReplyChoices>
     </div>
     <Trail demands={question.trail}/>
-    if not guide.told.replies.is_empty() {
+    if asked > 0 {
       <button class="ghost back" on.click={guide.take_back_last_reply()}>
         <Icon name={icons.arrow_left}/> "Take back my last answer"
       </button>
@@ -38,7 +40,7 @@ view Trail(demands: List<Demand>) {
           <PaperIcon paper={demand.way.gives}/>
           <p>
             <strong>{demand.way.task}</strong>
-            <span>"{demand.way.office.name} asks for {any_of(demand.slot.accepts)}."</span>
+            <span>"That takes {any_of(demand.slot.accepts)}."</span>
           </p>
         </li>
       }

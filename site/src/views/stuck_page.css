@@ -1,6 +1,8 @@
 .stuck { --tone: var(--red-ink); }
 .knot { display: grid; gap: 0.75rem; }
 .named { display: grid; grid-template-columns: repeat(auto-fit, minmax(min(100%, 17rem), 1fr)); gap: 1rem 2rem; align-items: center; }
+.knot > h3 { margin-top: 0.75rem; }
+.named .stack { --gap: 0.7rem; }
 .circle { font-size: 0.95rem; }
 .circle.main { font: 1.3rem/1.35 var(--font-heading); color: var(--red-ink); }
 

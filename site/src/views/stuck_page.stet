@@ -100,7 +100,7 @@ view Blocked(knot: Knot, paper: Paper, on.change) {
       aria-label="Change my answer about {paper.with_article()}"
       on.click={on.change()}
     >
-      <Icon name={icons.pencil}/> "Change"
+      <Icon name={icons.pencil}/> <span class="wide-only">"Change"</span>
     </button>
   </li>
 }

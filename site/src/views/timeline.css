@@ -25,7 +25,7 @@
 .lane span { position: absolute; inset-block: 0; }
 .lane .shown { top: 50%; translate: -50% -50%; }
 
-.waiting { border-radius: 3px 0 0 3px; background: repeating-linear-gradient(135deg, var(--ink) 0 1.5px, transparent 1.5px 5px); opacity: 0.6; }
+.waiting { border-radius: 3px 0 0 3px; background: linear-gradient(135deg, var(--ink) 12%, #0000 0 50%, var(--ink) 0 62%, #0000 0) 0 0 / 8px 8px; opacity: 0.6; }
 .valid { background: color-mix(in srgb, var(--ink) 24%, transparent); }
 .expires { border-right: 3px solid var(--red-ink); }
 .shown { width: 0.6rem; height: 0.6rem; border-radius: 50%; background: var(--ink); }
