@@ -1,4 +1,4 @@
-import test_tabs { css, open_tab }
+import test_tabs { css, open_blank_tab, open_tab }
 import ./visitor { answer_all, begin, headline, newcomer }
 
 with test_tabs
@@ -102,4 +102,25 @@ test "every screen fits a narrow phone" {
   }
 
   expect not tab.overflows_horizontally(css("html"))
+}
+
+test "random clicks and keys don't break a plan or a circle" {
+  set_time_limit(120s)
+  tab = open_tab("/")
+  tab.click(css("b", text: each("Yuna", "Dalia")))
+  tab.run_random_steps(80)
+}
+
+test "answers that can't be read lead back to the start" {
+  tab = newcomer()
+  tab.store(:local, "answers", `{"first_day": "9999-12-31"}`)
+  tab.reload()
+  expect headline(tab) == "You need papers to get papers."
+}
+
+test "today is the day where she is, and not in UTC" {
+  tab = open_blank_tab()
+  tab.set_time_zone("Pacific/Honolulu")
+  tab.visit("/")
+  expect tab.value("First day you can run errands") == "2027-02-28"
 }

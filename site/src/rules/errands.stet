@@ -91,6 +91,7 @@ pub proof fn nobody_is_turned_away(situation: Situation, errands: [Errand], erra
   }
 
   claim errand.brings.size == errand.way.slots.size
+  claim every i, slot in errand.way.slots { slot.accepts.has(errand.brings[i]) }
   claim every i, first in errand.brings {
     every j, second in errand.brings { i == j or first != second }
   }

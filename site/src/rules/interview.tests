@@ -1,5 +1,6 @@
+import ./knots { find_knots }
 import ./rondavia { all_ways }
-import ./samples { Sample, held, monday, outline }
+import ./samples { Hire, Sample, held, monday, outline }
 
 data Interview { asked: List<Paper>, advice: Advice }
 
@@ -66,16 +67,21 @@ test "in any small country, the interview ends as well as asking everything woul
   expect_as_good_as_asking_everything(sample.situation())
 }
 
-test "in Rondavia, the interview ends as well as asking everything would" (
-  others: List<(Paper, u8)>,
-  visa_days: u8,
+test "in Rondavia, the interview ends as well as asking everything would" (hire: Hire) {
+  expect_as_good_as_asking_everything(hire.situation())
+}
+
+test "in Rondavia, whoever gets no date is shown a knot of papers that she was asked about" (
+  hire: Hire,
 ) {
-  holdings = others
-    .filter(((paper, _)) => paper != :file)
-    .map(((paper, days)) => held(paper, until: monday + days))
-  expect_as_good_as_asking_everything(Situation {
-    ways: all_ways,
-    held: holdings + [held(:passport), held(:visa, until: monday + visa_days)],
-    start: monday,
-  })
+  situation = hire.situation()
+  done = interview(situation)
+  expect done.advice is not :too_far
+  :stuck(reachable) = done.advice else return
+  knots = find_knots(situation.ways, reachable)
+  expect not knots.is_empty()
+  for knot in knots {
+    expect knot.papers().all(paper => done.asked.has(paper))
+    expect situation.ways != all_ways or not knot.circles().is_empty()
+  }
 }

@@ -23,6 +23,7 @@ pub data Step {
 pub fn steps_of(plan: Plan) -> List<Step> {
   claim result.size == plan.errands.size
   claim every i, step in result { step.errand == plan.errands[i] and step.number == i + 1 }
+  claim every step in result { shows_what_it_brings(step.errand, step.proofs) }
 
   List.filled_by(plan.errands.size, i => {
     errand = plan.errands[i]
@@ -39,7 +40,14 @@ pub fn steps_of(plan: Plan) -> List<Step> {
   })
 }
 
+spec fn shows_what_it_brings(errand: Errand, proofs: [Proof]) -> Bool {
+  proofs.size == errand.brings.size
+    and every i, it in proofs { it.holding.covers(errand.brings[i], errand.day) }
+}
+
 fn proofs_for(plan: Plan, errand: Errand) -> List<Proof> {
+  claim shows_what_it_brings(errand, result)
+
   List.filled_by(
     errand.brings.size,
     i => proof_for(plan, errand.way.slots[i].label, errand.brings[i], errand.day),

@@ -1,6 +1,6 @@
 import ./errands { Situation }
 import ./plan { quickest }
-import ./samples { Sample, held, monday, way }
+import ./samples { Hire, Sample, held, monday, way }
 import ./tidy { tidy }
 
 fn tidy_steps(situation: Situation) -> List<Step> {
@@ -45,4 +45,11 @@ test "a step that's held back gets a paper that would have expired" (sample: Sam
   for step in tidy_steps(sample.situation()) {
     if step.is_held_back { expect step.errand.way.lasts is not none }
   }
+}
+
+test "in Rondavia, every step can be put off at once, and every paper is used" (hire: Hire) {
+  situation = hire.situation()
+  steps = tidy_steps(situation)
+  expect situation.works(steps.map(step => Errand { ..step.errand, day: step.latest }))
+  expect steps.all(step => step.errand.finishes_file() or not step.used_on.is_empty())
 }

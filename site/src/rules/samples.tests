@@ -2,6 +2,7 @@
 import ./days { Day, Weekday }
 import ./errands { Errand, Situation }
 import ./papers { Paper }
+import ./rondavia { all_ways }
 import ./slots { Slot }
 import ./ways { Days, Holding, Office, Way }
 
@@ -83,4 +84,30 @@ pub fn outline(errands: [Errand]) -> List<Text> {
   errands.map(
     errand => "{errand.day - monday}: {errand.way.gives.name} <- {errand.brings.map(paper => paper.name).join(" ")}".trim()
   )
+}
+
+// Someone in Rondavia. She usually has a passport and a visa, since she'd mostly be stuck without.
+pub data Hire {
+  passport_days: u8?,
+  visa_days: u8?,
+  others: List<(Paper, Small, u8)>,
+  ruled_out: [u8?; 3],
+  arrival: Small,
+}
+
+pub fn Hire.situation(self) -> Situation {
+  start = monday + @arrival
+  closed = @ruled_out.filter_map(at => all_ways[(try at) % (all_ways.size - 1)].id)
+  others = @others.filter(it => it.0 != :file).map(((paper, weeks, days)) => {
+    Holding { paper, from: start + weeks * 7, until: start + weeks * 7 + days }
+  })
+
+  Situation {
+    ways: all_ways.filter(it => not closed.has(it.id)),
+    held: others + [
+      held(:passport, until: @passport_days.map(days => start + days)),
+      held(:visa, until: @visa_days.map(days => start + days)),
+    ],
+    start,
+  }
 }
