@@ -33,3 +33,10 @@ test "someone who has a lease was never in the circle" {
   answer_all(tab, [("a passport", later), ("an entry visa", later), ("a lease", later)])
   expect tab.is_visible("Your errands") and tab.count(css(".detours")) == 0
 }
+
+test "the arrow that's crossed out is the one from the lease to the payslip" {
+  tab = newcomer()
+  [lease, payslip, _] = tab.bounding_boxes(css(".detours .seal")) else panic("there are three")
+  cross = tab.bounding_box(css(".detours .cross"))
+  expect cross.x > lease.x + lease.width and lease.y < cross.y < payslip.y and payslip.x > lease.x
+}

@@ -33,7 +33,7 @@ pub view Folder() {
         >
           <PaperIcon paper={reply.paper}/>
           <span>
-            <b>{reply.paper.title}</b> <small>{standing(dates, guide.situation.start)}</small>
+            <b>{reply.paper.title}</b> <small>{standing(dates, guide.today)}</small>
           </span>
           <Icon name={icons.pencil}/>
         </button>
@@ -122,10 +122,10 @@ view Tags(title: Str, papers: List<Paper>, on.pick: Paper) {
   }
 }
 
-fn standing(dates: Dates, start: Day) -> Text {
+fn standing(dates: Dates, today: Day) -> Text {
   until = dates.expires?.day_number()
-  if until is some(last) and last < start { return "Ran out on {day_with_year(last)}" }
-  if dates.arrives?.day_number() is some(first) and first > start {
+  if until is some(last) and last < today { return "Ran out on {day_with_year(last)}" }
+  if dates.arrives?.day_number() is some(first) and first > today {
     return "Arrives on {day_with_year(first)}"
   }
 

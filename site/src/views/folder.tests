@@ -95,3 +95,25 @@ test "the answer that's taken back is the one that she changed last" {
   expect headline(tab) == "Do you have a passport?"
   expect tab.texts(css(".tags button")) == ["Residence card"]
 }
+
+test "a paper that comes early can be changed from on its way to in hand" {
+  tab = newcomer()
+  tab.click("Change lease")
+  tab.click("It's on its way")
+  tab.type("Arrives on", "2027-03-08")
+  tab.click("A year or more")
+  tab.click("Save")
+  expect tab.is_visible("Arrives on Mar 8, 2027") and tab.texts(css(".name"))[0].ends_with("Lease")
+  tab.click("Change lease")
+  tab.click("Yes")
+  tab.click("Save")
+  expect headline(tab) == "Monday, March 22, 2027"
+}
+
+test "a paper is valid through its last day, and has run out the day after" {
+  tab = newcomer(visa_expires: "2027-03-01")
+  expect tab.is_visible("Valid through Mar 1, 2027")
+  wait(24h)
+  expect tab.is_visible("Ran out on Mar 1, 2027")
+  expect tab.texts(css(".lapsed")) == ["Yours ran out on Mar 1, 2027."]
+}

@@ -106,6 +106,7 @@ test "the calendar file has an event on the day of each errand" {
   expect file.name == "errands.ics" and lines.has("DTSTAMP:20270301T090000Z")
   expect lines.filter_map(line => line.strip_prefix("DTSTART;VALUE=DATE:202703"))
     == ["01", "01", "01", "03", "09", "09", "15", "15", "24", "29"]
+  expect lines.last_where(line => line.starts_with("DTEND")) == "DTEND;VALUE=DATE:20270330"
   expect lines.has(
     `DESCRIPTION:Bring: Passport (Identity)\nGet: Medical certificate\, ready on Wed\, Mar 3 and valid through Mar 12\, 2027`
   )

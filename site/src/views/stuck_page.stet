@@ -1,6 +1,7 @@
 // What she sees when no plan can finish her file. It explains why, and promises no date.
 import icons { Icon }
 import ../guide
+import ../rules/days { Day }
 import ../rules/knots { Knot, find_knots }
 import ../rules/papers { Paper }
 import ../rules/rondavia { all_ways }
@@ -88,9 +89,7 @@ view Blocked(knot: Knot, paper: Paper, on.change) {
     <div>
       <h4>{paper.title}</h4>
       if guide.situation.last_valid_day(paper) is some(last) {
-        <p class="lapsed">
-          "Yours is only valid through {day_with_year(last)}, which isn't long enough."
-        </p>
+        <p class="lapsed">{lapse(last, guide.today)}</p>
       }
       if ways.is_empty() { <p>"No office in Rondavia issues one."</p> }
       for way in ways { <ShutWay knot={knot} way={way}/> }
@@ -103,6 +102,11 @@ view Blocked(knot: Knot, paper: Paper, on.change) {
       <Icon name={icons.pencil}/> <span class="wide-only">"Change"</span>
     </button>
   </li>
+}
+
+fn lapse(last_day: Day, today: Day) -> Text {
+  if last_day < today { return "Yours ran out on {day_with_year(last_day)}." }
+  "Yours is only valid through {day_with_year(last_day)}, which isn't long enough."
 }
 
 view ShutWay(knot: Knot, way: Way) {

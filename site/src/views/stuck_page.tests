@@ -68,3 +68,14 @@ test "ruling out the only way to a paper is a dead end, and isn't called a circl
   expect tab.is_visible("A dead end") and tab.count(css(".ring")) == 0
   expect tab.texts(css(".blocked h4")) == ["Photo strip", "Residence card"]
 }
+
+test "two circles that each stop her are both drawn" {
+  tab = newcomer()
+  for paper in ["passport", "entry visa"] {
+    tab.click("Change {paper}")
+    tab.click("No")
+  }
+
+  expect tab.texts(css(".seal"))
+    == ["Entry visa", "Residence card", "Passport", "Birth certificate"]
+}

@@ -48,3 +48,10 @@ test "nothing can be marked as done before her first day" {
   answer_all(tab, [("a passport", "2031-01-01"), ("an entry visa", "2027-05-30")])
   expect tab.is_visible("Your errands") and tab.count(css("[aria-label*='done this']")) == 0
 }
+
+test "the day that's offered is the last one on which the office was open" {
+  tab = newcomer()
+  wait(24h)
+  open_dialog(tab, "Have a medical exam")
+  expect tab.value("When did you go?") == "2027-03-01"
+}
