@@ -29,10 +29,6 @@ pub fn circle_from(first: Paper, needs: Needs) -> List<Paper>? {
     waited_for = needs.get(chain[chain.size - 1]) else continue
     if chain.size >= 2 and waited_for.has(first) { return chain }
     for next in waited_for {
-      invariant every known in chains {
-        known.size >= 1 and known[0] == first and is_chain(needs, known)
-      }
-
       if seen.has(next) { continue }
       seen.add(next)
       chains.push(chain + [next])

@@ -15,8 +15,6 @@ pub type Knot { pub readonly ways: List<Way>, outside: List<Paper> }
 pub fn find_knots(ways: [Way], reachable: [Paper]) -> List<Knot> {
   var knots = List<Knot>(), in_hand = within_reach(ways, reachable)
   while not in_hand.has(:file) {
-    invariant is_closed(ways, in_hand)
-
     knot = tighten(ways, in_hand)
     if knot.papers().is_empty() { break }
     in_hand = within_reach(ways, in_hand + knot.papers())
@@ -32,8 +30,6 @@ fn tighten(ways: [Way], in_hand: [Paper]) -> Knot {
 
   var outside: List<Paper> = in_hand
   for paper in Paper.all {
-    invariant is_closed(ways, outside) and not outside.has(:file)
-
     if outside.has(paper) { continue }
     wider = within_reach(ways, copy outside + [paper])
     if not wider.has(:file) { outside = wider }

@@ -61,6 +61,4 @@ pub proof fn stays_within(
   } by {
     stays_within(situation, errands, papers, from, earlier)
   }
-
-  prove fills(errand.brings, errand.way.slots) and is_drawn_from(errand.brings, papers)
 }

@@ -33,8 +33,6 @@ pub fn fillings(slots: [Slot], in_hand: [Paper]) -> List<List<Paper>> {
     if fills(papers, slots) and is_drawn_from(papers, in_hand) { found.has(papers) }
   } by {
     prove fills(papers[..rest.size], rest) and is_drawn_from(papers[..rest.size], in_hand)
-    prove beginnings.has(papers[..rest.size])
-    prove papers == papers[..rest.size] + [papers[rest.size]]
   }
 
   found

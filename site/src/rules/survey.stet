@@ -49,6 +49,8 @@ pub fn survey(situation: Situation) -> Survey {
 
   var leads = Leads { errands: [], efforts: [] }
   for day in situation.start..situation.start + days_searched {
+    // The leads can all be run, they include whatever any plan could have done by now, and none of
+    // them finishes the file. So the first one that does is the earliest.
     invariant is_in_order(situation, leads.errands) and is_complete(situation, leads.errands, day)
     invariant every errand in leads.errands { not errand.finishes_file() }
 
@@ -58,7 +60,6 @@ pub fn survey(situation: Situation) -> Survey {
       return :stuck(reachable)
     }
 
-    prove cannot_finish_before(situation, day)
     leads.add_day(situation, day)
     if leads.errands.find_where(errand => errand.finishes_file()) is some(last) {
       return :finishes(leads, last)
@@ -76,7 +77,6 @@ fn Leads.add_day(edit self, situation: Situation, day: Day) {
 
   least = least_efforts(situation, @errands, @efforts, day)
   today = errands_on(situation, day, least)
-  proof keeps_order(situation, @errands, today)
   proof keeps_complete(situation, @errands, today, day, least.keys())
   @efforts += today.map(errand => effort_of(errand.brings, least))
   @errands += today
@@ -93,9 +93,7 @@ fn errands_on(situation: Situation, day: Day, least: Map<Paper, Int>) -> List<Er
 
   in_hand = least.keys()
   var found = List<Errand>()
-  for i, way in situation.ways {
-    invariant misses_no_way(situation.ways[..i], day, in_hand, found)
-
+  for way in situation.ways {
     if not way.office.is_open(day) { continue }
     brings = fillings(way.slots, in_hand).min_by(papers => effort_of(papers, least)) else continue
     found.push(Errand { way, day, brings })

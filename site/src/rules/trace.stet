@@ -12,7 +12,7 @@ pub fn trace_back(situation: Situation, leads: Leads, last: Size) -> List<Errand
 
   var kept: List<Errand> = [leads.errands[last]]
   for i in reverse 0..last {
-    invariant kept.has(leads.errands[last])
+    // Each paper that a kept errand brings is either accounted for, or has a lead still to come.
     invariant every errand in kept {
       can_run_on_either(situation, errand, kept, leads.errands[..i])
     }

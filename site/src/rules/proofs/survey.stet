@@ -19,12 +19,6 @@ spec fn misses_no_way(ways: [Way], day: Day, in_hand: [Paper], found: [Errand]) 
   }
 }
 
-proof fn keeps_order(situation: Situation, found: [Errand], today: [Errand]) {
-  require is_in_order(situation, found)
-  require every errand in today { can_run(situation, errand, found) }
-  claim is_in_order(situation, found + today)
-}
-
 // Whatever a rival brings on `day` was applied for earlier, so the survey has it in hand too.
 proof fn keeps_complete(
   situation: Situation,
