@@ -33,30 +33,74 @@ pub Visit is Json
 pub Answers is Json
 
 pub fn Answers.reply_about(self, paper: Paper) -> Reply? {
+  claim (result is none) == every reply in @replies { reply.paper != paper }
+  claim if result is some(reply) { reply.paper == paper and @replies.has(reply) }
+
   @replies.first_where(reply => reply.paper == paper)
 }
 
 // A changed reply goes to the end too, so that the last one is always the one to take back.
 pub fn Answers.record(edit self, reply: Reply) {
+  claim self == Answers { ..old self, replies: @replies } and @replies.last() == reply
+  claim every kept: Reply {
+    @replies.has(kept)
+      == if kept.paper == reply.paper { kept == reply } else { (old @replies).has(kept) }
+  }
+
   @replies.retain(earlier => earlier.paper != reply.paper)
   @replies.push(reply)
 }
 
 pub fn Answers.unasked(self) -> List<Paper> {
+  claim every paper: Paper {
+    result.has(paper) == (paper != :file and every reply in @replies { reply.paper != paper })
+  }
+
   Paper.all.filter(paper => paper != :file and @reply_about(paper) is none)
 }
 
 // A plan never has an errand in the past, even if her first day has gone by.
 pub fn Answers.start(self, today: Day) -> Day {
   claim result >= today
-  claim if @first_day is some(first) { result == max(today, first.day_number()) }
+  claim result == if @first_day is some(first) { max(today, first.day_number()) } else { today }
 
   first = @first_day else return today
   max(today, first.day_number())
 }
 
+// Whether she said that she has `paper`, with dates that include `day`.
+spec fn Reply.vouches_for(self, paper: Paper, day: Day) -> Bool {
+  @paper == paper
+    and @dates is some(dates)
+    and (if dates.arrives is some(first) { first.day_number() <= day })
+    and (if dates.expires is some(last) { day <= last.day_number() })
+}
+
+// Whether the visit was for `paper`, which by `day` has arrived and hasn't expired.
+spec fn Visit.vouches_for(self, ways: [Way], paper: Paper, day: Day) -> Bool {
+  way = @way(ways) else return false
+  age = day - (@date.day_number() + way.wait)
+  way.gives == paper and age >= 0 and (if way.lasts is some(lasts) { age < lasts })
+}
+
+// Whether, by her own account, she'll have a valid copy on `day` with no further errand.
+pub spec fn Answers.vouch_for(self, ways: [Way], paper: Paper, day: Day) -> Bool {
+  (any reply in @replies { reply.vouches_for(paper, day) })
+    or (any visit in @visits { visit.vouches_for(ways, paper, day) })
+}
+
 pub fn Answers.situation(self, ways: [Way], today: Day) -> Situation {
-  claim result.start >= today
+  claim result.start >= today and result.start == @start(today)
+
+  // From the first day on, the planner counts on just the papers that she said she'd have.
+  claim every paper: Paper {
+    every day: Day {
+      if day >= result.start {
+        (any holding in result.held { holding.covers(paper, day) }) == @vouch_for(ways, paper, day)
+      }
+    }
+  }
+
   claim every way in result.ways { ways.has(way) and not @ruled_out.has(way.id) }
   claim every way in ways { result.ways.has(way) or @ruled_out.has(way.id) }
 
@@ -79,6 +123,11 @@ fn Reply.holding(self, start: Day) -> Holding? {
 }
 
 // This is none if the visit was saved when the rule book had a way that it no longer has.
-pub fn Visit.way(self, ways: [Way]) -> Way? { ways.first_where(way => way.id == @way_id) }
+pub fn Visit.way(self, ways: [Way]) -> Way? {
+  claim (result is none) == every way in ways { way.id != @way_id }
+  claim if result is some(way) { way.id == @way_id and ways.has(way) }
+
+  ways.first_where(way => way.id == @way_id)
+}
 
 fn Visit.holding(self, ways: [Way]) -> Holding? { (try @way(ways)).issue(@date.day_number()) }

@@ -14,11 +14,19 @@ pub table Weekday | short: Str {
 }
 
 pub fn weekday(day: Day) -> Weekday {
+  claim every date: time.Date {
+    if date.day_number() == day { Int(result) + 1 == date.weekday() }
+  }
+
   // Day 0 was a Thursday.
   Weekday.all[(day.floor_mod(7) + 3) % 7]
 }
 
-pub fn date_of(day: Day) -> time.Date { time.Date.from_day_number(day) }
+pub fn date_of(day: Day) -> time.Date {
+  claim result.day_number() == day
+
+  time.Date.from_day_number(day)
+}
 
 test "weekdays agree with the calendar" (date: time.Date) {
   expect Int(weekday(date.day_number())) + 1 == date.weekday()
