@@ -1,9 +1,11 @@
 // A plan as she reads it: where each paper comes from, and how much room each errand has.
 import ./days { Day }
-import ./errands { Errand }
+import ./errands { Errand, can_run, is_in_hand, is_workable, provides }
 import ./papers { Paper }
 import ./plan { Plan }
 import ./ways { Holding }
+
+part proofs/itinerary
 
 // The copy that goes in one slot. `from_step` is none for one that needs no errand of this plan.
 pub data Proof { label: Text, holding: Holding, from_step: Int? }
@@ -23,12 +25,26 @@ pub data Step {
 pub fn steps_of(plan: Plan) -> List<Step> {
   claim result.size == plan.errands.size
   claim every i, step in result { step.errand == plan.errands[i] and step.number == i + 1 }
-  claim every step in result { shows_what_it_brings(step.errand, step.proofs) }
+  claim every step in result { shows_what_it_brings(plan, step.errand, step.proofs) }
+  claim every step in result { has_its_uses(result, step) }
+  claim every step in result {
+    is_last_safe_day(step.errand, step.proofs, step.used_on, step.latest)
+  }
 
-  List.filled_by(plan.errands.size, i => {
+  // Whichever steps she puts off, and to whichever of the days that she's offered, she's never
+  // turned away, and her file is finished on the same day.
+  claim every moved: List<Errand> {
+    if is_put_off(result, moved) {
+      is_workable(plan.situation, moved)
+        and any errand in moved { errand.finishes_file() and errand.day == plan.finish }
+    }
+  }
+
+  all_proofs = plan.errands.map(errand => proofs_for(plan, errand))
+  steps = List.filled_by(plan.errands.size, i => {
     errand = plan.errands[i]
-    proofs = proofs_for(plan, errand)
-    used_on = days_used(plan, i + 1)
+    proofs = all_proofs[i]
+    used_on = days_used(plan.errands, all_proofs, i + 1)
     Step {
       number: i + 1,
       errand,
@@ -38,15 +54,81 @@ pub fn steps_of(plan: Plan) -> List<Step> {
       is_held_back: could_go_sooner(plan, errand),
     }
   })
+
+  proof can_be_put_off(plan, steps)
+  steps
 }
 
-spec fn shows_what_it_brings(errand: Errand, proofs: [Proof]) -> Bool {
-  proofs.size == errand.brings.size
-    and every i, it in proofs { it.holding.covers(errand.brings[i], errand.day) }
+// Whether `moved` has each step's errand on a day when its office is open, from the step's own day
+// to its latest.
+spec fn is_put_off(steps: [Step], moved: [Errand]) -> Bool {
+  moved.size == steps.size and every i, step in steps {
+    moved[i].way == step.errand.way
+      and moved[i].brings == step.errand.brings
+      and step.errand.day <= moved[i].day <= step.latest
+      and step.errand.way.office.is_open(moved[i].day)
+  }
+}
+
+// Whether each slot has its label, and a valid copy of its paper that comes from where it says.
+spec fn shows_what_it_brings(plan: Plan, errand: Errand, proofs: [Proof]) -> Bool {
+  proofs.size == errand.brings.size == errand.way.slots.size and every i, it in proofs {
+    it.label == errand.way.slots[i].label
+      and it.holding.covers(errand.brings[i], errand.day)
+      and has_true_source(plan, it)
+  }
+}
+
+spec fn has_true_source(plan: Plan, it: Proof) -> Bool {
+  number = it.from_step else return plan.situation.held.has(it.holding)
+  1 <= number <= plan.errands.size and is_issued_by(it.holding, plan.errands[number - 1])
+}
+
+spec fn is_issued_by(holding: Holding, errand: Errand) -> Bool {
+  way = errand.way
+  holding.paper == way.gives
+    and holding.from == errand.day + way.wait
+    and if way.lasts is some(lasts) {
+      holding.until == holding.from + lasts - 1
+    } else {
+      holding.until is none
+    }
+}
+
+spec fn draws_on(proofs: [Proof], step_number: Int) -> Bool {
+  any it in proofs { it.from_step == step_number }
+}
+
+spec fn has_its_uses(steps: [Step], step: Step) -> Bool {
+  (every user in steps {
+    if draws_on(user.proofs, step.number) { step.used_on.has(user.errand.day) }
+  })
+    and every day in step.used_on {
+      any user in steps {
+        user.errand.day == day and draws_on(user.proofs, step.number)
+      }
+    }
+}
+
+// Whether the office is open on `day`, her copies haven't expired, and the new paper comes in time.
+spec fn is_safe_day(errand: Errand, proofs: [Proof], used_on: [Day], day: Day) -> Bool {
+  errand.way.office.is_open(day)
+    and (every it in proofs { day <= (it.holding.until else day) })
+    and every use in used_on { day + errand.way.wait <= use }
+}
+
+// The last visit to the desk stays where it is, and so does an errand whose paper isn't used.
+spec fn is_last_safe_day(errand: Errand, proofs: [Proof], used_on: [Day], latest: Day) -> Bool {
+  if errand.finishes_file() or used_on.is_empty() { return latest == errand.day }
+  (latest == errand.day or latest > errand.day and is_safe_day(errand, proofs, used_on, latest))
+    and every day: Day {
+      if day > latest { not is_safe_day(errand, proofs, used_on, day) }
+    }
 }
 
 fn proofs_for(plan: Plan, errand: Errand) -> List<Proof> {
-  claim shows_what_it_brings(errand, result)
+  proved require plan.errands.has(errand)
+  claim shows_what_it_brings(plan, errand, result)
 
   List.filled_by(
     errand.brings.size,
@@ -56,10 +138,14 @@ fn proofs_for(plan: Plan, errand: Errand) -> List<Proof> {
 
 // A copy that she holds is preferred, and then the one that lasts longest.
 fn proof_for(plan: Plan, label: Str, paper: Paper, day: Day) -> Proof {
-  claim result.holding.covers(paper, day)
+  claim result.label == label
+    and result.holding.covers(paper, day)
+    and has_true_source(plan, result)
 
   var copies = plan.situation.held.map(holding => Proof { label, holding, from_step: none })
   for i, errand in plan.errands {
+    invariant every it in copies { it.label == label and has_true_source(plan, it) }
+
     copies.push(Proof { label, holding: errand.issue(), from_step: i + 1 })
   }
 
@@ -68,14 +154,31 @@ fn proof_for(plan: Plan, label: Str, paper: Paper, day: Day) -> Proof {
     else panic("a plan has every paper in hand")
 }
 
-fn days_used(plan: Plan, step_number: Int) -> List<Day> {
-  users = plan.errands.filter(user => proofs_for(plan, user).any(it => it.from_step == step_number))
-  users.map(user => user.day)
+// `all_proofs` has the proofs of each errand in turn.
+fn days_used(errands: [Errand], all_proofs: [List<Proof>], step_number: Int) -> List<Day> {
+  proved require all_proofs.size == errands.size
+  claim every i, user in errands {
+    if draws_on(all_proofs[i], step_number) { result.has(user.day) }
+  }
+
+  claim every day in result {
+    any i, user in errands { user.day == day and draws_on(all_proofs[i], step_number) }
+  }
+
+  var days = List<Day>()
+  for i, user in errands {
+    if all_proofs[i].any(it => it.from_step == step_number) { days.push(user.day) }
+  }
+
+  days
 }
 
 // It's measured against the other steps' own days, and they only ever move later. That's why
 // several steps can be put off at once.
 fn latest_day(errand: Errand, proofs: [Proof], used_on: [Day]) -> Day {
+  claim is_last_safe_day(errand, proofs, used_on, result)
+
+  if errand.finishes_file() { return errand.day }
   first_use = used_on.min() else return errand.day
   var latest = errand.day
   for day in errand.day..=first_use - errand.way.wait {

@@ -31,6 +31,15 @@ test "a step can wait until its paper would come late, or one that it brings exp
   expect steps[4].proofs.map(it => it.from_step else 0) == [1, 4, 2, 3]
 }
 
+test "the last visit to the desk isn't put off, even if a later errand shows the file" {
+  after = way(:lease, [[:file]])
+  situation = Situation { ways: [way(:file, []), after], held: [], start: monday }
+  :planned(found) = quickest(situation) else panic("there's a plan")
+  var plan = found
+  expect plan.adopt(copy plan.errands + [Errand { way: after, day: monday + 5, brings: [:file] }])
+  expect steps_of(plan).map(step => step.latest - monday) == [0, 5]
+}
+
 test "any of the steps can be put off together" (sample: Sample, is_put_off: [Bool; 8]) {
   situation = sample.situation()
   expect situation.works(tidy_steps(situation).map(step => {
