@@ -27,6 +27,7 @@ pub fn steps_of(plan: Plan) -> List<Step> {
   claim every i, step in result { step.errand == plan.errands[i] and step.number == i + 1 }
   claim every step in result { shows_what_it_brings(plan, step.errand, step.proofs) }
   claim every step in result { has_its_uses(result, step) }
+  claim every step in result { step.is_held_back == has_earlier_day(plan, step.errand) }
   claim every step in result {
     is_last_safe_day(step.errand, step.proofs, step.used_on, step.latest)
   }
@@ -190,7 +191,16 @@ fn latest_day(errand: Errand, proofs: [Proof], used_on: [Day]) -> Day {
   latest
 }
 
+spec fn has_earlier_day(plan: Plan, errand: Errand) -> Bool {
+  any day in plan.situation.start..errand.day {
+    errand.way.office.is_open(day)
+      and every paper in errand.brings { is_in_hand(plan.situation, plan.errands, paper, day) }
+  }
+}
+
 fn could_go_sooner(plan: Plan, errand: Errand) -> Bool {
+  claim result == has_earlier_day(plan, errand)
+
   for day in plan.situation.start..errand.day {
     has_papers = errand.brings.all(paper => plan.situation.will_have(plan.errands, paper, day))
     if has_papers and errand.way.office.is_open(day) { return true }
@@ -206,6 +216,9 @@ pub fn Step.could_be_done(self, today: Day) -> Bool {
 
 // The steps of each day that has any.
 pub fn by_day(steps: [Step]) -> Map<Day, List<Step>> {
+  claim every day, listed in result { listed == steps.filter(step => step.errand.day == day) }
+  claim every step in steps { result.has(step.errand.day) }
+
   var days = Map<Day, List<Step>>()
   for step in steps { days.get_or_insert(step.errand.day, []).push(step) }
   days
