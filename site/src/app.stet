@@ -64,7 +64,7 @@ view Advice() {
   match guide.advice {
     :ask(question) => <QuestionCard key={question.paper} question={question}/>
     :go(plan) => <PlanPage plan={plan}/>
-    :stuck(reachable) => <StuckPage reachable={reachable}/>
+    :stuck(_, reachable) => <StuckPage reachable={reachable}/>
     :too_far => <TooFarPage/>
   }
 }

@@ -12,6 +12,6 @@ test "each example turns out as its story says, on any day of the week" {
       expect plan.errands.any(errand => errand.brings.has(:host_letter))
         == (example == :with_a_cousin)
     }
-    other => expect example == :no_way_in and other is :stuck(_)
+    other => expect example == :no_way_in and other is :stuck(_, _)
   }
 }

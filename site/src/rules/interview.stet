@@ -1,9 +1,11 @@
 // Decides what to ask next. It plans as if she held every paper that she hasn't been asked about,
 // and asks only about those that this hopeful plan leans on. Once it leans on none, it's her plan.
+import ./days { Day }
 import ./errands { Errand, Situation, is_workable }
 import ./papers { Paper }
 import ./plan { Plan, quickest }
-import ./slots { Slot }
+import ./reach { has_hope_on, is_confined_to, is_gone, outlasts }
+import ./slots { Slot, is_drawn_from }
 import ./survey { can_never_finish, cannot_finish_before, days_searched }
 import ./tidy { repack, tidy }
 import ./ways { Holding, Way }
@@ -16,14 +18,21 @@ pub data Demand { way: Way, slot: Slot, paper: Paper }
 // `trail` leads from the onboarding desk to the office that would take this paper.
 pub data Question { paper: Paper, trail: List<Demand> }
 
-// When she's stuck, `reachable` has the papers that she could still get, or might hold.
-pub type Advice = ask(Question) | go(Plan) | stuck(reachable: List<Paper>) | too_far
+// When she's stuck, `reachable` has the papers that she could get or might hold, from `since` on.
+pub type Advice = ask(Question) | go(Plan) | stuck(since: Day, reachable: List<Paper>) | too_far
 
 // Whether `actual` is what she has told us, plus any papers that she hasn't been asked about.
 pub spec fn could_be(actual: Situation, known: Situation, unasked: [Paper]) -> Bool {
   actual.ways == known.ways
     and actual.start == known.start
     and every holding in actual.held { known.held.has(holding) or unasked.has(holding.paper) }
+}
+
+// Whether the papers that she hasn't been asked about could leave her with hope on `day`.
+pub spec fn may_have_hope_on(known: Situation, unasked: [Paper], day: Day) -> Bool {
+  any actual: Situation {
+    could_be(actual, known, unasked) and has_hope_on(actual, day)
+  }
 }
 
 pub fn advise(known: Situation, unasked: [Paper]) -> Advice {
@@ -36,10 +45,22 @@ pub fn advise(known: Situation, unasked: [Paper]) -> Advice {
       match result {
         :ask(_) => true
         :go(plan) => cannot_finish_before(actual, plan.finish)
-        :stuck(_) => can_never_finish(actual)
+        :stuck(since, reachable) =>
+          can_never_finish(actual) and is_confined_to(actual, reachable, since)
         :too_far => cannot_finish_before(actual, known.start + days_searched)
       }
     }
+  }
+
+  // She's told of the first day on which it's hopeless, and of a long wait only if there's none.
+  claim if result is :stuck(since, reachable) {
+    known.start <= since < known.start + days_searched
+      and (since == known.start or may_have_hope_on(known, unasked, since - 1))
+      and is_drawn_from(unasked, reachable)
+  }
+
+  claim if result is :too_far {
+    may_have_hope_on(known, unasked, known.start + days_searched - 1)
   }
 
   hopeful = supposing(known, unasked)
@@ -52,13 +73,16 @@ pub fn advise(known: Situation, unasked: [Paper]) -> Advice {
       if plan.moved_to(known, errands) is some(hers) { return :go(hers) }
       :ask(first_question(known, errands, unasked))
     }
-    :stuck(reachable) => :stuck(reachable)
+    :stuck(since, reachable) => {
+      proof hope_keeps_most(known, unasked, hopeful, since, reachable)
+      :stuck(since, reachable)
+    }
     :too_far => :too_far
   }
 }
 
 fn supposing(known: Situation, unasked: [Paper]) -> Situation {
-  claim is_hopeful(result, known, unasked)
+  claim is_hopeful(result, known, unasked) and could_be(result, known, unasked)
 
   supposed = unasked.map(paper => Holding { paper, from: known.start, is_supposed: true })
   Situation { ..known, held: known.held + supposed }

@@ -44,7 +44,7 @@ test "a missing paper leads only to the questions about getting it" {
 
 test "the questions stop as soon as no answer could help" {
   done = interview(in_rondavia([:contract]))
-  expect done.advice is :stuck(_) and not done.asked.has(:payslip)
+  expect done.advice is :stuck(_, _) and not done.asked.has(:payslip)
 }
 
 fn expect_as_good_as_asking_everything(actual: Situation) {
@@ -57,7 +57,7 @@ fn expect_as_good_as_asking_everything(actual: Situation) {
       // She's never sent for a paper that she might have in her bag.
       expect plan.errands.all(errand => errand.finishes_file() or done.asked.has(errand.way.gives))
     }
-    else => expect done.advice is :stuck(_) | :too_far
+    else => expect done.advice is :stuck(_, _) | :too_far
   }
 }
 
@@ -77,7 +77,7 @@ test "in Rondavia, whoever gets no date is shown a knot of papers that she was a
   situation = hire.situation()
   done = interview(situation)
   expect done.advice is not :too_far
-  :stuck(reachable) = done.advice else return
+  :stuck(_, reachable) = done.advice else return
   knots = find_knots(situation.ways, reachable)
   expect not knots.is_empty()
   for knot in knots {

@@ -1,6 +1,7 @@
 import ./days { Day }
 import ./errands { Errand, Situation, is_workable }
 import ./papers { Paper }
+import ./reach { has_hope_on, is_stuck_since }
 import ./survey { can_never_finish, cannot_finish_before, days_searched, survey }
 import ./trace { trace_back }
 
@@ -15,14 +16,17 @@ pub type Plan {
   claim cannot_finish_before(@situation, @finish)
   claim every i in 1..@errands.size { @errands[i - 1].day <= @errands[i].day }
 
-// When she's stuck, `reachable` has the papers that she could still get.
-pub type Outcome = planned(Plan) | stuck(reachable: List<Paper>) | too_far
+// When she's stuck, `reachable` has the papers that she could still have from the day `since` on.
+pub type Outcome = planned(Plan) | stuck(since: Day, reachable: List<Paper>) | too_far
 
 pub fn quickest(situation: Situation) -> Outcome {
   claim match result {
     :planned(plan) => plan.situation == situation
-    :stuck(_) => can_never_finish(situation)
+    :stuck(since, reachable) => can_never_finish(situation)
+      and is_stuck_since(situation, since, reachable)
+      and since < situation.start + days_searched
     :too_far => cannot_finish_before(situation, situation.start + days_searched)
+      and has_hope_on(situation, situation.start + days_searched - 1)
   }
 
   match survey(situation) {
@@ -31,7 +35,7 @@ pub fn quickest(situation: Situation) -> Outcome {
       errands: in_order(trace_back(situation, leads, last)),
       finish: leads.errands[last].day,
     })
-    :stuck(reachable) => :stuck(reachable)
+    :stuck(since, reachable) => :stuck(since, reachable)
     :too_far => :too_far
   }
 }
@@ -60,6 +64,10 @@ fn finishes_on(errands: [Errand], day: Day) -> Bool {
 
 fn in_order(errands: [Errand]) -> List<Errand> {
   claim every errand in result { errands.has(errand) }
+  claim every situation: Situation {
+    if is_workable(situation, errands) { is_workable(situation, result) }
+  }
+
   claim every errand in errands { result.has(errand) }
   claim every i in 1..result.size { result[i - 1].day <= result[i].day }
 

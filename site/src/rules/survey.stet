@@ -4,7 +4,10 @@ import ./days { Day }
 import ./efforts { effort_of, least_efforts }
 import ./errands { Errand, Situation, can_run, is_in_hand, is_workable }
 import ./papers { Paper }
-import ./reach { is_closed, lapses_before, stays_within, unexpired, within_reach }
+import ./reach {
+  has_hope_on, is_closed, is_confined_to, is_gone, is_stuck_since, lapses_before, lead_to, outlasts,
+  stays_within, unexpired, within_reach,
+}
 import ./slots { fillings, fills, is_drawn_from, is_fillable }
 import ./ways { Way }
 
@@ -15,7 +18,10 @@ pub const days_searched = 365
 // Every errand that could be run, in order of their days, and the effort behind each.
 pub data Leads { errands: List<Errand>, efforts: List<Int> }
 
-pub type Survey = finishes(leads: Leads, last: Size) | stuck(reachable: List<Paper>) | too_far
+pub type Survey =
+  | finishes(leads: Leads, last: Size)
+  | stuck(since: Day, reachable: List<Paper>)
+  | too_far
 
 pub spec fn is_in_order(situation: Situation, errands: [Errand]) -> Bool {
   every i in 0..errands.size { can_run(situation, errands[i], errands[..i]) }
@@ -43,8 +49,11 @@ pub fn survey(situation: Situation) -> Survey {
       and leads.errands[last].finishes_file()
       and is_in_order(situation, leads.errands)
       and cannot_finish_before(situation, leads.errands[last].day)
-    :stuck(_) => can_never_finish(situation)
+    :stuck(since, reachable) => can_never_finish(situation)
+      and is_stuck_since(situation, since, reachable)
+      and since < situation.start + days_searched
     :too_far => cannot_finish_before(situation, situation.start + days_searched)
+      and has_hope_on(situation, situation.start + days_searched - 1)
   }
 
   var leads = Leads { errands: [], efforts: [] }
@@ -53,13 +62,16 @@ pub fn survey(situation: Situation) -> Survey {
     // them finishes the file. So the first one that does is the earliest.
     invariant is_in_order(situation, leads.errands) and is_complete(situation, leads.errands, day)
     invariant every errand in leads.errands { not errand.finishes_file() }
+    invariant day == situation.start or has_hope_on(situation, day - 1)
 
-    reachable = within_reach(situation.ways, unexpired(situation, leads.errands, day))
+    left = unexpired(situation, leads.errands, day)
+    reachable = within_reach(situation.ways, left)
     if not reachable.has(:file) {
       proof stays_stuck(situation, leads.errands, day, reachable)
-      return :stuck(reachable)
+      return :stuck(day, reachable)
     }
 
+    proof keeps_hope(situation, leads.errands, day, left, reachable)
     leads.add_day(situation, day)
     if leads.errands.find_where(errand => errand.finishes_file()) is some(last) {
       return :finishes(leads, last)

@@ -36,7 +36,7 @@ test "she's stuck if a paper that can't be replaced runs out a day too soon" {
   ways = [way(:lease, [], wait: 4), way(:file, [[:visa], [:lease]])]
   expect finishing_day(ways, [held(:visa, until: monday + 4)]) == monday + 4
   late = Situation { ways, held: [held(:visa, until: monday + 3)], start: monday }
-  expect survey(late) == :stuck([:lease])
+  expect survey(late) == :stuck(monday + 4, [:lease])
 }
 
 test "the search covers a year, and no more" {

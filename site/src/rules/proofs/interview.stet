@@ -22,3 +22,29 @@ proof fn hope_is_never_slower(known: Situation, unasked: [Paper], hopeful: Situa
     }
   }
 }
+
+// So a paper that's gone in the hopeful situation is gone for her too, and it isn't a supposed one.
+proof fn hope_keeps_most(
+  known: Situation,
+  unasked: [Paper],
+  hopeful: Situation,
+  day: Day,
+  papers: [Paper],
+) {
+  require is_hopeful(hopeful, known, unasked) and is_confined_to(hopeful, papers, day)
+  claim is_drawn_from(unasked, papers)
+  claim every actual: Situation {
+    if could_be(actual, known, unasked) { is_confined_to(actual, papers, day) }
+  }
+
+  hope_is_never_slower(known, unasked, hopeful)
+  prove is_workable(hopeful, [])
+  prove every paper in unasked { outlasts(hopeful, [], paper, day) }
+  prove every actual: Situation {
+    if could_be(actual, known, unasked) { is_confined_to(actual, papers, day) }
+  } by {
+    prove every paper: Paper {
+      if not papers.has(paper) { is_gone(actual, paper, day) }
+    }
+  }
+}

@@ -59,11 +59,14 @@ proof fn stays_stuck(situation: Situation, found: [Errand], day: Day, reachable:
     lapses_before(errand, day) or reachable.has(errand.way.gives)
   }
 
-  claim can_never_finish(situation)
+  claim can_never_finish(situation) and is_confined_to(situation, reachable, day)
 
   prove every rival: List<Errand> {
     if is_workable(situation, rival) {
-      every errand in rival { not errand.finishes_file() }
+      every errand in rival {
+        not errand.finishes_file()
+          and (lapses_before(errand, day) or reachable.has(errand.way.gives))
+      }
     }
   } by {
     prove every errand in rival {
@@ -72,4 +75,21 @@ proof fn stays_stuck(situation: Situation, found: [Errand], day: Day, reachable:
       stays_within(situation, rival, reachable, day, errand)
     }
   }
+}
+
+// The survey's errands are a workable plan themselves, so no paper that's left to it is gone.
+proof fn keeps_hope(
+  situation: Situation,
+  found: List<Errand>,
+  day: Day,
+  left: [Paper],
+  reachable: [Paper],
+) {
+  require is_in_order(situation, found)
+    and every paper in left { outlasts(situation, found, paper, day) }
+  require lead_to(situation.ways, left, reachable) and reachable.has(:file)
+  claim has_hope_on(situation, day)
+
+  prove is_workable(situation, found)
+  prove every paper in left { not is_gone(situation, paper, day) }
 }
