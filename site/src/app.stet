@@ -64,7 +64,7 @@ view Advice() {
   match guide.advice {
     :ask(question) => <QuestionCard key={question.paper} question={question}/>
     :go(plan) => <PlanPage plan={plan}/>
-    :stuck(_, reachable) => <StuckPage reachable={reachable}/>
+    :stuck(_, knots) => <StuckPage knots={knots}/>
     :too_far => <TooFarPage/>
   }
 }

@@ -69,6 +69,14 @@ pub fn Situation.works(self, errands: [Errand]) -> Bool {
 
 // This is none if she holds no copy of the paper, or one that never expires.
 pub fn Situation.last_valid_day(self, paper: Paper) -> Day? {
+  claim (result is none)
+    == ((every holding in @held { holding.paper != paper })
+      or any holding in @held { holding.paper == paper and holding.until is none })
+  claim if result is some(last) {
+    (any holding in @held { holding.paper == paper and holding.until == last })
+      and every holding in @held { holding.paper != paper or (holding.until else last) <= last }
+  }
+
   copies = @held.filter(holding => holding.paper == paper)
   if copies.any(holding => holding.until is none) { return none }
   copies.filter_map(holding => holding.until).max()

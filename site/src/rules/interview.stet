@@ -2,6 +2,7 @@
 // and asks only about those that this hopeful plan leans on. Once it leans on none, it's her plan.
 import ./days { Day }
 import ./errands { Errand, Situation, is_workable }
+import ./knots { Knot, find_knots, has_a_desk, undoes_all }
 import ./papers { Paper }
 import ./plan { Plan, quickest }
 import ./reach { has_hope_on, is_confined_to, is_gone, outlasts }
@@ -18,8 +19,8 @@ pub data Demand { way: Way, slot: Slot, paper: Paper }
 // `trail` leads from the onboarding desk to the office that would take this paper.
 pub data Question { paper: Paper, trail: List<Demand> }
 
-// When she's stuck, `reachable` has the papers that she could get or might hold, from `since` on.
-pub type Advice = ask(Question) | go(Plan) | stuck(since: Day, reachable: List<Paper>) | too_far
+// When she's stuck, the knots have the papers to blame, which she can't have from `since` on.
+pub type Advice = ask(Question) | go(Plan) | stuck(since: Day, knots: List<Knot>) | too_far
 
 // Whether `actual` is what she has told us, plus any papers that she hasn't been asked about.
 pub spec fn could_be(actual: Situation, known: Situation, unasked: [Paper]) -> Bool {
@@ -35,6 +36,21 @@ pub spec fn may_have_hope_on(known: Situation, unasked: [Paper], day: Day) -> Bo
   }
 }
 
+spec fn blame_only_gone(knots: [Knot], situation: Situation, day: Day) -> Bool {
+  every knot in knots {
+    every paper: Paper {
+      if knot.blames(paper) { is_gone(situation, paper, day) }
+    }
+  }
+}
+
+// Whether she'd have hope again on `day` if she were handed the papers that are blamed.
+spec fn leave_nothing_out(knots: [Knot], situation: Situation, day: Day) -> Bool {
+  every papers: List<Paper> {
+    not (is_confined_to(situation, papers, day) and undoes_all(papers, knots))
+  }
+}
+
 pub fn advise(known: Situation, unasked: [Paper]) -> Advice {
   claim if result is :go(plan) { plan.situation == known }
   claim if result is :ask(question) { unasked.has(question.paper) }
@@ -45,18 +61,29 @@ pub fn advise(known: Situation, unasked: [Paper]) -> Advice {
       match result {
         :ask(_) => true
         :go(plan) => cannot_finish_before(actual, plan.finish)
-        :stuck(since, reachable) =>
-          can_never_finish(actual) and is_confined_to(actual, reachable, since)
+        :stuck(since, knots) => can_never_finish(actual) and blame_only_gone(knots, actual, since)
         :too_far => cannot_finish_before(actual, known.start + days_searched)
       }
     }
   }
 
   // She's told of the first day on which it's hopeless, and of a long wait only if there's none.
-  claim if result is :stuck(since, reachable) {
+  claim if result is :stuck(since, _) {
     known.start <= since < known.start + days_searched
       and (since == known.start or may_have_hope_on(known, unasked, since - 1))
-      and is_drawn_from(unasked, reachable)
+  }
+
+  // The knots are in her own rule book, and blame no paper that she hasn't been asked about.
+  claim if result is :stuck(_, knots) {
+    every knot in knots {
+      knot.ways == known.ways and every paper in unasked { not knot.blames(paper) }
+    }
+  }
+
+  claim if result is :stuck(since, knots) and has_a_desk(known.ways) {
+    not knots.is_empty() and any actual: Situation {
+      could_be(actual, known, unasked) and leave_nothing_out(knots, actual, since)
+    }
   }
 
   claim if result is :too_far {
@@ -75,7 +102,7 @@ pub fn advise(known: Situation, unasked: [Paper]) -> Advice {
     }
     :stuck(since, reachable) => {
       proof hope_keeps_most(known, unasked, hopeful, since, reachable)
-      :stuck(since, reachable)
+      :stuck(since, find_knots(known.ways, reachable))
     }
     :too_far => :too_far
   }

@@ -1,4 +1,3 @@
-import ./knots { find_knots }
 import ./rondavia { all_ways }
 import ./samples { Hire, Sample, held, monday, outline }
 
@@ -77,11 +76,17 @@ test "in Rondavia, whoever gets no date is shown a knot of papers that she was a
   situation = hire.situation()
   done = interview(situation)
   expect done.advice is not :too_far
-  :stuck(_, reachable) = done.advice else return
-  knots = find_knots(situation.ways, reachable)
+  :stuck(_, knots) = done.advice else return
   expect not knots.is_empty()
   for knot in knots {
     expect knot.papers().all(paper => done.asked.has(paper))
     expect situation.ways != all_ways or not knot.circles().is_empty()
   }
+}
+
+// The Migration Bureau first opens on Tuesday.
+test "a visa is blamed from the day after it runs out, and the passport in her hand isn't" {
+  situation = Situation { ..in_rondavia([]), held: [held(:passport), held(:visa, until: monday)] }
+  :stuck(since, knots) = interview(situation).advice else panic("she's stuck")
+  expect since == monday + 1 and knots.map(knot => knot.papers()) == [[:visa, :residence_card]]
 }

@@ -62,9 +62,17 @@ pub spec fn has_hope_on(situation: Situation, day: Day) -> Bool {
   every papers: List<Paper> { not is_confined_to(situation, papers, day) }
 }
 
-// Whether `since` is the first day with no hope, and `reachable` has all that's left to her then.
+// Whether she could have each of `papers` from `day` on, if nothing more expired.
+pub spec fn are_left_on(situation: Situation, papers: [Paper], day: Day) -> Bool {
+  every others: List<Paper> {
+    if is_confined_to(situation, others, day) { is_drawn_from(papers, others) }
+  }
+}
+
+// Whether `since` is the first day with no hope, and `reachable` is just what's left to her then.
 pub spec fn is_stuck_since(situation: Situation, since: Day, reachable: [Paper]) -> Bool {
   is_confined_to(situation, reachable, since)
+    and are_left_on(situation, reachable, since)
     and (since == situation.start or since > situation.start and has_hope_on(situation, since - 1))
 }
 

@@ -5,8 +5,8 @@ import ./efforts { effort_of, least_efforts }
 import ./errands { Errand, Situation, can_run, is_in_hand, is_workable }
 import ./papers { Paper }
 import ./reach {
-  has_hope_on, is_closed, is_confined_to, is_gone, is_stuck_since, lapses_before, lead_to, outlasts,
-  stays_within, unexpired, within_reach,
+  are_left_on, has_hope_on, is_closed, is_confined_to, is_gone, is_stuck_since, lapses_before,
+  lead_to, outlasts, stays_within, unexpired, within_reach,
 }
 import ./slots { fillings, fills, is_drawn_from, is_fillable }
 import ./ways { Way }
@@ -66,12 +66,12 @@ pub fn survey(situation: Situation) -> Survey {
 
     left = unexpired(situation, leads.errands, day)
     reachable = within_reach(situation.ways, left)
+    proof overstates_nothing(situation, leads.errands, day, left, reachable)
     if not reachable.has(:file) {
       proof stays_stuck(situation, leads.errands, day, reachable)
       return :stuck(day, reachable)
     }
 
-    proof keeps_hope(situation, leads.errands, day, left, reachable)
     leads.add_day(situation, day)
     if leads.errands.find_where(errand => errand.finishes_file()) is some(last) {
       return :finishes(leads, last)

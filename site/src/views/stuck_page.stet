@@ -2,7 +2,7 @@
 import icons { Icon }
 import ../guide
 import ../rules/days { Day }
-import ../rules/knots { Knot, find_knots }
+import ../rules/knots { Knot }
 import ../rules/papers { Paper }
 import ../rules/rondavia { all_ways }
 import ../rules/ways { Way }
@@ -11,10 +11,9 @@ import ./reply_dialog { ReplyDialog }
 import ./ring { Ring }
 import ./words { any_of, circle_in_words, day_with_year }
 
-pub view StuckPage(reachable: List<Paper>) {
+pub view StuckPage(knots: List<Knot>) {
   var changing: Paper? = none
-  live knots = find_knots(guide.situation.ways, reachable)
-  live has_circle = @knots.any(knot => not knot.circles().is_empty())
+  live has_circle = knots.any(knot => not knot.circles().is_empty())
 
   <div class="chapters stuck">
     <NoDate
@@ -29,7 +28,7 @@ pub view StuckPage(reachable: List<Paper>) {
       "No order of errands can finish your file. Take this page to the onboarding desk, since it "
       "will take a paper from elsewhere, or an exception."
     </NoDate>
-    for i, knot in @knots key i { <KnotSheet knot={knot} on.change={@changing = value}/> }
+    for i, knot in knots key i { <KnotSheet knot={knot} on.change={@changing = value}/> }
     if @changing is some(paper) { <ReplyDialog paper={paper} on.close={@changing = none}/> }
   </div>
 }

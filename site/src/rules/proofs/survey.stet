@@ -78,7 +78,7 @@ proof fn stays_stuck(situation: Situation, found: [Errand], day: Day, reachable:
 }
 
 // The survey's errands are a workable plan themselves, so no paper that's left to it is gone.
-proof fn keeps_hope(
+proof fn overstates_nothing(
   situation: Situation,
   found: List<Errand>,
   day: Day,
@@ -87,8 +87,8 @@ proof fn keeps_hope(
 ) {
   require is_in_order(situation, found)
     and every paper in left { outlasts(situation, found, paper, day) }
-  require lead_to(situation.ways, left, reachable) and reachable.has(:file)
-  claim has_hope_on(situation, day)
+  require lead_to(situation.ways, left, reachable)
+  claim are_left_on(situation, reachable, day)
 
   prove is_workable(situation, found)
   prove every paper in left { not is_gone(situation, paper, day) }
