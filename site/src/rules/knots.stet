@@ -1,10 +1,14 @@
 // Explains why a file can't be finished. One missing paper puts many others out of reach, so this
 // cuts the list down to the papers that are really to blame.
-import ./circles { Needs, circles_among }
+import ./circles {
+  Needs, are_distinct, circles_among, is_circle, is_on_no_circle, next_in, waits_for,
+}
 import ./papers { Paper }
 import ./reach { is_closed, lead_to, within_reach }
-import ./slots { can_fill, is_drawn_from }
+import ./slots { Slot, can_fill, fills, is_drawn_from, is_fillable }
 import ./ways { Way }
+
+part proofs/knots
 
 // Papers that hold each other back. With every other paper in the country in hand, she still
 // couldn't get one of these, or finish her file. Yet any one of them would open the way to it.
@@ -110,25 +114,138 @@ pub fn Knot.papers(self) -> List<Paper> {
   Paper.all.filter(paper => paper != :file and not @outside.has(paper))
 }
 
+spec fn Knot.has_nothing_for(self, slot: Slot) -> Bool {
+  every paper in slot.accepts { not @outside.has(paper) }
+}
+
+spec fn Knot.would_do(self, way: Way, paper: Paper) -> Bool {
+  @blames(paper) and asks_for(way, paper) and is_fillable(way.slots, @outside + [paper])
+}
+
+spec fn asks_for(way: Way, paper: Paper) -> Bool {
+  any slot in way.slots { slot.accepts.has(paper) }
+}
+
+// Whether `paper` could go in a slot that she has nothing for. Or if there's no such slot, whether
+// it would keep two slots from sharing a paper, or might along with others.
+spec fn Knot.is_missed(self, way: Way, paper: Paper) -> Bool {
+  opaque
+
+  if any slot in way.slots { @has_nothing_for(slot) } {
+    return any slot in way.slots { @has_nothing_for(slot) and slot.accepts.has(paper) }
+  }
+
+  if any other: Paper { @would_do(way, other) } { return @would_do(way, paper) }
+  @blames(paper) and asks_for(way, paper)
+}
+
 // What a way into the knot lacks. It needs one paper from each of these groups.
 pub fn Knot.lacks(self, way: Way) -> List<List<Paper>> {
+  claim not result.is_empty()
+  claim every paper: Paper {
+    (any group in result { group.has(paper) }) == @is_missed(way, paper)
+  }
+
   unfilled = way.slots.filter(slot => not slot.accepts.any(paper => @outside.has(paper)))
   if not unfilled.is_empty() { return unfilled.map(slot => slot.accepts) }
 
   // Every slot has a paper, but some would have to share one.
   accepted = @papers().filter(paper => way.slots.any(slot => slot.accepts.has(paper)))
-  enough = accepted.filter(paper => can_fill(way.slots, copy @outside + [paper]))
-  [if enough.is_empty() { accepted } else { enough }]
+  prove every paper: Paper {
+    accepted.has(paper) == (@blames(paper) and asks_for(way, paper))
+  }
+
+  var enough = List<Paper>()
+  for at, paper in accepted {
+    invariant every other: Paper {
+      enough.has(other) == (accepted[..at].has(other) and @would_do(way, other))
+    }
+
+    if can_fill(way.slots, copy @outside + [paper]) { enough.push(paper) }
+  }
+
+  prove every paper: Paper { enough.has(paper) == @would_do(way, paper) }
+  prove every slot in way.slots { not @has_nothing_for(slot) }
+  group = if enough.is_empty() { accepted } else { enough }
+  prove if not enough.is_empty() { @would_do(way, enough[0]) }
+  prove every paper: Paper { group.has(paper) == @is_missed(way, paper) }
+  [group]
+}
+
+spec fn Knot.holds_up(self, paper: Paper, missing: Paper) -> Bool {
+  @blames(paper) and any way in @ways { way.gives == paper and @is_missed(way, missing) }
+}
+
+spec fn Knot.has_circle(self, papers: [Paper]) -> Bool {
+  papers.size >= 2
+    and are_distinct(papers)
+    and every i, paper in papers { @holds_up(paper, next_in(papers, i)) }
 }
 
 // This is empty if the knot is a dead end, where nothing waits for anything that waits for it.
 pub fn Knot.circles(self) -> List<List<Paper>> {
-  needs: Needs = Map.of(@papers(), paper => {
-    (
-      paper,
-      @ways.filter(way => way.gives == paper).flat_map(way => @lacks(way).flat_map(group => group)),
-    )
-  })
+  claim every circle in result { @has_circle(circle) }
 
+  // Every paper that lies on any circle is named.
+  claim every papers: List<Paper> {
+    if @has_circle(papers) {
+      every paper in papers {
+        any circle in result { circle.has(paper) }
+      }
+    }
+  }
+
+  // She's never sent after a link that isn't in the rule book, or a door that would open anyway.
+  claim every circle in result {
+    every i, paper in circle {
+      @blames(paper) and any way in @ways {
+        way.gives == paper
+          and asks_for(way, next_in(circle, i))
+          and not is_fillable(way.slots, @outside)
+      }
+    }
+  }
+
+  needs = @needs()
+  proof same_circles(self, needs)
   circles_among(@papers(), needs)
+}
+
+fn Knot.needs(self) -> Needs {
+  claim @is_mapped_by(result)
+
+  var needs: Needs = Map()
+  papers = @papers()
+  for at, paper in papers {
+    invariant every done: Paper {
+      every missing: Paper {
+        waits_for(needs, done, missing) == (papers[..at].has(done) and @holds_up(done, missing))
+      }
+    }
+
+    needs[paper] = @missing_for(paper)
+  }
+
+  needs
+}
+
+fn Knot.missing_for(self, paper: Paper) -> List<Paper> {
+  claim every missing: Paper {
+    result.has(missing) == any way in @ways { way.gives == paper and @is_missed(way, missing) }
+  }
+
+  var found = List<Paper>()
+  for at, way in @ways {
+    invariant every missing: Paper {
+      found.has(missing)
+        == any tried in @ways[..at] { tried.gives == paper and @is_missed(tried, missing) }
+    }
+
+    if way.gives != paper { continue }
+    lacking = @lacks(way).flat_map(group => group)
+    prove every missing: Paper { lacking.has(missing) == @is_missed(way, missing) }
+    found += lacking
+  }
+
+  found
 }

@@ -39,6 +39,19 @@ test "a circle can close because one paper can't fill two slots" {
   expect knot.circles() == [[:bank_account, :payslip]]
 }
 
+test "when three slots would share one paper, each of the others is named" {
+  bank = way(:bank_account, [[:passport], [:passport, :lease], [:passport, :payslip]])
+  ways = [bank, way(:lease, [[:payslip]]), way(:payslip, [[:lease]]), way(:file, [[:bank_account]])]
+  [knot] = find_knots(ways, [:passport]) else panic("there's one knot")
+  expect knot.lacks(bank) == [[:lease, :payslip]] and knot.circles() == [[:lease, :payslip]]
+}
+
+test "a paper that could only be renewed with itself is a dead end" {
+  [knot] =
+    find_knots([way(:visa, [[:visa]]), way(:file, [[:visa]])], []) else panic("there's one knot")
+  expect knot.papers() == [:visa] and knot.circles().is_empty()
+}
+
 test "the knots together are all that's in her way, and each paper in one would undo it" (
   sample: Sample,
 ) {

@@ -61,6 +61,21 @@ test "with both ways around it ruled out, the circle of the brief is named in fu
   expect headline(tab) == "Monday, March 29, 2027"
 }
 
+test "the circles that are tied up with the main one are named too, and so is every shut door" {
+  tab = newcomer()
+  rule_out(tab, "Ask for an employer's guarantee")
+  rule_out(tab, "Check in at the guesthouse")
+  expect tab.texts(css(".circle"))[1..] == [
+    "To get an address certificate you need a lease, which needs a payslip, which needs a bank account, which needs an address certificate.",
+    "To get a residence card you need a lease, which needs a payslip, which needs a bank account, which needs a residence card.",
+  ]
+  expect tab.texts(css(".blocked h4")) == [
+    "Employer's guarantee", "Guesthouse slip", "Host's letter", "Bank account", "Lease", "Payslip",
+    "Address certificate", "Residence card",
+  ]
+  expect tab.is_visible("No office in Rondavia issues one.")
+}
+
 test "ruling out the only way to a paper is a dead end, and isn't called a circle" {
   tab = newcomer()
   rule_out(tab, "Have photos taken")
