@@ -33,6 +33,10 @@ pub spec fn is_on_no_circle(needs: Needs, paper: Paper) -> Bool {
   every papers: List<Paper> { not (is_circle(needs, papers) and papers.has(paper)) }
 }
 
+pub spec fn waits_for_no_other(needs: Needs, paper: Paper, papers: [Paper]) -> Bool {
+  every other in papers { other == paper or not waits_for(needs, paper, other) }
+}
+
 // The shortest circle that begins at `first`.
 pub fn circle_from(first: Paper, needs: Needs) -> List<Paper>? {
   claim if result is some(circle) { is_circle(needs, circle) and circle[0] == first }
@@ -79,6 +83,14 @@ pub fn circles_among(papers: [Paper], needs: Needs) -> List<List<Paper>> {
   claim every circle in result { is_circle(needs, circle) }
   claim every paper in papers {
     is_on_no_circle(needs, paper) or any circle in result { circle.has(paper) }
+  }
+
+  claim if result.is_empty() and not papers.is_empty() {
+    any paper in papers { waits_for_no_other(needs, paper, papers) }
+  }
+
+  if papers.first() is some(first) {
+    proof walk_on(needs, papers, [first], papers.filter(paper => paper != first))
   }
 
   var circles = List<List<Paper>>()

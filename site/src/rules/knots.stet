@@ -2,6 +2,7 @@
 // cuts the list down to the papers that are really to blame.
 import ./circles {
   Needs, are_distinct, circles_among, is_circle, is_on_no_circle, next_in, waits_for,
+  waits_for_no_other,
 }
 import ./papers { Paper }
 import ./reach { is_closed, lead_to, within_reach }
@@ -146,6 +147,15 @@ pub fn Knot.lacks(self, way: Way) -> List<List<Paper>> {
     (any group in result { group.has(paper) }) == @is_missed(way, paper)
   }
 
+  // A shut door stays shut until she has a paper from each group.
+  claim every papers: List<Paper> {
+    if not is_fillable(way.slots, @outside) and fills(papers, way.slots) and not papers.has(:file) {
+      every group in result {
+        any paper in papers { group.has(paper) }
+      }
+    }
+  }
+
   unfilled = way.slots.filter(slot => not slot.accepts.any(paper => @outside.has(paper)))
   if not unfilled.is_empty() { return unfilled.map(slot => slot.accepts) }
 
@@ -169,6 +179,7 @@ pub fn Knot.lacks(self, way: Way) -> List<List<Paper>> {
   group = if enough.is_empty() { accepted } else { enough }
   prove if not enough.is_empty() { @would_do(way, enough[0]) }
   prove every paper: Paper { group.has(paper) == @is_missed(way, paper) }
+  proof every_filling_has_one(self, way)
   [group]
 }
 
@@ -180,6 +191,15 @@ spec fn Knot.has_circle(self, papers: [Paper]) -> Bool {
   papers.size >= 2
     and are_distinct(papers)
     and every i, paper in papers { @holds_up(paper, next_in(papers, i)) }
+}
+
+// Whether each way to the paper, if there's any, would take a copy of it or the finished file.
+spec fn has_no_way_in(ways: [Way], paper: Paper) -> Bool {
+  every way in ways {
+    every papers: List<Paper> {
+      if way.gives == paper and fills(papers, way.slots) { papers.has(paper) or papers.has(:file) }
+    }
+  }
 }
 
 // This is empty if the knot is a dead end, where nothing waits for anything that waits for it.
@@ -206,9 +226,16 @@ pub fn Knot.circles(self) -> List<List<Paper>> {
     }
   }
 
+  // A knot is only called a dead end if it has a paper that no others would get her.
+  claim if result.is_empty() and (any paper: Paper { @blames(paper) }) {
+    any paper: Paper { @blames(paper) and has_no_way_in(@ways, paper) }
+  }
+
   needs = @needs()
+  papers = @papers()
   proof same_circles(self, needs)
-  circles_among(@papers(), needs)
+  proof dead_ends_are_real(self, needs, papers)
+  circles_among(papers, needs)
 }
 
 fn Knot.needs(self) -> Needs {

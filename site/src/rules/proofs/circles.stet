@@ -43,3 +43,28 @@ proof fn no_way_back(needs: Needs, first: Paper, seen: Set<Paper>) {
     }
   }
 }
+
+// A walk from each paper to one that it waits for either stops, or comes back to where it has been.
+proof fn walk_on(needs: Needs, papers: [Paper], walked: [Paper], unwalked: [Paper]) {
+  require walked.size >= 1 and are_distinct(walked) and every paper in walked { papers.has(paper) }
+  require every i in 1..walked.size { waits_for(needs, walked[i - 1], walked[i]) }
+  require every paper in papers { walked.has(paper) or unwalked.has(paper) }
+  claim any paper in papers {
+    waits_for_no_other(needs, paper, papers) or not is_on_no_circle(needs, paper)
+  }
+
+  decreases unwalked.size
+
+  last = walked[walked.size - 1]
+  if papers.first_where(other => other != last and waits_for(needs, last, other)) is some(next) {
+    if walked.find(next) is some(at) {
+      proof pigeonhole(walked, paper => paper, Paper.all)
+      prove is_circle(needs, walked[at..]) and walked[at..].has(next)
+      prove not is_on_no_circle(needs, next)
+    } else {
+      walk_on(needs, papers, walked + [next], unwalked.filter(paper => paper != next))
+    }
+  } else {
+    prove waits_for_no_other(needs, last, papers)
+  }
+}
