@@ -3,10 +3,10 @@ import locale
 import storage
 import time
 import widgets/toasts
+import ./rules/advice { advice_for }
 import ./rules/answers { Answers, Date, Reply, Visit }
 import ./rules/days { Day, date_of }
 import ./rules/examples { Example }
-import ./rules/interview { advise }
 import ./rules/rondavia { all_ways }
 
 live saved = storage.slot("answers", Answers {})
@@ -15,7 +15,7 @@ pub var today = local_day()
 
 pub live told = @saved.value
 pub live situation = @told.situation(all_ways, @today)
-pub live advice = advise(@situation, @told.unasked())
+pub live advice = advice_for(@told, all_ways, @today)
 
 fn local_day() -> Day {
   now = Clock.now()

@@ -1,6 +1,6 @@
 // New hires whose folders a visitor can open without answering any questions.
+import ./advice { advice_for }
 import ./answers { Answers, Date, Dates, Reply }
-import ./interview { advise }
 import ./papers { Paper }
 import ./rondavia { all_ways }
 
@@ -27,7 +27,7 @@ fn Example.days_left(self, paper: Paper) -> Int? {
 pub fn Example.answers(self, today: Date) -> Answers {
   var told = Answers { first_day: today }
   if self == :no_way_in { told.ruled_out = ["guarantee", "lodging-slip"] }
-  while advise(told.situation(all_ways, today.day_number()), told.unasked()) is :ask(question) {
+  while advice_for(told, all_ways, today.day_number()) is :ask(question) {
     paper = question.paper
     dates = @days_left(paper)
       .map(days => Dates { expires: if paper.can_expire { later(today, days) } else { none } })

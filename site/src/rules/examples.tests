@@ -5,7 +5,7 @@ test "each example turns out as its story says, on any day of the week" {
     else panic("it's in range")
   example = each(Example.all)
   told = example.answers(today)
-  match advise(told.situation(all_ways, today.day_number()), told.unasked()) {
+  match advice_for(told, all_ways, today.day_number()) {
     :go(plan) => {
       expect example != :no_way_in
       expect plan.errands.any(errand => errand.way.gives == :visa) == (example == :short_visa)

@@ -1,0 +1,81 @@
+// The advice that the page shows. Its claims put the planner's in terms of what she typed, and are
+// worded apart from errands.stet on purpose, so that a slip there can't change both.
+import ./answers { Answers }
+import ./days { Day, weekday }
+import ./errands { Errand, Situation, is_workable, provides }
+import ./interview { Advice, advise, could_be }
+import ./papers { Paper }
+import ./reach { is_gone, outlasts }
+import ./ways { Way }
+
+part proofs/advice
+
+// Whether she's free to go, and the office is open.
+spec fn can_go(told: Answers, ways: [Way], today: Day, errand: Errand) -> Bool {
+  ways.has(errand.way)
+    and not told.ruled_out.has(errand.way.id)
+    and errand.day >= today
+    and (if told.first_day is some(first) { errand.day >= first.day_number() })
+    and errand.way.office.open_on.has(weekday(errand.day))
+}
+
+spec fn brings_separate_proofs(errand: Errand) -> Bool {
+  errand.brings.size == errand.way.slots.size and every i, paper in errand.brings {
+    errand.way.slots[i].accepts.has(paper)
+      and every j, other in errand.brings { i == j or other != paper }
+  }
+}
+
+spec fn keeps_the_rules(told: Answers, ways: [Way], today: Day, errands: [Errand]) -> Bool {
+  every errand in errands {
+    can_go(told, ways, today, errand)
+      and brings_separate_proofs(errand)
+      and every paper in errand.brings {
+        told.vouch_for(ways, paper, errand.day)
+          or any earlier in errands { provides(earlier, paper, errand.day) }
+      }
+  }
+}
+
+pub fn advice_for(told: Answers, ways: [Way], today: Day) -> Advice {
+  claim if result is :go(plan) {
+    keeps_the_rules(told, ways, today, plan.errands)
+      and any errand in plan.errands { errand.way.gives == :file and errand.day == plan.finish }
+  }
+
+  // No other errands finish her file sooner, or at all if she's given no date.
+  claim every rival: List<Errand> {
+    if keeps_the_rules(told, ways, today, rival) {
+      every errand in rival {
+        errand.way.gives != :file or match result {
+          :ask(_) => true
+          :go(plan) => errand.day >= plan.finish
+          :stuck(_, _) => false
+          :too_far => errand.day >= told.start(today) + 365
+        }
+      }
+    }
+  }
+
+  // She has been asked about each paper that's blamed, and won't have it once she's stuck.
+  claim if result is :stuck(since, knots) {
+    since < told.start(today) + 365 and every knot in knots {
+      every paper: Paper {
+        if knot.blames(paper) {
+          (any reply in told.replies { reply.paper == paper })
+            and every day: Day { day < since or not told.vouch_for(ways, paper, day) }
+        }
+      }
+    }
+  }
+
+  claim if result is :ask(question) {
+    every reply in told.replies { reply.paper != question.paper }
+  }
+
+  known = told.situation(ways, today)
+  unasked = told.unasked()
+  proof same_rules(told, ways, today, known)
+  prove could_be(known, known, unasked) and is_workable(known, [])
+  advise(known, unasked)
+}

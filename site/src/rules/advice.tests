@@ -1,0 +1,70 @@
+import time
+import ./answers { Date, Dates, Reply, Visit }
+import ./detours { find_detours }
+import ./itinerary { steps_of }
+import ./lanes { lanes_of }
+import ./rondavia { all_ways }
+
+// The claims say nothing about a call that panics or never ends, so this runs all that the page
+// would. Each date is some days from today, and may be in the past or after the paper's last day.
+data Typed {
+  today: Date,
+  first_day: i8,
+  passport_expires: u8,
+  others: [(Paper, i8?, i8?)?; 6],
+  visits: [(u8, u8)?; 3],
+  ruled_out: [u8?; 2],
+}
+
+fn Typed.date(self, days: Int) -> Date {
+  Date.of(time.Date.from_day_number(@today.day_number() + days)) else @today
+}
+
+fn errand_id(at: u8) -> Text { all_ways[at % (all_ways.size - 1)].id }
+
+fn Typed.answers(self) -> Answers {
+  var told = Answers {
+    first_day: @date(@first_day),
+    ruled_out: @ruled_out.filter_map(at => errand_id(try at)),
+    visits: @visits.filter_map(visit => visit.map(((at, ago)) => Visit {
+      way_id: errand_id(at),
+      date: @date(-Int(ago)),
+    })),
+  }
+
+  told.record(Reply { paper: :visa, dates: Dates { expires: @date(200) } })
+  told.record(Reply { paper: :passport, dates: Dates { expires: @date(@passport_expires) } })
+  for (paper, arrives, expires) in @others.filter_map(other => other) {
+    if paper == :file { continue }
+    dates = Dates {
+      arrives: arrives.map(days => @date(days)),
+      expires: expires.map(days => @date(days)),
+    }
+
+    told.record(Reply { paper, dates })
+  }
+
+  told
+}
+
+test "whatever she types, the questions end in a plan or a knot that can be drawn" (typed: Typed) {
+  var told = typed.answers()
+  today = typed.today.day_number()
+  while advice_for(told, all_ways, today) is :ask(question) {
+    told.record(Reply { paper: question.paper })
+  }
+
+  match advice_for(told, all_ways, today) {
+    :go(plan) => {
+      steps = steps_of(plan)
+      expect lanes_of(plan, steps).all(lane => not lane.used_on.is_empty())
+      expect find_detours(plan, all_ways).all(detour => not detour.instead.is_empty())
+      expect plan.errands.all(errand => not told.unasked().has(errand.way.gives))
+    }
+    other => {
+      :stuck(_, knots) = other else panic("nothing that she typed is a year away")
+      expect not knots.is_empty()
+      expect not told.ruled_out.is_empty() or knots.all(knot => not knot.circles().is_empty())
+    }
+  }
+}
