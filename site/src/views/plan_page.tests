@@ -1,5 +1,5 @@
 import test_tabs { css }
-import ../visitor { answer_all, begin, headline, newcomer, rule_out }
+import ../visitor { answer_all, begin, headline, newcomer, number_of, rule_out }
 
 with test_tabs
 
@@ -58,6 +58,28 @@ test "the desk is shown a separate paper for each proof" {
     "Tax number (errand 5)",
     "Health card (errand 9)",
   ]
+}
+
+// The bank usually gets a driving license as the second identity, but she has none.
+test "a card and its calendar event name the paper that she'll have, and not the usual one" {
+  tab = newcomer()
+  expect tab.texts(css(".day:nth-of-type(4) .step:last-child .proofs span"))
+    == ["Passport", "Tax number (errand 5)", "Lease (errand 4)"]
+  tab.click("Add to calendar")
+  expect tab.downloads()[0]
+    .text()
+    .replace("\r\n ", "")
+    .contains(
+      `DESCRIPTION:Bring: Passport (Identity)\nBring: Tax number (Second identity)\nBring: Lease (Address)\nGet: Bank account`
+    )
+}
+
+// The Migration Bureau opens on Tuesday the 9th and Thursday the 11th.
+test "an errand can't wait beyond the last day that she typed for a paper that it brings" {
+  expires = each("2027-03-10", "2027-03-11")
+  tab = newcomer(visa_expires: expires)
+  expect tab.texts(css(".room"))[number_of(tab, "Apply for a residence card") - 1]
+    == if expires == "2027-03-10" { "Keep to this day" } else { "Can wait until Thu, Mar 11" }
 }
 
 test "a visa that would run out is extended first" {

@@ -108,9 +108,13 @@ fn lapse(last_day: Day, today: Day) -> Text {
   "Yours is only valid through {day_with_year(last_day)}, which isn't long enough."
 }
 
+fn why_shut(knot: Knot, way: Way) -> Text {
+  "{way.task}: needs {knot.lacks(way).map(group => any_of(group)).join(", and also ")}."
+}
+
 view ShutWay(knot: Knot, way: Way) {
   if knot.ways.has(way) {
-    <p>"{way.task}: needs {knot.lacks(way).map(group => any_of(group)).join(", and also ")}."</p>
+    <p>{why_shut(knot, way)}</p>
   } else {
     <p>
       "{way.task}: you ruled this out. "

@@ -1,4 +1,6 @@
 import test_tabs { css }
+import ../rules/knots { find_knots }
+import ../rules/samples { way }
 import ../visitor { answer_all, begin, headline, newcomer, rule_out }
 
 with test_tabs
@@ -93,4 +95,22 @@ test "two circles that each stop her are both drawn" {
 
   expect tab.texts(css(".seal"))
     == ["Entry visa", "Residence card", "Passport", "Birth certificate"]
+}
+
+test "a circle is named even when there's a dead end as well" {
+  tab = newcomer()
+  rule_out(tab, "Have a medical exam")
+  tab.click("Change passport")
+  tab.click("No")
+  expect headline(tab) == "Your papers are waiting for each other."
+  expect tab.texts(css(".knot h2")) == ["A dead end", "An unbreakable circle"]
+  expect tab.texts(css(".circle"))
+    == ["To get a passport you need a birth certificate, which needs a passport."]
+}
+
+test "a door that lacks two proofs names both" {
+  bank = way(:bank_account, [[:lease], [:payslip, :lease]])
+  ways = [bank, way(:lease, [[:payslip]]), way(:payslip, [[:lease]]), way(:file, [[:bank_account]])]
+  [knot] = find_knots(ways, []) else panic("there's one knot")
+  expect why_shut(knot, bank) == "Get a bank account: needs a lease, and also a payslip or a lease."
 }
