@@ -77,7 +77,7 @@ view LaneRow(lane: Lane, scale: Scale) {
 fn story(lane: Lane) -> Text {
   holding = lane.holding
   until = if holding.until is some(last) { " through {day_with_year(last)}" } else { "" }
-  shown = listed(lane.used_on.map(month_and_day), "and")
+  shown = listed(Set.of(lane.used_on).keys().map(month_and_day), "and")
   "{holding.paper.title}: in hand from {month_and_day(holding.from)}{until}, and shown on {shown}."
 }
 

@@ -36,3 +36,9 @@ test "a dot marks each day that a paper is shown" {
   expect tab.name_of(css(".lane[aria-label^='Tax number']"))
     == "Tax number: in hand from Mar 15, and shown on Mar 15, Mar 24 and Mar 29."
 }
+
+// Both the Revenue Office and the Migration Bureau see the lease on March 9.
+test "a day on which a paper is shown twice is read out once" {
+  expect newcomer().name_of(css(".lane[aria-label^='Lease']"))
+    == "Lease: in hand from Mar 9 through Mar 7, 2028, and shown on Mar 9, Mar 15 and Mar 29."
+}
