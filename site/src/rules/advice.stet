@@ -76,6 +76,8 @@ pub fn advice_for(told: Answers, ways: [Way], today: Day) -> Advice {
   known = told.situation(ways, today)
   unasked = told.unasked()
   proof same_rules(told, ways, today, known)
+
+  // She may hold nothing more, and may run no errands, so the claims about all cases cover those.
   prove could_be(known, known, unasked) and is_workable(known, [])
   advise(known, unasked)
 }

@@ -94,9 +94,6 @@ fn tighten(ways: [Way], in_hand: [Paper]) -> Knot {
 
   var outside: List<Paper> = in_hand
   for at, paper in Paper.all {
-    invariant is_closed(ways, outside)
-      and not outside.has(:file)
-      and is_drawn_from(in_hand, outside)
     invariant every tried in Paper.all[..at] {
       outside.has(tried) or opens_the_way(ways, outside, tried)
     }
@@ -262,12 +259,7 @@ fn Knot.missing_for(self, paper: Paper) -> List<Paper> {
   }
 
   var found = List<Paper>()
-  for at, way in @ways {
-    invariant every missing: Paper {
-      found.has(missing)
-        == any tried in @ways[..at] { tried.gives == paper and @is_missed(tried, missing) }
-    }
-
+  for way in @ways {
     if way.gives != paper { continue }
     lacking = @lacks(way).flat_map(group => group)
     prove every missing: Paper { lacking.has(missing) == @is_missed(way, missing) }

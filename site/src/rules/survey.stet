@@ -58,10 +58,13 @@ pub fn survey(situation: Situation) -> Survey {
 
   var leads = Leads { errands: [], efforts: [] }
   for day in situation.start..situation.start + days_searched {
-    // The leads can all be run, they include whatever any plan could have done by now, and none of
-    // them finishes the file. So the first one that does is the earliest.
+    // The leads can all be run, and they include whatever any plan could have done by now.
     invariant is_in_order(situation, leads.errands) and is_complete(situation, leads.errands, day)
+
+    // None of them finishes the file, so the first one that does is the earliest.
     invariant every errand in leads.errands { not errand.finishes_file() }
+
+    // There was hope yesterday, so if there's none today, this is the first such day.
     invariant day == situation.start or has_hope_on(situation, day - 1)
 
     left = unexpired(situation, leads.errands, day)

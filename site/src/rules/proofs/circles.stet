@@ -60,11 +60,8 @@ proof fn walk_on(needs: Needs, papers: [Paper], walked: [Paper], unwalked: [Pape
     if walked.find(next) is some(at) {
       proof pigeonhole(walked, paper => paper, Paper.all)
       prove is_circle(needs, walked[at..]) and walked[at..].has(next)
-      prove not is_on_no_circle(needs, next)
     } else {
       walk_on(needs, papers, walked + [next], unwalked.filter(paper => paper != next))
     }
-  } else {
-    prove waits_for_no_other(needs, last, papers)
   }
 }

@@ -38,13 +38,7 @@ proof fn hope_keeps_most(
   }
 
   hope_is_never_slower(known, unasked, hopeful)
+
+  // With no errands at all, she still has each supposed paper.
   prove is_workable(hopeful, [])
-  prove every paper in unasked { outlasts(hopeful, [], paper, day) }
-  prove every actual: Situation {
-    if could_be(actual, known, unasked) { is_confined_to(actual, papers, day) }
-  } by {
-    prove every paper: Paper {
-      if not papers.has(paper) { is_gone(actual, paper, day) }
-    }
-  }
 }

@@ -25,29 +25,13 @@ proof fn can_be_put_off(plan: Plan, steps: [Step]) {
     }
   } by {
     prove every i, errand in moved { can_run(plan.situation, errand, moved) } by {
-      prove can_run(plan.situation, plan.errands[i], plan.errands)
       prove every j, paper in errand.brings {
         is_in_hand(plan.situation, moved, paper, errand.day)
       } by {
+        // The step that fetches this copy counts this one among its users.
         spec it = steps[i].proofs[j]
-        prove it.holding.covers(paper, errand.day)
-        if it.from_step is some(number) {
-          prove draws_on(steps[i].proofs, steps[number - 1].number)
-          prove steps[number - 1].used_on.has(steps[i].errand.day)
-          spec source = steps[number - 1]
-          prove source.errand == plan.errands[number - 1]
-            and is_issued_by(it.holding, source.errand)
-          prove provides(source.errand, paper, steps[i].errand.day)
-            and provides(source.errand, paper, errand.day)
-          prove is_last_safe_day(source.errand, source.proofs, source.used_on, source.latest)
-          prove source.latest + source.errand.way.wait <= steps[i].errand.day
-          prove provides(moved[number - 1], paper, errand.day)
-        }
+        if it.from_step is some(number) { prove steps[number - 1].used_on.has(steps[i].errand.day) }
       }
-    }
-
-    prove every i, errand in plan.errands {
-      if errand.finishes_file() { moved[i] == errand }
     }
   }
 }

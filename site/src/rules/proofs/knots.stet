@@ -132,8 +132,5 @@ proof fn dead_ends_are_real(knot: Knot, needs: Needs, blamed: [Paper]) {
     }
   } by {
     every_filling_has_one(knot, way)
-    prove every missing: Paper {
-      if knot.is_missed(way, missing) { not knot.outside.has(missing) }
-    }
   }
 }

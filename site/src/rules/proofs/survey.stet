@@ -89,7 +89,4 @@ proof fn overstates_nothing(
     and every paper in left { outlasts(situation, found, paper, day) }
   require lead_to(situation.ways, left, reachable)
   claim are_left_on(situation, reachable, day)
-
-  prove is_workable(situation, found)
-  prove every paper in left { not is_gone(situation, paper, day) }
 }
