@@ -32,41 +32,74 @@ examples. Any answer can be changed later, in the folder.
 - Waits are in calendar days. Offices open on fixed weekdays, and there are no public holidays.
 - The search looks 365 days ahead. If the file would take longer, the page says so and gives no date.
 - If she rules out the only way to a paper, that's shown as a dead end, and not as a circle.
+  So is a paper that could only be renewed with itself, since a circle has at least two papers.
+- She's stuck from the first day on which the papers that she could still have wouldn't do, even if
+  no more expired. So a visa that's valid today is blamed if it runs out before she can use it.
 - Dates can be from 2000 to 2199.
 
 ## What's proved
 
-These hold for any rule book and any papers, whenever the planner gives an answer.
+These hold for any rule book and any answers, whenever the planner gives an answer. They run from her
+saved answers to the advice, steps and circles that the screens are handed.
 
-- **Every errand brings only papers that are in hand and valid on its day.** Each is one that she
-  holds, or that an earlier errand has delivered. The office is open, the day isn't in the past, and
-  she hasn't ruled the errand out.
+With a plan:
+
+- **Every errand brings only papers that are in hand and valid on its day.** Each is within the dates
+  that she typed, or comes from an errand that she has done or that's earlier in the plan. The office
+  is open on that weekday, the day isn't before today or her first day, and she hasn't ruled the
+  errand out.
 - **No paper fills two slots of an errand,** and every slot gets a paper that it accepts.
 - **The date is the earliest.** The plan finishes the file on that day, and no list of errands that
   keeps these rules finishes it sooner.
-- **A date is only withheld for good reason.** When the page shows a circle or a dead end, no list of
-  errands could ever finish the file. When it says that a year isn't enough, none could in a year.
-- **The questions don't stop too soon.** Whatever she holds among the papers that she wasn't asked
-  about, it couldn't bring the date forward or get her unstuck.
-- **The papers that are blamed really are out of reach.** With every other paper in hand, no errand
-  that's open to her would give one of them or finish the file.
+- **"Can wait until" is safe.** She can put off any of the errands together, each to any day up to
+  that one when its office is open. These rules still hold, and the file is finished on the same day.
+  On any later day, the office is shut, a copy on the card has expired, or the new paper comes too
+  late for the day that's planned for an errand that shows it.
+- **Each errand is grouped under its own day,** and each paper on its card is a valid copy that comes
+  from where the card says.
 
-The rules are defined in site/src/rules/errands.stet and slots.stet, and claimed in plan.stet,
-interview.stet, answers.stet and knots.stet.
+Without one:
+
+- **A date is only withheld for good reason.** When the page shows a circle or a dead end, no list of
+  errands could ever finish the file. When it says that a year isn't enough, none could in 365 days,
+  and she isn't sure to be stuck by then.
+- **The papers that are blamed really are out of reach.** She has been asked about each one. From the
+  day that she's stuck, she has no valid copy, whatever errands she runs before or after.
+- **Just enough is blamed.** The blamed papers come in knots. With every paper outside a knot in hand,
+  she still couldn't finish, but any one paper in it would open the way. With all the knots undone,
+  and leaving expiry aside, the file is within reach. There's at least one knot, if someone with every
+  paper could finish.
+- **An unbreakable circle is named in full.** Every paper that lies on a circle in a knot is in a named
+  circle. Each of those closes, and has no paper twice. Each link is a real requirement: a way to the
+  one paper is shut to her, and has a slot that accepts the next.
+- **A dead end really is one.** A knot has no circle named only if it has a paper that no other papers
+  would get her. And where a way is said to need one of some papers, it can't be taken without one.
+  Both leave aside any office that would take the finished file as a proof, and Rondavia has none.
+
+Either way:
+
+- **The questions don't stop too soon.** Whatever she holds among the papers that she wasn't asked
+  about, it couldn't bring the date forward or get her unstuck. She's never asked about a paper that
+  she has answered for.
+
+advice.stet, in site/src/rules, states the main rules in terms of her answers, so start there. The
+other claims are in interview.stet, itinerary.stet, knots.stet, plan.stet and answers.stet.
 
 ## What's only tested
 
-- That the planner always answers, and doesn't panic or run forever. Its date is compared with a
-  plain model's, in generated countries.
-- **That an unbreakable circle is named in full.** It's proved that the search for a circle skips no
-  link. Working out which paper waits for which, and that a circle is found when there is one, is
-  tested.
+- That the planner always answers, and doesn't panic or run forever. It's run on generated answers,
+  and its date is compared with a plain model's in generated countries.
+- That the forms save what she types, that today is her local date, and that the page passes those
+  and Rondavia's rule book to the planner.
+- All that's drawn. Page tests read back the dates, the papers to bring, the circles, the shut doors
+  and the chart's bars.
+- That a named circle is the shortest, and that a way which lacks two proofs lists them separately.
+- That in Rondavia, with no errand ruled out, whatever stops her is a circle.
 - That only useful questions are asked, and that she's never sent for a paper without being asked
   about it first.
 - That no errand of a plan can be left out. Another plan with the same date may have fewer.
-- "Can wait until", the circles that a plan breaks, and the calendar file.
-- Turning her answers and finished errands into dated papers, and finding a date's weekday.
-- All that's drawn. Page tests read back the dates, the lists, the circles and the chart's bars.
+- The reason given for "Don't go sooner", which errands can be marked as done, the circles that a plan
+  breaks, and the calendar file.
 
 ## The code
 
