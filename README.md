@@ -65,10 +65,10 @@ Without one:
   and she isn't sure to be stuck by then.
 - **The papers that are blamed really are out of reach.** She has been asked about each one. From the
   day that she's stuck, she has no valid copy, whatever errands she runs before or after.
-- **Just enough is blamed.** The blamed papers come in knots. With every paper outside a knot in hand,
-  she still couldn't finish, but any one paper in it would open the way. With all the knots undone,
-  and leaving expiry aside, the file is within reach. There's at least one knot, if someone with every
-  paper could finish.
+- **Just enough is blamed,** leaving further expiry aside. The blamed papers come in knots. With every
+  paper outside a knot in hand, she still couldn't finish, but any one paper in it would open the way.
+  If someone with every paper could finish, then there's at least one knot, and undoing them all
+  brings the file within reach.
 - **An unbreakable circle is named in full.** Every paper that lies on a circle in a knot is in a named
   circle. Each of those closes, and has no paper twice. Each link is a real requirement: a way to the
   one paper is shut to her, and has a slot that accepts the next.

@@ -89,4 +89,10 @@ proof fn overstates_nothing(
     and every paper in left { outlasts(situation, found, paper, day) }
   require lead_to(situation.ways, left, reachable)
   claim are_left_on(situation, reachable, day)
+
+  // Each lead brings only what she holds or what earlier leads give.
+  prove is_workable(situation, found)
+
+  // So one plan keeps all of these papers.
+  prove every paper in left { not is_gone(situation, paper, day) }
 }
