@@ -23,7 +23,7 @@ pub view DatesForm(paper: Paper, given: Dates, is_coming: Bool, children: view()
   live is_backward = @dates.arrives is some(first) and @dates.expires is some(last) and last < first
 
   fn set_span(days: Int) {
-    from = @dates.arrives?.day_number() else guide.situation.start
+    from = @dates.arrives?.day_number() else guide.today
     @expires = Date.of(date_of(from + days))
   }
 
