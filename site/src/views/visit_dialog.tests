@@ -1,4 +1,4 @@
-import test_tabs { BrowserTab, css, wait }
+import test_tabs { BrowserTab, css, role, wait }
 import ../visitor { answer_all, begin, headline, newcomer, number_of }
 
 with test_tabs
@@ -54,4 +54,19 @@ test "the day that's offered is the last one on which the office was open" {
   wait(24h)
   open_dialog(tab, "Have a medical exam")
   expect tab.value("When did you go?") == "2027-03-01"
+}
+
+// The Migration Bureau saw her visa on Tuesday, its last day.
+test "an errand can be marked as done after a paper that it took has run out" {
+  tab = newcomer(visa_expires: "2027-03-02")
+  open_dialog(tab, "Ask for an employer's guarantee")
+  tab.click("Mark as done")
+  wait(48h)
+  expect headline(tab) == "Your papers are waiting for each other."
+  expect tab.is_visible("If you've run an errand that isn't in your folder, mark it there first.")
+  tab.click("I've done another errand")
+  tab.click(role(:menuitem, "Extend the entry visa"))
+  expect tab.value("When did you go?") == "2027-03-02"
+  tab.click("Mark as done")
+  expect headline(tab) == "Monday, March 29, 2027"
 }
