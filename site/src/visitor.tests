@@ -1,5 +1,13 @@
 // Steps that the page tests share. Their clock starts on Monday, March 1, 2027.
-import test_tabs { BrowserTab, css, open_tab }
+import json
+import test_tabs { BrowserTab, css, open_blank_tab, open_tab }
+import time
+import ./rules/answers { Answers, Date }
+
+pub fn in_days(days: Int) -> Date {
+  today = time.Date.of(2027, 3, 1) else panic("it's in the calendar")
+  Date.of(time.Date.from_day_number(today.day_number() + days)) else panic("it's too far off")
+}
 
 pub fn headline(tab: BrowserTab) -> Text { tab.texts(css("h1")).join(" | ") }
 
@@ -7,6 +15,14 @@ pub fn begin(first_day: Str = "2027-03-01") -> BrowserTab {
   tab = open_tab("/")
   tab.type("First day you can run errands", first_day)
   tab.click("Start")
+  tab
+}
+
+// Opens the page for someone who has been there before.
+pub fn come_back(told: Answers) -> BrowserTab {
+  tab = open_blank_tab()
+  tab.store(:local, "answers", json.encode(told))
+  tab.visit("/")
   tab
 }
 

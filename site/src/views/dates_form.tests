@@ -1,6 +1,5 @@
 import test_tabs { css }
-import time
-import ../visitor { answer_all, begin, headline }
+import ../visitor { answer_all, begin, headline, in_days }
 
 with test_tabs
 
@@ -16,21 +15,15 @@ test "a visa with a month left has run out by a first day that's five weeks away
     == ["Yours is only valid through Mar 31, 2027, which isn't long enough."]
 }
 
-// March 1, 2027 is today.
-fn in_days(days: Int) -> Text {
-  today = time.Date.of(2027, 3, 1) else panic("it's in the calendar")
-  "{date_of(today.day_number() + days)}"
-}
-
 test "the time left on a paper runs from today or from its arrival, whatever her first day is" (
   first_day: i8,
   arrives: i8?,
 ) {
-  tab = begin(first_day: in_days(first_day))
+  tab = begin(first_day: "{in_days(first_day)}")
   tab.click(if arrives is none { "Yes" } else { "It's on its way" })
-  if arrives is some(days) { tab.type("Arrives on", in_days(days)) }
+  if arrives is some(days) { tab.type("Arrives on", "{in_days(days)}") }
   for (label, days) in [("A week", 7), ("A month", 30), ("3 months", 90), ("A year or more", 365)] {
     tab.click(label)
-    expect tab.value("Valid through") == in_days(Int(arrives else 0) + days)
+    expect tab.value("Valid through") == "{in_days(Int(arrives else 0) + days)}"
   }
 }

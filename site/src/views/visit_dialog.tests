@@ -1,5 +1,9 @@
 import test_tabs { BrowserTab, css, role, wait }
-import ../visitor { answer_all, begin, headline, newcomer, number_of }
+import ../rules/advice { advice_for }
+import ../rules/errands { Errand }
+import ../rules/examples { Example }
+import ../rules/rondavia { all_ways }
+import ../visitor { answer_all, begin, come_back, headline, in_days, newcomer, number_of }
 
 with test_tabs
 
@@ -69,4 +73,37 @@ test "an errand can be marked as done after a paper that it took has run out" {
   expect tab.value("When did you go?") == "2027-03-02"
   tab.click("Mark as done")
   expect headline(tab) == "Monday, March 29, 2027"
+}
+
+// She uses the errand's card if she can, and otherwise the folder.
+fn mark_as_done(tab: BrowserTab, errand: Errand) {
+  task = errand.way.task
+  is_listed = tab.texts(css(".step h4")).any(title => title.ends_with(task))
+  if is_listed and tab.is_visible("I've done this: errand {number_of(tab, task)}") {
+    open_dialog(tab, task)
+  } else {
+    tab.click("I've done another errand")
+    tab.click(role(:menuitem, task))
+  }
+
+  tab.type("When did you go?", "{date_of(errand.day)}")
+  tab.click("Mark as done")
+}
+
+test "whenever she comes back, she can mark all that she did, and keeps her date" {
+  set_time_limit(120s)
+  first_day = in_days(-each(1, 2, 3, 5, 8, 13, 21))
+  told = each(Example.just_landed, :with_a_cousin, :short_visa).answers(first_day)
+  :go(plan) = advice_for(told, all_ways, first_day.day_number()) else panic("she has a plan")
+  today = in_days(0).day_number()
+  if plan.finish < today { return }
+
+  tab = come_back(told)
+  answer_all(tab, [])
+  for errand in plan.errands.filter(errand => errand.day < today) {
+    mark_as_done(tab, errand)
+    answer_all(tab, [])
+  }
+
+  expect headline(tab).ends_with(", March {plan.finish - today + 1}, 2027")
 }
