@@ -19,7 +19,8 @@ Choose a first day and answer the questions, by clicking or with Y and N. Or ope
 examples. Any answer can be changed later, in the folder.
 
 - **I can't do this** rules an errand out, and finds another way if there is one.
-- **I've done this** records the day that she went. The rest is always planned from today.
+- **I've done this** records the day that she went. The rest is always planned from today. If the
+  errand has no card any more, **I've done another errand**, in the folder, lists them all.
 - **Add to calendar** and **Print** take the errands along. Neither follows later changes.
 - **Rule book** lists every requirement.
 
@@ -109,7 +110,7 @@ keeps those that the finish depends on (trace), and then drops and advances what
 interview plans as if she held everything that she hasn't been asked about, and asks about whatever
 that plan leans on. site/src/guide.stet has the state, and site/src/views has the screens.
 
-The page uses Stet's look, icons, tabs, dialog, toasts, tooltips, shortcuts and data_table. It leaves
-out tree_view, since the branch behind a question is a single chain with nothing to open or select,
-and zoomable, since the circles and the chart fit a phone's screen. Stet has no part for charts, so
-those two are drawn by hand.
+The page uses Stet's look, icons, tabs, dialog, menus, toasts, tooltips, shortcuts and data_table. It
+leaves out tree_view, since the branch behind a question is a single chain with nothing to open or
+select, and zoomable, since the circles and the chart fit a phone's screen. Stet has no part for
+charts, so those two are drawn by hand.

@@ -16,6 +16,7 @@ pub var today = local_day()
 pub live told = @saved.value
 pub live situation = @told.situation(all_ways, @today)
 pub live advice = advice_for(@told, all_ways, @today)
+pub live has_first_day_passed = @told.first_day is some(first) and first.day_number() < @today
 
 fn local_day() -> Day {
   now = Clock.now()

@@ -1,12 +1,15 @@
 // All that she has told the page, where she can change any of it.
 import icons { Icon }
+import widgets/menus
 import ../guide
 import ../rules/answers { Date, Dates }
 import ../rules/days { Day }
 import ../rules/papers { Paper }
 import ../rules/rondavia { all_ways }
+import ../rules/ways { Way }
 import ./paper_icon { PaperIcon }
 import ./reply_dialog { ReplyDialog }
+import ./visit_dialog { VisitDialog }
 import ./words { day_with_year, validity }
 
 pub view Folder() {
@@ -40,6 +43,7 @@ pub view Folder() {
       }
     </section>
     <Visits/>
+    if guide.advice is not :ask(_) and guide.situation.start == guide.today { <AnotherVisit/> }
     <RuledOut/>
     <Tags title="You don't have" papers={@missing} on.pick={@changing = value}/>
     if guide.advice is not :ask(_) {
@@ -57,7 +61,7 @@ view FirstDay() {
     <label>"First day" <input type="date" required value={edit @day}/></label>
     if @day != guide.told.first_day { <button class="primary">"Set"</button> }
   </form>
-  if guide.told.first_day is some(first) and first.day_number() < guide.today {
+  if guide.has_first_day_passed {
     <p class="muted">
       "That day has passed, so errands start from today. Mark any that you've done."
     </p>
@@ -86,6 +90,22 @@ view Visits() {
         </p>
       }
     </section>
+  }
+}
+
+// An errand that she has run may have no card. The plan starts afresh each day, and may take
+// another way, or find none because a paper that she showed has run out since.
+view AnotherVisit() {
+  var finishing: Way? = none
+
+  <menus.Menu class="small">
+    view label() { <Icon name={icons.check}/> "I've done another errand" }
+    for way in all_ways.filter(way => way.gives != :file).sorted_by(way => way.task) {
+      <menus.MenuItem on.click={@finishing = way}>{way.task}</menus.MenuItem>
+    }
+  </menus.Menu>
+  if @finishing is some(way) {
+    <VisitDialog key={way.id} way={way} on.close={@finishing = none}/>
   }
 }
 

@@ -47,6 +47,11 @@ view NoDate(headline: Str, children: view()) {
       <p class="eyebrow">"No date can be promised"</p>
       <h1 id="headline" tabindex="-1">{headline}</h1>
       <p>children()</p>
+      if guide.has_first_day_passed {
+        <p class="screen-only">
+          "If you've run an errand that isn't in your folder, mark it there first."
+        </p>
+      }
     </div>
     <p class="stamp" aria-hidden="true">"File" <b>"On hold"</b></p>
   </section>

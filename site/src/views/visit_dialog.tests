@@ -51,6 +51,9 @@ test "nothing can be marked as done before her first day" {
   tab = begin(first_day: "2027-03-02")
   answer_all(tab, [("a passport", "2031-01-01"), ("an entry visa", "2027-05-30")])
   expect tab.is_visible("Your errands") and tab.count(css("[aria-label*='done this']")) == 0
+  expect not tab.is_visible("I've done another errand")
+  wait(24h)
+  expect tab.is_visible("I've done another errand")
 }
 
 test "the day that's offered is the last one on which the office was open" {
