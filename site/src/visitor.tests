@@ -1,6 +1,6 @@
 // Steps that the page tests share. Their clock starts on Monday, March 1, 2027.
 import json
-import test_tabs { BrowserTab, css, open_blank_tab, open_tab }
+import test_tabs { BrowserTab, css, open_blank_tab, open_tab, role }
 import time
 import ./rules/answers { Answers, Date }
 
@@ -64,4 +64,18 @@ pub fn number_of(tab: BrowserTab, task: Str) -> Int {
 pub fn rule_out(tab: BrowserTab, task: Str) {
   tab.click("I can't do this: errand {number_of(tab, task)}")
   answer_all(tab, [])
+}
+
+// She uses the errand's card if she can, and otherwise the folder.
+pub fn mark_done(tab: BrowserTab, task: Str, date: Str) {
+  is_listed = tab.texts(css(".step h4")).any(title => title.ends_with(task))
+  if is_listed and tab.is_visible("I've done this: errand {number_of(tab, task)}") {
+    tab.click("I've done this: errand {number_of(tab, task)}")
+  } else {
+    tab.click("I've done another errand")
+    tab.click(role(:menuitem, task))
+  }
+
+  tab.type("When did you go?", date)
+  tab.click("Mark as done")
 }

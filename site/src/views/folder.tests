@@ -1,5 +1,5 @@
 import test_tabs { css, open_tab, wait }
-import ../visitor { begin, headline, newcomer }
+import ../visitor { begin, headline, mark_done, newcomer }
 
 with test_tabs
 
@@ -116,4 +116,35 @@ test "a paper is valid through its last day, and has run out the day after" {
   wait(24h)
   expect tab.is_visible("Ran out on Mar 1, 2027")
   expect tab.texts(css(".lapsed")) == ["Yours ran out on Mar 1, 2027."]
+}
+
+// The extension was due on March 7, in time for the Migration Bureau on the 9th. Now she can only
+// go on Tuesday the 16th, and the residence card takes 14 days.
+test "a visa that she says is late isn't counted on because its extension was marked as done" {
+  tab = newcomer(visa_expires: "2027-03-07")
+  wait(24h)
+  mark_done(tab, "Ask for an employer's guarantee", "2027-03-01")
+  mark_done(tab, "Extend the entry visa", "2027-03-02")
+  expect headline(tab) == "Monday, March 29, 2027"
+  tab.click("Change entry visa")
+  tab.click("It's on its way")
+  tab.type("Arrives on", "2027-03-15")
+  tab.type("Valid through", "2027-04-13")
+  tab.click("Save")
+  expect tab.is_visible("Arrives on Mar 15, 2027") and headline(tab) == "Tuesday, March 30, 2027"
+}
+
+test "she can say that a paper is late, after she has marked its errand as done" {
+  tab = newcomer()
+  mark_done(tab, "Ask for an employer's guarantee", "2027-03-01")
+  tab.click("Change: Ask for an employer's guarantee, 2027-03-01")
+  expect tab.is_visible(
+    "Your answer will replace what you marked as done: Ask for an employer's guarantee on Mon, Mar 1."
+  )
+  tab.click("It's on its way")
+  tab.type("Arrives on", "2027-03-05")
+  tab.click("A month")
+  tab.click("Save")
+  expect tab.count(css(".visit")) == 0
+  expect tab.texts(css(".way-out"))[0].starts_with("Rent a home on a guarantee on Fri, Mar 5.")
 }

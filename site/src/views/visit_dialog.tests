@@ -1,9 +1,10 @@
 import test_tabs { BrowserTab, css, role, wait }
 import ../rules/advice { advice_for }
-import ../rules/errands { Errand }
 import ../rules/examples { Example }
 import ../rules/rondavia { all_ways }
-import ../visitor { answer_all, begin, come_back, headline, in_days, newcomer, number_of }
+import ../visitor {
+  answer_all, begin, come_back, headline, in_days, mark_done, newcomer, number_of,
+}
 
 with test_tabs
 
@@ -78,21 +79,6 @@ test "an errand can be marked as done after a paper that it took has run out" {
   expect headline(tab) == "Monday, March 29, 2027"
 }
 
-// She uses the errand's card if she can, and otherwise the folder.
-fn mark_as_done(tab: BrowserTab, errand: Errand) {
-  task = errand.way.task
-  is_listed = tab.texts(css(".step h4")).any(title => title.ends_with(task))
-  if is_listed and tab.is_visible("I've done this: errand {number_of(tab, task)}") {
-    open_dialog(tab, task)
-  } else {
-    tab.click("I've done another errand")
-    tab.click(role(:menuitem, task))
-  }
-
-  tab.type("When did you go?", "{date_of(errand.day)}")
-  tab.click("Mark as done")
-}
-
 test "whenever she comes back, she can mark all that she did, and keeps her date" {
   set_time_limit(120s)
   first_day = in_days(-each(1, 2, 3, 5, 8, 13, 21))
@@ -104,7 +90,7 @@ test "whenever she comes back, she can mark all that she did, and keeps her date
   tab = come_back(told)
   answer_all(tab, [])
   for errand in plan.errands.filter(errand => errand.day < today) {
-    mark_as_done(tab, errand)
+    mark_done(tab, errand.way.task, "{date_of(errand.day)}")
     answer_all(tab, [])
   }
 
