@@ -38,7 +38,7 @@ pub fn open_example(example: Example) {
   @saved.set(example.answers(first_day))
 }
 
-pub fn record(reply: Reply) { @saved.change(it => it.record(reply)) }
+pub fn record(reply: Reply) { @saved.change(it => it.record(reply, all_ways)) }
 
 pub fn take_back_last_reply() {
   @saved.change(it => { _ = it.replies.pop() })

@@ -32,8 +32,11 @@ fn Typed.answers(self) -> Answers {
     })),
   }
 
-  told.record(Reply { paper: :visa, dates: Dates { expires: @date(200) } })
-  told.record(Reply { paper: :passport, dates: Dates { expires: @date(@passport_expires) } })
+  told.record(Reply { paper: :visa, dates: Dates { expires: @date(200) } }, all_ways)
+  told.record(
+    Reply { paper: :passport, dates: Dates { expires: @date(@passport_expires) } },
+    all_ways,
+  )
   for (paper, arrives, expires) in @others.filter_map(other => other) {
     if paper == :file { continue }
     dates = Dates {
@@ -41,7 +44,7 @@ fn Typed.answers(self) -> Answers {
       expires: expires.map(days => @date(days)),
     }
 
-    told.record(Reply { paper, dates })
+    told.record(Reply { paper, dates }, all_ways)
   }
 
   told
@@ -51,7 +54,7 @@ test "whatever she types, the questions end in a plan or a knot that can be draw
   var told = typed.answers()
   today = typed.today.day_number()
   while advice_for(told, all_ways, today) is :ask(question) {
-    told.record(Reply { paper: question.paper })
+    told.record(Reply { paper: question.paper }, all_ways)
   }
 
   match advice_for(told, all_ways, today) {

@@ -40,7 +40,13 @@ pub fn Answers.reply_about(self, paper: Paper) -> Reply? {
 }
 
 // A changed reply goes to the end too, so that the last one is always the one to take back.
-pub fn Answers.record(edit self, reply: Reply) {
+pub fn Answers.record(edit self, reply: Reply, ways: [Way]) {
+  // Her latest word on a paper is all that counts, so she's never sent out with one that she
+  // denied.
+  claim every day: Day {
+    @vouch_for(ways, reply.paper, day) == reply.vouches_for(reply.paper, day)
+  }
+
   claim self == Answers { ..old self, replies: @replies } and @replies.last() == reply
   claim every kept: Reply {
     @replies.has(kept)

@@ -30,9 +30,9 @@ test "she starts on her first day, or today if that has passed" {
 
 test "a second reply about a paper replaces the first, and comes last" {
   var answers = Answers {}
-  answers.record(Reply { paper: :lease, dates: Dates {} })
-  answers.record(Reply { paper: :visa })
-  answers.record(Reply { paper: :lease })
+  answers.record(Reply { paper: :lease, dates: Dates {} }, all_ways)
+  answers.record(Reply { paper: :visa }, all_ways)
+  answers.record(Reply { paper: :lease }, all_ways)
   expect answers.replies == [Reply { paper: :visa }, Reply { paper: :lease }]
 }
 

@@ -31,7 +31,7 @@ pub fn Example.answers(self, today: Date) -> Answers {
     paper = question.paper
     dates = @days_left(paper)
       .map(days => Dates { expires: if paper.can_expire { later(today, days) } else { none } })
-    told.record(Reply { paper, dates })
+    told.record(Reply { paper, dates }, all_ways)
   }
 
   told
