@@ -21,6 +21,8 @@ examples. Any answer can be changed later, in the folder.
 - **I can't do this** rules an errand out, and finds another way if there is one.
 - **I've done this** records the day that she went. The rest is always planned from today. If the
   errand has no card any more, **I've done another errand**, in the folder, lists them all.
+- **If a paper is late, or isn't what was expected,** she changes her answer about it. That replaces
+  any errand for it that she marked as done, and the page says so first.
 - **Add to calendar** and **Print** take the errands along. Neither follows later changes.
 - **Rule book** lists every requirement.
 
@@ -82,6 +84,8 @@ Either way:
 - **The questions don't stop too soon.** Whatever she holds among the papers that she wasn't asked
   about, it couldn't bring the date forward or get her unstuck. She's never asked about a paper that
   she has answered for.
+- **Her latest answer about a paper is all that counts,** until she marks another errand for it. An
+  answer leaves the other papers' answers and errands as they were.
 
 advice.stet, in site/src/rules, states the main rules in terms of her answers, so start there. The
 other claims are in interview.stet, itinerary.stet, knots.stet, plan.stet and answers.stet.

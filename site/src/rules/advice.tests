@@ -26,10 +26,6 @@ fn Typed.answers(self) -> Answers {
   var told = Answers {
     first_day: @date(@first_day),
     ruled_out: @ruled_out.filter_map(at => errand_id(try at)),
-    visits: @visits.filter_map(visit => visit.map(((at, ago)) => Visit {
-      way_id: errand_id(at),
-      date: @date(-Int(ago)),
-    })),
   }
 
   told.record(Reply { paper: :visa, dates: Dates { expires: @date(200) } }, all_ways)
@@ -47,6 +43,11 @@ fn Typed.answers(self) -> Answers {
     told.record(Reply { paper, dates }, all_ways)
   }
 
+  told.visits = @visits.filter_map(visit => visit.map(((at, ago)) => Visit {
+    way_id: errand_id(at),
+    date: @date(-Int(ago)),
+  }))
+
   told
 }
 
@@ -54,7 +55,8 @@ test "whatever she types, the questions end in a plan or a knot that can be draw
   var told = typed.answers()
   today = typed.today.day_number()
   while advice_for(told, all_ways, today) is :ask(question) {
-    told.record(Reply { paper: question.paper }, all_ways)
+    // Pushing the reply keeps her visits, as if she had marked them afterward.
+    told.replies.push(Reply { paper: question.paper })
   }
 
   match advice_for(told, all_ways, today) {

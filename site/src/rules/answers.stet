@@ -47,12 +47,18 @@ pub fn Answers.record(edit self, reply: Reply, ways: [Way]) {
     @vouch_for(ways, reply.paper, day) == reply.vouches_for(reply.paper, day)
   }
 
-  claim self == Answers { ..old self, replies: @replies } and @replies.last() == reply
+  claim self == Answers { ..old self, replies: @replies, visits: @visits }
+    and @replies.last() == reply
   claim every kept: Reply {
     @replies.has(kept)
       == if kept.paper == reply.paper { kept == reply } else { (old @replies).has(kept) }
   }
 
+  claim every visit: Visit {
+    @visits.has(visit) == ((old @visits).has(visit) and visit.way(ways)?.gives != reply.paper)
+  }
+
+  @visits.retain(visit => not visit.was_for(reply.paper, ways))
   @replies.retain(earlier => earlier.paper != reply.paper)
   @replies.push(reply)
 }
@@ -134,6 +140,10 @@ pub fn Visit.way(self, ways: [Way]) -> Way? {
   claim if result is some(way) { way.id == @way_id and ways.has(way) }
 
   ways.first_where(way => way.id == @way_id)
+}
+
+pub fn Visit.was_for(self, paper: Paper, ways: [Way]) -> Bool {
+  @way(ways) is some(way) and way.gives == paper
 }
 
 fn Visit.holding(self, ways: [Way]) -> Holding? { (try @way(ways)).issue(@date.day_number()) }

@@ -48,4 +48,5 @@ form button { align-self: end; }
 
 .entry { display: flex; gap: 0.5rem; align-items: baseline; justify-content: space-between; font-size: 0.9rem; }
 .entry button { flex: none; }
+.visit { flex: 1; }
 .visit small { display: block; font-size: 0.8rem; color: var(--muted-foreground); }

@@ -42,7 +42,7 @@ pub view Folder() {
         </button>
       }
     </section>
-    <Visits/>
+    <Visits on.change={@changing = value}/>
     if guide.advice is not :ask(_) and guide.situation.start == guide.today { <AnotherVisit/> }
     <RuledOut/>
     <Tags title="You don't have" papers={@missing} on.pick={@changing = value}/>
@@ -68,7 +68,7 @@ view FirstDay() {
   }
 }
 
-view Visits() {
+view Visits(on.change: Paper) {
   if not guide.told.visits.is_empty() {
     <section>
       <h3 class="eyebrow">"You've done"</h3>
@@ -80,6 +80,13 @@ view Visits() {
               "{way.gives.title}, {validity(way.issue(visit.date.day_number()))}"
             </small>
           </span>
+          <button
+            class="link"
+            aria-label="Change: {way.task}, {visit.date}"
+            on.click={on.change(way.gives)}
+          >
+            "Change"
+          </button>
           <button
             class="link"
             aria-label="Undo: {way.task}, {visit.date}"

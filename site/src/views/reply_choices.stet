@@ -1,8 +1,11 @@
 import icons { Icon }
 import widgets/shortcuts
+import ../guide
 import ../rules/answers { Dates, Reply }
 import ../rules/papers { Paper }
+import ../rules/rondavia { all_ways }
 import ./dates_form { DatesForm }
+import ./words { listed, short_day }
 
 type Choice = yes | no | coming
 
@@ -32,6 +35,7 @@ pub view ReplyChoices(paper: Paper, given: Dates = Dates {}, children: view(), o
     }
   >
     children()
+    <ReplacedVisits paper={paper}/>
     if @pending is some(choice) {
       <DatesForm
         paper={paper}
@@ -53,4 +57,16 @@ pub view ReplyChoices(paper: Paper, given: Dates = Dates {}, children: view(), o
       </div>
     }
   </div>
+}
+
+view ReplacedVisits(paper: Paper) {
+  errands = guide.told.visits
+    .filter(visit => visit.was_for(paper, all_ways))
+    .filter_map(visit => "{(try visit.way(all_ways)).task} on {short_day(visit.date.day_number())}")
+
+  if not errands.is_empty() {
+    <p class="danger">
+      "Your answer will replace what you marked as done: {listed(errands, "and")}."
+    </p>
+  }
 }
