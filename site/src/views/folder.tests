@@ -148,3 +148,11 @@ test "she can say that a paper is late, after she has marked its errand as done"
   expect tab.count(css(".visit")) == 0
   expect tab.texts(css(".way-out"))[0].starts_with("Rent a home on a guarantee on Fri, Mar 5.")
 }
+
+test "a double click on Undo takes back one errand" {
+  tab = newcomer()
+  mark_done(tab, "Have photos taken", "2027-03-01")
+  mark_done(tab, "Have a medical exam", "2027-03-01")
+  tab.double_click("Undo: Have photos taken, 2027-03-01")
+  expect tab.count(css(".visit")) == 1 and tab.is_visible("Undo: Have a medical exam, 2027-03-01")
+}
