@@ -1,5 +1,8 @@
-import test_tabs { css, open_blank_tab, open_tab }
-import ./visitor { answer_all, begin, headline, newcomer }
+import json
+import test_tabs { BrowserTab, css, open_blank_tab, open_tab, role }
+import ./rules/answers { Visit }
+import ./rules/examples { Example }
+import ./visitor { answer_all, begin, come_back, headline, in_days, newcomer }
 
 with test_tabs
 
@@ -59,6 +62,45 @@ test "a double click answers one question, and an answer can be taken back" {
   expect tab.is_visible("Question 2 of 18 at most")
   tab.click("Take back my last answer")
   expect headline(tab) == "Do you have a passport?" and tab.is_focused(css("h1"))
+}
+
+// The labels of the buttons that show, which `screen` puts in brackets.
+fn buttons(tab: BrowserTab) -> List<Text> {
+  tab.screen()
+    .split('[')
+    .list()[1..]
+    .map(rest => "{rest.cut(']').0}")
+    .filter(label => { tab.count(role(:button, label)) == 1 })
+}
+
+// Reopens the page with these answers, and returns those that were saved.
+fn put_back(tab: BrowserTab, answers: Str) -> Text? {
+  saved = tab.stored(:local, "answers")
+  tab.store(:local, "answers", answers)
+  tab.reload()
+  saved
+}
+
+test "on any button, a double click saves just what a single click would" {
+  set_time_limit(120s)
+  var told = each(Example.just_landed, :no_way_in).answers(in_days(0))
+  told.ruled_out += ["postal-account", "translation"]
+  told.visits =
+    ["photos", "medical", "birth-certificate"].map(id => Visit { way_id: id, date: in_days(0) })
+  tab = come_back(told)
+  labels = buttons(tab)
+  expect labels.count(label => label.starts_with("Undo")) == 3
+  before = json.encode(told)
+  var differ = List<Text>()
+  for label in labels {
+    tab.click(role(:button, label))
+    once = put_back(tab, before)
+    if once == before { continue }
+    tab.double_click(role(:button, label))
+    if put_back(tab, before) != once { differ.push(label) }
+  }
+
+  expect differ == []
 }
 
 test "an example opens a finished folder, and starting over leads back to the others" {

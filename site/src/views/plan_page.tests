@@ -120,6 +120,27 @@ test "an errand that she can't do is replaced by another way, until she allows i
   expect headline(tab) == "Monday, March 29, 2027" and tab.has_text(css(".errands"), "guarantee")
 }
 
+// The post office takes the bank's place, on the same day and with the same number.
+test "a double click doesn't rule out the errand that replaces the first" {
+  tab = begin()
+  later = "2028-01-01"
+  answer_all(tab, [
+    ("a passport", later),
+    ("a residence card", later),
+    ("a work contract", ""),
+    ("a lease", later),
+    ("a tax number", ""),
+    ("a health card", later),
+  ])
+  tab.click("Change employer's guarantee")
+  tab.click("Yes")
+  tab.click("A month")
+  tab.click("Save")
+  tab.resize(1280, 1400)
+  tab.double_click("I can't do this: errand 1")
+  expect tab.texts(css(".step h4")) == ["1. Open a postal bank account", "2. Finish the file"]
+}
+
 test "the calendar file has an event on the day of each errand" {
   tab = newcomer()
   tab.click("Add to calendar")
