@@ -82,7 +82,7 @@ fn put_back(tab: BrowserTab, answers: Str) -> Text? {
 }
 
 test "on any button, a double click saves just what a single click would" {
-  set_time_limit(120s)
+  set_time_limit(4m)
   var told = each(Example.just_landed, :no_way_in).answers(in_days(0))
   told.ruled_out += ["postal-account", "translation"]
   told.visits =

@@ -20,7 +20,8 @@ pub view Errands(steps: List<Step>) {
       <div class="day">
         <h3>{short_day(day)}</h3>
         <div class="cards">
-          for step in steps_that_day key step.number {
+          // Another errand gets a new card, so the second half of a double click can't rule it out.
+          for step in steps_that_day key (step.number, step.errand.way.id) {
             <StepCard step={step} on.done={@finishing = step.errand.way}/>
           }
         </div>

@@ -19,7 +19,7 @@ pub view Folder() {
     .filter(paper => not guide.situation.held.any(holding => holding.paper == paper))
   live unasked = guide.told.unasked()
 
-  <aside class="folder screen-only" aria-label="Your folder">
+  <aside class="folder screen-only" aria-label="Your folder" tabindex="-1">
     <h2>"Your folder"</h2>
     <FirstDay key={guide.told.first_day}/>
     <section>
@@ -72,7 +72,7 @@ view Visits(on.change: Paper) {
   if not guide.told.visits.is_empty() {
     <section>
       <h3 class="eyebrow">"You've done"</h3>
-      for i, visit in guide.told.visits key i {
+      for visit in guide.told.visits key (visit.way_id, visit.date) {
         way = visit.way(all_ways) else continue
         <p class="entry">
           <span class="visit">

@@ -155,4 +155,7 @@ test "a double click on Undo takes back one errand" {
   mark_done(tab, "Have a medical exam", "2027-03-01")
   tab.double_click("Undo: Have photos taken, 2027-03-01")
   expect tab.count(css(".visit")) == 1 and tab.is_visible("Undo: Have a medical exam, 2027-03-01")
+  wait(1s)
+  tab.press_in("Undo: Have a medical exam, 2027-03-01", "enter")
+  expect tab.count(css(".visit")) == 0 and tab.is_focused(css(".folder"))
 }
