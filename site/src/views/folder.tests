@@ -159,3 +159,14 @@ test "a double click on Undo takes back one errand" {
   tab.press_in("Undo: Have a medical exam, 2027-03-01", "enter")
   expect tab.count(css(".visit")) == 0 and tab.is_focused(css(".folder"))
 }
+
+test "undoing a fresh start doesn't erase what she has since answered in another tab" {
+  first = newcomer()
+  first.click("Start over")
+  expect first.is_visible("Undo")
+  second = begin(first_day: "2027-04-05")
+  second.click("No")
+  if first.is_visible("Undo") { first.click("Undo") }
+  expect second.value("First day") == "2027-04-05"
+  expect second.texts(css(".tags button")) == ["Passport"]
+}
