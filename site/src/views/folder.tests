@@ -1,5 +1,6 @@
-import test_tabs { css, open_tab, wait }
-import ../visitor { begin, headline, mark_done, newcomer }
+import test_tabs { css, open_tab, role, wait }
+import ../rules/answers { Answers }
+import ../visitor { begin, come_back, headline, in_days, mark_done, newcomer }
 
 with test_tabs
 
@@ -169,4 +170,36 @@ test "undoing a fresh start doesn't erase what she has since answered in another
   if first.is_visible("Undo") { first.click("Undo") }
   expect second.value("First day") == "2027-04-05"
   expect second.texts(css(".tags button")) == ["Passport"]
+}
+
+type Move = start_over | answer | undo
+
+test "in two tabs, Undo is offered just while nothing has been saved from the other" (
+  moves: [(Bool, Move); 6],
+) {
+  tabs = [come_back(Answers { first_day: in_days(0) }), open_tab("/")]
+
+  // What each tab's Undo buttons would bring back, oldest first.
+  var cleared: List<List<Text?>> = [[], []]
+  for (is_first, move) in moves {
+    at = if is_first { 0 } else { 1 }
+    tab = tabs[at]
+    match move {
+      :answer => tab.click(if tab.is_visible("No") { "No" } else { "Start" })
+      :start_over => {
+        if not tab.is_visible("Start over") { continue }
+        cleared[at].push(tab.stored(:local, "answers"))
+        tab.click("Start over")
+      }
+      :undo => {
+        before = cleared[at].pop() else continue
+        tab.press("F8")
+        tab.press("enter")
+        expect tab.stored(:local, "answers") == before
+      }
+    }
+
+    cleared[1 - at].clear()
+    expect tabs.map(it => it.count(role(:button, "Undo"))) == cleared.map(list => list.size)
+  }
 }
