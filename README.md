@@ -24,6 +24,7 @@ examples. Any answer can be changed later, in the folder.
 - **If a paper is late, or isn't what was expected,** she changes her answer about it. That replaces
   any errand for it that she marked as done, and the page says so first.
 - **Add to calendar** and **Print** take the errands along. Neither follows later changes.
+- **Start over** can be undone for ten seconds, unless another tab has saved an answer since.
 - **Rule book** lists every requirement.
 
 ## What the brief left open

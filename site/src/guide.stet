@@ -9,7 +9,8 @@ import ./rules/days { Day, date_of }
 import ./rules/examples { Example }
 import ./rules/rondavia { all_ways }
 
-live saved = storage.slot("answers", Answers {})
+// Once another tab has saved something, undoing a fresh start here would erase it.
+live saved = storage.slot("answers", Answers {}, on.outside_change: start_over.stop())
 
 pub var today = local_day()
 
