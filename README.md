@@ -13,6 +13,20 @@ are experimental. It has only been tried in Chromium.
     stet prove          # proves the claims
     stet release        # writes the site to site/dist
 
+## Questions for the owner
+
+1. **Should a finished errand be checked against her papers?** It's taken on her word, on any past day
+   when the office was open. If she marks the residence card by mistake, with no lease or photos, she's
+   promised a date that counts on it. A check would also refuse her when a paper came early.
+2. **Should one answer hold two copies of a paper?** "It's on its way" replaces the copy in her hand,
+   which can give a later date, or a circle that she isn't in. To keep both, she has to mark the
+   renewal as done, and accept the rule book's wait. The other choice is one more question.
+3. **Is a question useful if it can't change the date or the number of errands?** About one in sixty
+   seems to be like that, such as a driving license that would only open the bank sooner. Leaving them
+   out would shorten the interview, and give some errands less room.
+4. **Is a paper that only renews itself a circle?** An expired visa is shown as a dead end once she has
+   ruled out applying for a new one. It could be drawn as a circle of one.
+
 ## Using it
 
 Choose a first day and answer the questions, by clicking or with Y and N. Or open one of the four
@@ -39,6 +53,7 @@ examples. Any answer can be changed later, in the folder.
   So is a paper that could only be renewed with itself, since a circle has at least two papers.
 - She's stuck from the first day on which the papers that she could still have wouldn't do, even if
   no more expired. So a visa that's valid today is blamed if it runs out before she can use it.
+- A rough time left on a paper, such as "A month", runs from today, or from the day that it arrives.
 - Dates can be from 2000 to 2199.
 
 ## What's proved
@@ -101,8 +116,10 @@ other claims are in interview.stet, itinerary.stet, knots.stet, plan.stet and an
   and the chart's bars.
 - That a named circle is the shortest, and that a way which lacks two proofs lists them separately.
 - That in Rondavia, with no errand ruled out, whatever stops her is a circle.
-- That only useful questions are asked, and that she's never sent for a paper without being asked
-  about it first.
+- That each question lies on a branch that leads to the desk, and that she's never sent for a paper
+  without being asked about it first.
+- That she can mark all that she has done whenever she comes back, and keeps her date.
+- That a double click saves no more than a single one, and that Undo doesn't erase another tab's work.
 - That no errand of a plan can be left out. Another plan with the same date may have fewer.
 - The reason given for "Don't go sooner", which errands can be marked as done, the circles that a plan
   breaks, and the calendar file.
