@@ -160,6 +160,33 @@ test "answers that can't be read lead back to the start" {
   expect headline(tab) == "You need papers to get papers."
 }
 
+// The advice is what the page gave for these answers before a reply had room for a renewal.
+test "answers that were saved with one copy of each paper open with the same advice" {
+  tab = open_tab("/")
+  _ = put_back(
+    tab,
+    [
+      `{"first_day":"2027-03-01","replies":[{"paper":"passport","dates":{"expires":"2031-01-01"}},`,
+      `{"paper":"residence_card"},{"paper":"contract","dates":{}},{"paper":"bank_account"},`,
+      `{"paper":"lease"},{"paper":"address_certificate"},{"paper":"tax_number"},{"paper":"medical"},`,
+      `{"paper":"visa","dates":{"expires":"2027-03-07"}},{"paper":"photos"},`,
+      `{"paper":"driving_license"},{"paper":"translation"},{"paper":"birth_certificate"},`,
+      `{"paper":"host_letter"},{"paper":"payslip"},{"paper":"guarantee"},{"paper":"lodging_slip"},`,
+      `{"paper":"insurance","dates":{"arrives":"2027-03-31","expires":"2027-04-30"}}],`,
+      `"ruled_out":["bank-account"],"visits":[{"way_id":"guarantee","date":"2027-03-01"}]}`,
+    ].join(""),
+  )
+  expect headline(tab) == "Wednesday, March 31, 2027"
+  expect tab.texts(css(".day h3, .step h4")) == [
+    "Mon, Mar 1", "1. Have photos taken", "2. Have a medical exam",
+    "Tue, Mar 2", "3. Extend the entry visa",
+    "Wed, Mar 3", "4. Rent a home on a guarantee",
+    "Tue, Mar 9", "5. Apply for a tax number", "6. Apply for a residence card",
+    "Mon, Mar 15", "7. Open a postal bank account",
+    "Wed, Mar 31", "8. Finish the file",
+  ]
+}
+
 test "today is the day where she is, and not in UTC" {
   tab = open_blank_tab()
   tab.set_time_zone("Pacific/Honolulu")

@@ -11,7 +11,7 @@ data Typed {
   today: Date,
   first_day: i8,
   passport_expires: u8,
-  others: [(Paper, i8?, i8?)?; 6],
+  others: [(Paper, i8?, i8?, (i8, i8)?)?; 6],
   visits: [(u8, u8)?; 3],
   ruled_out: [u8?; 2],
 }
@@ -33,14 +33,15 @@ fn Typed.answers(self) -> Answers {
     Reply { paper: :passport, dates: Dates { expires: @date(@passport_expires) } },
     all_ways,
   )
-  for (paper, arrives, expires) in @others.filter_map(other => other) {
+  for (paper, arrives, expires, second) in @others.filter_map(other => other) {
     if paper == :file { continue }
     dates = Dates {
       arrives: arrives.map(days => @date(days)),
       expires: expires.map(days => @date(days)),
     }
 
-    told.record(Reply { paper, dates }, all_ways)
+    renewal = second.map(((first, last)) => Dates { arrives: @date(first), expires: @date(last) })
+    told.record(Reply { paper, dates, renewal }, all_ways)
   }
 
   told.visits = @visits.filter_map(visit => visit.map(((at, ago)) => Visit {

@@ -12,8 +12,9 @@ pub type Date = time.Date where 2000 <= it.year <= 2199, "Enter a year from 2000
 // `arrives` is none for a paper that she has already, and `expires` is its last valid day.
 pub data Dates { arrives: Date? = none, expires: Date? = none }
 
-// `dates` is none if she doesn't have the paper.
-pub data Reply { key paper: Paper, dates: Dates? = none }
+// `dates` is none if she doesn't have the paper. If she has one copy in hand and another on its
+// way, then `dates` are the first's, and `renewal` has the second's.
+pub data Reply { key paper: Paper, dates: Dates? = none, renewal: Dates? = none }
 
 // An errand that she has run.
 pub data Visit { way_id: Text, date: Date }
@@ -31,6 +32,12 @@ pub Dates is Json
 pub Reply is Json
 pub Visit is Json
 pub Answers is Json
+
+pub fn Reply.copies(self) -> List<Dates> {
+  claim every dates: Dates { result.has(dates) == (@dates == dates or @renewal == dates) }
+
+  [@dates, @renewal].filter_map(dates => dates)
+}
 
 pub fn Answers.reply_about(self, paper: Paper) -> Reply? {
   claim (result is none) == every reply in @replies { reply.paper != paper }
@@ -80,12 +87,16 @@ pub fn Answers.start(self, today: Day) -> Day {
   max(today, first.day_number())
 }
 
-// Whether she said that she has `paper`, with dates that include `day`.
+spec fn Dates.include(self, day: Day) -> Bool {
+  (if @arrives is some(first) { first.day_number() <= day })
+    and (if @expires is some(last) { day <= last.day_number() })
+}
+
+// Whether she said that she has a copy of `paper`, with dates of its own that include `day`.
 spec fn Reply.vouches_for(self, paper: Paper, day: Day) -> Bool {
   @paper == paper
-    and @dates is some(dates)
-    and (if dates.arrives is some(first) { first.day_number() <= day })
-    and (if dates.expires is some(last) { day <= last.day_number() })
+    and ((@dates is some(dates) and dates.include(day))
+      or (@renewal is some(renewal) and renewal.include(day)))
 }
 
 // Whether the visit was for `paper`, which by `day` has arrived and hasn't expired.
@@ -119,19 +130,31 @@ pub fn Answers.situation(self, ways: [Way], today: Day) -> Situation {
   start = @start(today)
   Situation {
     ways: ways.filter(way => not @ruled_out.has(way.id)),
-    held: @replies.filter_map(reply => reply.holding(start))
-      + @visits.filter_map(visit => visit.holding(ways)),
+    held: @holdings(ways, start),
     start,
   }
 }
 
-fn Reply.holding(self, start: Day) -> Holding? {
-  dates = try @dates
-  Holding {
+// Every copy that she has told the page of. Those that she said were in hand begin on `start`.
+pub fn Answers.holdings(self, ways: [Way], start: Day) -> List<Holding> {
+  claim every paper: Paper {
+    every day: Day {
+      if day >= start {
+        (any holding in result { holding.covers(paper, day) }) == @vouch_for(ways, paper, day)
+      }
+    }
+  }
+
+  @replies.flat_map(reply => reply.holdings(start))
+    + @visits.filter_map(visit => visit.holding(ways))
+}
+
+fn Reply.holdings(self, start: Day) -> List<Holding> {
+  @copies().map(dates => Holding {
     paper: @paper,
     from: dates.arrives?.day_number() else start,
     until: dates.expires?.day_number(),
-  }
+  })
 }
 
 // This is none if the visit was saved when the rule book had a way that it no longer has.

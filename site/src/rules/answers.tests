@@ -22,6 +22,18 @@ test "her answers become holdings with the same dates" {
   expect answers.unasked().size == 15 and not answers.unasked().has(:lease)
 }
 
+test "each of two copies is counted on its own days, and neither is in the gap between them" {
+  reply = Reply {
+    paper: :passport,
+    dates: Dates { expires: march(10) },
+    renewal: Dates { arrives: march(15), expires: march(20) },
+  }
+
+  day = each(1..=31)
+  situation = Answers { replies: [reply] }.situation([], march(1).day_number())
+  expect situation.will_have([], :passport, march(day).day_number()) == (day is 1..=10 | 15..=20)
+}
+
 test "she starts on her first day, or today if that has passed" {
   answers = Answers { first_day: march(8) }
   expect answers.start(march(1).day_number()) == march(8).day_number()

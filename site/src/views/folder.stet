@@ -37,6 +37,9 @@ pub view Folder() {
           <PaperIcon paper={reply.paper}/>
           <span>
             <b>{reply.paper.title}</b> <small>{standing(dates, guide.today)}</small>
+            if reply.renewal is some(renewal) {
+              <small>"New one: {standing(renewal, guide.today)}"</small>
+            }
           </span>
           <Icon name={icons.pencil}/>
         </button>

@@ -1,5 +1,5 @@
 import test_tabs { css, open_tab, role, wait }
-import ../rules/answers { Answers }
+import ../rules/answers { Answers, Reply }
 import ../visitor { begin, come_back, headline, in_days, mark_done, newcomer }
 
 with test_tabs
@@ -10,6 +10,21 @@ test "the folder lists what she holds, with its dates" {
   expect tab.texts(css(".held small"))
     == ["Valid through Jan 1, 2031", "Doesn't expire", "Valid through Apr 2, 2027"]
   expect tab.count(css(".tags button")) == 15
+}
+
+test "the folder shows both copies of a paper, and how each stands today" {
+  passport = Reply {
+    paper: :passport,
+    dates: Dates { expires: in_days(0) },
+    renewal: Dates { arrives: in_days(1), expires: in_days(365) },
+  }
+
+  tab = come_back(Answers { first_day: in_days(0), replies: [passport] })
+  expect tab.texts(css(".held small"))
+    == ["Valid through Mar 1, 2027", "New one: Arrives on Mar 2, 2027"]
+  wait(24h)
+  expect tab.texts(css(".held small"))
+    == ["Ran out on Mar 1, 2027", "New one: Valid through Feb 29, 2028"]
 }
 
 // With a lease on March 1, the tax number comes on the 7th, the account on the 13th, and the health
