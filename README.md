@@ -18,14 +18,6 @@ are experimental. It has only been tried in Chromium.
 1. **Should a finished errand be checked against her papers?** It's taken on her word, on any past day
    when the office was open. If she marks the residence card by mistake, with no lease or photos, she's
    promised a date that counts on it. A check would also refuse her when a paper came early.
-2. **Should one answer hold two copies of a paper?** "It's on its way" replaces the copy in her hand,
-   which can give a later date, or a circle that she isn't in. To keep both, she has to mark the
-   renewal as done, and accept the rule book's wait. The other choice is one more question.
-3. **Is a question useful if it can't change the date or the number of errands?** About one in sixty
-   seems to be like that, such as a driving license that would only open the bank sooner. Leaving them
-   out would shorten the interview, and give some errands less room.
-4. **Is a paper that only renews itself a circle?** An expired visa is shown as a dead end once she has
-   ruled out applying for a new one. It could be drawn as a circle of one.
 
 ## Using it
 
@@ -35,8 +27,12 @@ examples. Any answer can be changed later, in the folder.
 - **I can't do this** rules an errand out, and finds another way if there is one.
 - **I've done this** records the day that she went. The rest is always planned from today. If the
   errand has no card any more, **I've done another errand**, in the folder, lists them all.
-- **If a paper is late, or isn't what was expected,** she changes her answer about it. That replaces
-  any errand for it that she marked as done, and the page says so first.
+- **A paper that can expire may have two copies,** one in hand and one on its way. She can begin with
+  either, and add the other in the same form. "No" removes both.
+- **If a paper is late, or isn't what was expected,** she changes her answer about it. The form starts
+  from the copies that the page counts on today, typed or from an errand: the one in hand that lasts
+  longest, and the one on its way that does. What she saves replaces any errand for that paper that she
+  marked as done, and the page says so first.
 - **Add to calendar** and **Print** take the errands along. Neither follows later changes.
 - **Start over** can be undone for ten seconds, unless another tab has saved an answer since.
 - **Rule book** lists every requirement.
@@ -45,6 +41,9 @@ examples. Any answer can be changed later, in the folder.
 
 - Every proof that an office asks for takes a different kind of paper. Two copies of one don't count.
 - A paper is valid on the day that it arrives, and on its last day.
+- Each copy counts on its own dates. Two may overlap, and in a gap between them she has none.
+- In the form, a copy is in hand from the day that it's due, even once it has run out, and is saved as
+  that. "Yes" about her only copy, while it's on its way, means that it has come, unless she adds it back.
 - Nothing is issued on the spot, so a day's errands can be run in any order. There's no limit on how
   many fit in a day.
 - Waits are in calendar days. Offices open on fixed weekdays, and there are no public holidays.
@@ -54,6 +53,7 @@ examples. Any answer can be changed later, in the folder.
 - She's stuck from the first day on which the papers that she could still have wouldn't do, even if
   no more expired. So a visa that's valid today is blamed if it runs out before she can use it.
 - A rough time left on a paper, such as "A month", runs from today, or from the day that it arrives.
+- The interview may ask a question that turns out not to change the date.
 - Dates can be from 2000 to 2199.
 
 ## What's proved

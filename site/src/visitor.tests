@@ -54,6 +54,19 @@ pub fn newcomer(visa_expires: Str = "2027-05-30") -> BrowserTab {
   tab
 }
 
+// Someone with a contract, a visa and a passport, who has a new passport on its way.
+pub fn renewing(visa_expires: Str, passport_expires: Str, arrives: Str) -> BrowserTab {
+  tab = begin()
+  tab.click("Yes")
+  tab.type("Valid through", passport_expires)
+  tab.click("I also have one on its way")
+  tab.type("Arrives on", arrives)
+  tab.type("Valid through", "2037-03-01")
+  tab.click("Save")
+  answer_all(tab, [("an entry visa", visa_expires), ("a work contract", "")])
+  tab
+}
+
 // The number that the plan gives to the first errand with this task.
 pub fn number_of(tab: BrowserTab, task: Str) -> Int {
   at = tab.texts(css(".step h4")).find_where(title => title.ends_with(task))

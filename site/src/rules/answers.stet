@@ -149,6 +149,19 @@ pub fn Answers.holdings(self, ways: [Way], start: Day) -> List<Holding> {
     + @visits.filter_map(visit => visit.holding(ways))
 }
 
+// A day before any that she can type.
+pub const long_ago: Day = 0
+
+// A copy that she said was in hand has been since `long_ago`, however far off her first day is.
+pub fn Answers.copies_of(self, paper: Paper, ways: [Way]) -> List<Holding> {
+  claim every it in result { it.paper == paper }
+  claim every day: Day {
+    if day >= long_ago { (any it in result { it.covers(paper, day) }) == @vouch_for(ways, paper, day) }
+  }
+
+  @holdings(ways, long_ago).filter(it => it.paper == paper)
+}
+
 fn Reply.holdings(self, start: Day) -> List<Holding> {
   @copies().map(dates => Holding {
     paper: @paper,

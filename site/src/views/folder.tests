@@ -134,8 +134,8 @@ test "a paper is valid through its last day, and has run out the day after" {
   expect tab.texts(css(".lapsed")) == ["Yours ran out on Mar 1, 2027."]
 }
 
-// The extension was due on March 7, in time for the Migration Bureau on the 9th. Now she can only
-// go on Tuesday the 16th, and the residence card takes 14 days.
+// The extension was due on March 7, in time for the Migration Bureau on the 9th. With the late one
+// alone, she can only go on Tuesday the 16th, and the residence card takes 14 days.
 test "a visa that she says is late isn't counted on because its extension was marked as done" {
   tab = newcomer(visa_expires: "2027-03-07")
   wait(24h)
@@ -146,6 +146,14 @@ test "a visa that she says is late isn't counted on because its extension was ma
   tab.click("It's on its way")
   tab.type("Arrives on", "2027-03-15")
   tab.type("Valid through", "2027-04-13")
+  tab.click("Save")
+
+  // She still has the old visa, so she can ask for another extension today.
+  expect tab.is_visible("New one: Arrives on Mar 15, 2027") and tab.count(css(".visit")) == 1
+  expect headline(tab) == "Monday, March 29, 2027" and tab.has_text(css(".errands"), "Extend the")
+  tab.click("Change entry visa")
+  tab.click("It's on its way")
+  tab.click("Remove the one in your hand")
   tab.click("Save")
   expect tab.is_visible("Arrives on Mar 15, 2027") and headline(tab) == "Tuesday, March 30, 2027"
 }

@@ -1,16 +1,19 @@
 import icons { Icon }
 import widgets/shortcuts
 import ../guide
-import ../rules/answers { Dates, Reply }
+import ../rules/answers { Dates, Reply, long_ago }
+import ../rules/copies { Copies, copies_on }
+import ../rules/days { Day }
 import ../rules/papers { Paper }
 import ../rules/rondavia { all_ways }
+import ../rules/ways { Holding }
 import ./dates_form { DatesForm }
 import ./words { listed, short_day }
 
 type Choice = yes | no | coming
 
 // Takes her answer about one paper. `children` are the question's words, which hear the keys too.
-pub view ReplyChoices(paper: Paper, given: Dates = Dates {}, children: view(), on.reply: Reply) {
+pub view ReplyChoices(paper: Paper, children: view(), on.reply: Reply) {
   // A choice that's waiting for its dates.
   var pending: Choice? = none
   var listener = shortcuts.Listener()
@@ -39,9 +42,9 @@ pub view ReplyChoices(paper: Paper, given: Dates = Dates {}, children: view(), o
     if @pending is some(choice) {
       <DatesForm
         paper={paper}
-        given={given}
+        given={starting_copies(paper, guide.told.copies_of(paper, all_ways), guide.today)}
         is_coming={choice == :coming}
-        on.save={on.reply(Reply { paper, dates: value })}
+        on.save={on.reply(value)}
       >
         <button type="button" class="ghost" on.click={@pending = none}>"Back"</button>
       </DatesForm>
@@ -57,6 +60,12 @@ pub view ReplyChoices(paper: Paper, given: Dates = Dates {}, children: view(), o
       </div>
     }
   </div>
+}
+
+// A paper that can't expire has just one copy, and its form only asks when that arrives.
+fn starting_copies(paper: Paper, held: [Holding], today: Day) -> Copies {
+  if paper.can_expire { return copies_on(today, held) }
+  Copies { coming: held.filter(it => it.from != long_ago).min_by(it => it.from) }
 }
 
 view ReplacedVisits(paper: Paper) {

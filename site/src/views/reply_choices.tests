@@ -2,7 +2,7 @@ import json
 import test_tabs { BrowserTab, css }
 import ../rules/answers { Answers, Dates, Reply, Visit }
 import ../rules/rondavia { all_ways }
-import ../visitor { answer_all, begin, come_back, headline, in_days, mark_done }
+import ../visitor { answer_all, begin, come_back, headline, in_days, mark_done, renewing }
 
 with test_tabs
 
@@ -40,6 +40,116 @@ test "saying that an extension is late keeps the visa in her hand" {
   say_on_its_way(tab, "2027-03-29", "2027-04-27")
   answer_all(tab, [])
   expect headline(tab) == "Monday, March 29, 2027" and tab.count(css(".visit")) == 0
+}
+
+fn passports(tab: BrowserTab) -> List<Text> {
+  tab.texts(css("[aria-label='Change passport'] small"))
+}
+
+test "she can give both copies in the interview, and they're still there after a reload" {
+  tab = renewing("2027-03-07", "2027-03-10", arrives: "2027-03-15")
+  for _ in 0..2 {
+    expect headline(tab) == "Monday, March 29, 2027"
+    expect not tab.has_text(css(".errands"), "new passport")
+    expect passports(tab) == ["Valid through Mar 10, 2027", "New one: Arrives on Mar 15, 2027"]
+    tab.reload()
+  }
+}
+
+test "she can begin with the copy on its way, and each copy's time runs from its own day" {
+  tab = begin()
+  tab.click("It's on its way")
+  tab.type("Arrives on", "2027-03-15")
+  tab.click("A month")
+  tab.click("I also have one in hand")
+  expect tab.is_focused("In your hand: Valid through") and tab.is_disabled("Save")
+  tab.click("In your hand: A week")
+  expect tab.value("Valid through") == "2027-04-14"
+  tab.click("Save")
+  expect passports(tab) == ["Valid through Mar 8, 2027", "New one: Arrives on Mar 15, 2027"]
+}
+
+test "she can correct either copy, or remove it, without typing the other again" {
+  choice = each("Yes", "It's on its way")
+  tab = renewing("2027-03-07", "2027-03-10", arrives: "2027-03-15")
+  tab.click("Change passport")
+  tab.click(choice)
+  tab.type("In your hand: Valid through", "2027-03-12")
+  tab.click("Save")
+  answer_all(tab, [])
+  expect passports(tab) == ["Valid through Mar 12, 2027", "New one: Arrives on Mar 15, 2027"]
+  expect headline(tab) == "Monday, March 29, 2027"
+
+  tab.click("Change passport")
+  tab.click(choice)
+  expect tab.value("Valid through") == "2037-03-01"
+  is_keeping_the_old = each(true, false)
+  tab.click(
+    if is_keeping_the_old { "Remove the one on its way" } else { "Remove the one in your hand" }
+  )
+  expect tab.is_focused(if is_keeping_the_old { "Valid through" } else { "Arrives on" })
+  tab.click("Save")
+  answer_all(tab, [])
+  if is_keeping_the_old {
+    expect passports(tab) == ["Valid through Mar 12, 2027"]
+    expect headline(tab) == "Monday, April 5, 2027"
+  } else {
+    expect passports(tab) == ["Arrives on Mar 15, 2027"]
+      and tab.is_visible("No date can be promised")
+    expect tab.texts(css(".circle"))
+      == ["To get an entry visa you need a residence card, which needs an entry visa."]
+  }
+}
+
+test "No removes both copies" {
+  tab = renewing("2027-03-07", "2027-03-10", arrives: "2027-03-15")
+  tab.click("Change passport")
+  tab.click("No")
+  expect passports(tab) == [] and tab.texts(css(".seal")).has("Passport")
+}
+
+test "she can add a copy in hand to one on its way, without typing that one again" {
+  passport = Reply { paper: :passport, dates: Dates { arrives: in_days(14), expires: in_days(99) } }
+  tab = come_back(Answers { first_day: in_days(0), replies: [passport] })
+  tab.click("Change passport")
+  tab.click(css("dialog [aria-label=Yes]"))
+  expect tab.is_visible("This replaces the one that's due on Mar 15, 2027.")
+  tab.click("I also have one on its way")
+  expect tab.is_focused("In your hand: Valid through") and tab.is_disabled("Save")
+  tab.type("In your hand: Valid through", "2027-03-10")
+  expect tab.value("Valid through") == "2027-06-08"
+  tab.click("Save")
+  expect passports(tab) == ["Valid through Mar 10, 2027", "New one: Arrives on Mar 15, 2027"]
+}
+
+// An extension takes 5 days, and lasts for 30.
+test "the form starts from the copies that last longest, whatever her first day is" {
+  tab = come_back(Answers {
+    first_day: in_days(each(0, 20)),
+    replies: [Reply { paper: :visa, dates: Dates { expires: in_days(17) } }],
+    visits: [-13, -6, -11, -4].map(days => Visit { way_id: "visa-extension", date: in_days(days) })
+      + [Visit { way_id: "visa", date: in_days(-6) }],
+  })
+
+  tab.click("Change entry visa")
+  tab.click(css("dialog [aria-label=Yes]"))
+  expect ["In your hand: Valid through", "Arrives on", "Valid through"].map(
+    field => tab.value(field)
+  ) == ["2027-03-29", "2027-03-05", "2027-06-02"]
+}
+
+test "a paper that can't expire has one copy, whose day she can correct" {
+  tab = come_back(Answers {
+    first_day: in_days(0),
+    visits: [Visit { way_id: "contract", date: in_days(0) }],
+  })
+
+  tab.click("Change: Sign the work contract, 2027-03-01")
+  tab.click(css("dialog button", text: "It's on its way"))
+  expect tab.value("Arrives on") == "2027-03-02" and not tab.is_visible("I also have one in hand")
+  tab.type("Arrives on", "2027-03-04")
+  tab.click("Save")
+  expect tab.texts(css(".held small")) == ["Arrives on Mar 4, 2027"]
 }
 
 // The days, counted from today, on which the planner now takes her to have a visa.

@@ -1,6 +1,5 @@
 import widgets/dialog
 import ../guide
-import ../rules/answers { Dates }
 import ../rules/papers { Paper }
 import ./reply_choices { ReplyChoices }
 import ./words { description }
@@ -11,7 +10,6 @@ pub view ReplyDialog(paper: Paper, on.close) {
     <div class="stack">
       <ReplyChoices
         paper={paper}
-        given={guide.told.reply_about(paper)?.dates else Dates {}}
         on.reply={
           guide.record(value)
           on.close()
