@@ -33,6 +33,8 @@ examples. Any answer can be changed later, in the folder.
   from the copies that the page counts on today, typed or from an errand: the one in hand that lasts
   longest, and the one on its way that does. What she saves replaces any errand for that paper that she
   marked as done, and the page says so first.
+- **That one hasn't come yet** moves a copy from her hand to on its way, as when it's overdue. "It's on
+  its way" would keep it, and add a second.
 - **Add to calendar** and **Print** take the errands along. Neither follows later changes.
 - **Start over** can be undone for ten seconds, unless another tab has saved an answer since.
 - **Rule book** lists every requirement.

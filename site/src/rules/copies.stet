@@ -24,6 +24,14 @@ pub fn copies_on(today: Day, held: [Holding]) -> Copies {
   }
 }
 
+// The copies as they stand if the last one that's taken to have come by `today` hasn't. This is
+// none if there's no such copy that's still valid, or if another is on its way already.
+pub fn copies_if_late(today: Day, held: [Holding]) -> Copies? {
+  if held.any(it => it.from > today) { return none }
+  late = try held.filter(it => not it.has_expired(today)).max_by(it => it.from)
+  Copies { in_hand: longest(held.filter(it => it != late)), coming: late }
+}
+
 // Of those that last as long, it's the one that comes first.
 fn longest(held: [Holding]) -> Holding? {
   held.sorted_by(it => it.from).max_by(it => (it.until is none, it.until else 0))

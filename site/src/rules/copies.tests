@@ -15,3 +15,9 @@ test "of two copies that never expire, the one that comes first is picked" {
   held = [visa(15, none), visa(12, none), visa(11, 99)]
   expect copies_on(10, each(held, held.reversed())).coming == visa(12, none)
 }
+
+test "the copy that's late is the one that was due last, and she keeps the best of the others" {
+  held = [visa(1, 5), visa(2, 90), visa(8, 30)]
+  expect copies_if_late(10, held) == Copies { in_hand: visa(2, 90), coming: visa(8, 30) }
+  expect copies_if_late(7, held) is none and copies_if_late(91, held) is none
+}

@@ -2,21 +2,23 @@ import icons { Icon }
 import widgets/shortcuts
 import ../guide
 import ../rules/answers { Dates, Reply, long_ago }
-import ../rules/copies { Copies, copies_on }
+import ../rules/copies { Copies, copies_if_late, copies_on }
 import ../rules/days { Day }
 import ../rules/papers { Paper }
 import ../rules/rondavia { all_ways }
 import ../rules/ways { Holding }
 import ./dates_form { DatesForm }
-import ./words { listed, short_day }
+import ./words { day_with_year, listed, short_day }
 
-type Choice = yes | no | coming
+type Choice = yes | no | coming | late
 
 // Takes her answer about one paper. `children` are the question's words, which hear the keys too.
 pub view ReplyChoices(paper: Paper, children: view(), on.reply: Reply) {
   // A choice that's waiting for its dates.
   var pending: Choice? = none
   var listener = shortcuts.Listener()
+  live held = guide.told.copies_of(paper, all_ways)
+  live if_late = if paper.can_expire { copies_if_late(guide.today, @held) } else { none }
   live commands = [
     shortcuts.Command { id: Choice.yes, label: "Yes", keys: "y" },
     shortcuts.Command { id: Choice.no, label: "No", keys: "n" },
@@ -26,7 +28,7 @@ pub view ReplyChoices(paper: Paper, children: view(), on.reply: Reply) {
     match choice {
       :no => on.reply(Reply { paper })
       :yes if not paper.can_expire => on.reply(Reply { paper, dates: Dates {} })
-      :yes | :coming => @pending = choice
+      :yes | :coming | :late => @pending = choice
     }
   }
 
@@ -39,11 +41,25 @@ pub view ReplyChoices(paper: Paper, children: view(), on.reply: Reply) {
   >
     children()
     <ReplacedVisits paper={paper}/>
+    // "It's on its way" adds a copy to the one in her hand, so this is how she takes that one back.
+    if @pending is none | some(:coming) and @if_late?.coming is some(late) {
+      <p class="muted">
+        "{why_in_hand(late)} "
+        <button class="link" on.click={choose(:late)}>"That one hasn't come yet"</button>
+      </p>
+    }
     if @pending is some(choice) {
       <DatesForm
+        key={choice}
         paper={paper}
-        given={starting_copies(paper, guide.told.copies_of(paper, all_ways), guide.today)}
-        is_coming={choice == :coming}
+        given={
+          if choice == :late and @if_late is some(copies) {
+            copies
+          } else {
+            starting_copies(paper, @held, guide.today)
+          }
+        }
+        is_coming={choice != :yes}
         on.save={on.reply(value)}
       >
         <button type="button" class="ghost" on.click={@pending = none}>"Back"</button>
@@ -66,6 +82,11 @@ pub view ReplyChoices(paper: Paper, children: view(), on.reply: Reply) {
 fn starting_copies(paper: Paper, held: [Holding], today: Day) -> Copies {
   if paper.can_expire { return copies_on(today, held) }
   Copies { coming: held.filter(it => it.from != long_ago).min_by(it => it.from) }
+}
+
+fn why_in_hand(it: Holding) -> Text {
+  if it.from == long_ago { return "You said that you have one in hand." }
+  "One was due on {day_with_year(it.from)}, so it counts as in your hand."
 }
 
 view ReplacedVisits(paper: Paper) {

@@ -1,5 +1,5 @@
 import json
-import test_tabs { BrowserTab, css }
+import test_tabs { BrowserTab, css, wait }
 import ../rules/answers { Answers, Dates, Reply, Visit }
 import ../rules/rondavia { all_ways }
 import ../visitor { answer_all, begin, come_back, headline, in_days, mark_done, renewing }
@@ -194,4 +194,28 @@ test "however the page came to count on a copy, one on its way adds just its own
   say_on_its_way(tab, "{in_days(first)}", "{in_days(last)}")
   expect days_with_a_visa(tab)
     == List.filled_by(100, day => day).filter(day => day <= days_left or first <= day <= last)
+}
+
+test "however the page came to count on her only copy, she types just one date to say it's late" {
+  days_left = each(20, 29)
+  tab = come_back(with_a_visa(each(Source.all), days_left))
+  change_visa(tab)
+  tab.click("That one hasn't come yet")
+  tab.type("Arrives on", "2027-03-06")
+  tab.click("Save")
+  expect days_with_a_visa(tab) == List.filled_by(days_left - 4, day => day + 5)
+}
+
+test "an extension that's overdue isn't kept as the visa in her hand" {
+  tab = holding(passport: "2031-03-01", visa: "2027-03-18")
+  mark_done(tab, "Extend the entry visa", "2027-02-25")
+  wait(48h)
+  tab.click("Change: Extend the entry visa, 2027-02-25")
+  tab.click("It's on its way")
+  expect tab.has_text(css("dialog"), "One was due on Mar 2, 2027, so it counts as in your hand.")
+  expect tab.value("In your hand: Valid through") == "2027-03-31"
+  tab.click("That one hasn't come yet")
+  tab.type("Arrives on", "2027-03-29")
+  tab.click("Save")
+  expect days_with_a_visa(tab) == List.filled_by(18, day => day) + [28, 29, 30]
 }
