@@ -44,6 +44,8 @@ examples. Any answer can be changed later, in the folder.
 - Every proof that an office asks for takes a different kind of paper. Two copies of one don't count.
 - A paper is valid on the day that it arrives, and on its last day.
 - Each copy counts on its own dates. Two may overlap, and in a gap between them she has none.
+- Where she has several copies of a paper, cards and the chart tell them apart by their last days. If
+  two are valid on an errand's day, its card names the one that lasts longer.
 - In the form, a copy is in hand from the day that it's due, even once it has run out, and is saved as
   that. "Yes" about her only copy, while it's on its way, means that it has come, unless she adds it back.
 - Nothing is issued on the spot, so a day's errands can be run in any order. There's no limit on how

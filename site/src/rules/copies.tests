@@ -21,3 +21,8 @@ test "the copy that's late is the one that was due last, and she keeps the best 
   expect copies_if_late(10, held) == Copies { in_hand: visa(2, 90), coming: visa(8, 30) }
   expect copies_if_late(7, held) is none and copies_if_late(91, held) is none
 }
+
+test "a copy in hand that never expires lasts longer than any that does" {
+  expect copies_on(3, [visa(0, 9), visa(0, 5)]).in_hand == visa(0, 9)
+  expect copies_on(3, [visa(0, 5), visa(0, none)]).in_hand == visa(0, none)
+}

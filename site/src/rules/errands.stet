@@ -67,21 +67,6 @@ pub fn Situation.works(self, errands: [Errand]) -> Bool {
   errands.all(errand => @has_papers_for(errand, errands) and @allows(errand))
 }
 
-// This is none if she holds no copy of the paper, or one that never expires.
-pub fn Situation.last_valid_day(self, paper: Paper) -> Day? {
-  claim (result is none)
-    == ((every holding in @held { holding.paper != paper })
-      or any holding in @held { holding.paper == paper and holding.until is none })
-  claim if result is some(last) {
-    (any holding in @held { holding.paper == paper and holding.until == last })
-      and every holding in @held { holding.paper != paper or (holding.until else last) <= last }
-  }
-
-  copies = @held.filter(holding => holding.paper == paper)
-  if copies.any(holding => holding.until is none) { return none }
-  copies.filter_map(holding => holding.until).max()
-}
-
 // The brief's two rules, worded apart from the code above: nobody is turned away at a counter.
 pub proof fn nobody_is_turned_away(situation: Situation, errands: [Errand], errand: Errand) {
   require is_workable(situation, errands) and errands.has(errand)

@@ -41,13 +41,3 @@ test "a paper that's in hand still can't be shown twice" {
   twice = Errand { way: desk, day: monday + 2, brings: [:medical, :medical] }
   expect not situation.works(trip(monday + 2) + [twice])
 }
-
-test "the last valid day is that of the copy that lasts longest" {
-  visas = Situation {
-    ..situation,
-    held: [held(:visa, until: 9), held(:visa, until: 5), held(:lease, until: 5), held(:lease)],
-  }
-
-  expect visas.last_valid_day(:visa) == 9
-  expect visas.last_valid_day(:lease) is none and visas.last_valid_day(:payslip) is none
-}

@@ -1,6 +1,6 @@
 // A plan as she reads it: where each paper comes from, and how much room each errand has.
 import ./days { Day }
-import ./errands { Errand, can_run, is_in_hand, is_workable, provides }
+import ./errands { Errand, Situation, can_run, is_in_hand, is_workable, provides }
 import ./papers { Paper }
 import ./plan { Plan }
 import ./ways { Holding }
@@ -209,9 +209,11 @@ fn could_go_sooner(plan: Plan, errand: Errand) -> Bool {
   false
 }
 
-// Whether nothing stands in the step's way by `today`, so that she may have run it already.
-pub fn Step.could_be_done(self, today: Day) -> Bool {
-  not @is_held_back and @proofs.all(it => it.from_step is none and it.holding.from <= today)
+// Whether nothing stands in the step's way by `today`, so that she may have run it already. The copy
+// on its card may still be on its way, if she has another.
+pub fn Step.could_be_done(self, situation: Situation, today: Day) -> Bool {
+  not @is_held_back
+    and @proofs.all(it => it.from_step is none and situation.will_have([], it.holding.paper, today))
 }
 
 // The steps of each day that has any.

@@ -4,7 +4,7 @@ import ../rules/itinerary { Step, by_day }
 import ../rules/ways { Way }
 import ./paper_icon { PaperIcon }
 import ./visit_dialog { VisitDialog }
-import ./words { opening_days, short_day, validity }
+import ./words { opening_days, short_day, validity, which_copy }
 
 pub view Errands(steps: List<Step>) {
   var finishing: Way? = none
@@ -71,7 +71,7 @@ view StepCard(step: Step, on.done) {
 
 view StepButtons(step: Step, on.done) {
   <footer class="screen-only">
-    if guide.situation.start == guide.today and step.could_be_done(guide.today) {
+    if guide.situation.start == guide.today and step.could_be_done(guide.situation, guide.today) {
       <button
         class="ghost small"
         aria-label="I've done this: errand {step.number}"
@@ -99,7 +99,12 @@ view Proofs(step: Step) {
         <li>
           <small>{it.label}</small>
           <span>
-            {it.holding.paper.title} if it.from_step is some(number) { <i>" (errand {number})"</i> }
+            {it.holding.paper.title}
+            if it.from_step is some(number) {
+              <i>" (errand {number})"</i>
+            } else if which_copy(it.holding, guide.situation.held) is some(words) {
+              <i>" ({words})"</i>
+            }
           </span>
         </li>
       }

@@ -39,7 +39,7 @@ form button { align-self: end; }
 
 .held span { display: grid; flex: 1; line-height: 1.25; }
 .held b { font-size: 0.95rem; }
-.held small { font-size: 0.8rem; color: var(--muted-foreground); }
+.held small { font-size: 0.8rem; text-wrap: balance; color: var(--muted-foreground); }
 .held > :global(svg) { color: var(--muted-foreground); }
 
 .tags { display: flex; flex-wrap: wrap; gap: 0.3rem; }

@@ -1,5 +1,5 @@
 import test_tabs { css }
-import ../visitor { answer_all, begin, headline, newcomer, number_of, rule_out }
+import ../visitor { answer_all, begin, headline, newcomer, number_of, renewing, rule_out }
 
 with test_tabs
 
@@ -80,6 +80,33 @@ test "an errand can't wait beyond the last day that she typed for a paper that i
   tab = newcomer(visa_expires: expires)
   expect tab.texts(css(".room"))[number_of(tab, "Apply for a residence card") - 1]
     == if expires == "2027-03-10" { "Keep to this day" } else { "Can wait until Thu, Mar 11" }
+}
+
+test "each card names the passport that she'll have, and none brings one in the gap" {
+  tab = renewing("2027-03-31", "2027-03-10", arrives: "2027-03-22")
+  expect headline(tab) == "Monday, April 5, 2027"
+  first = "Passport (valid through Mar 10, 2027)"
+  second = "Passport (valid through Mar 1, 2037)"
+  days = tab.texts(css(".day h3"))
+  expect tab.texts(css(".day h3, .proofs span"))
+      .filter(it => days.has(it) or it.starts_with("Passport"))
+    == [
+      "Mon, Mar 1", first, first,
+      "Wed, Mar 3", first,
+      "Tue, Mar 9", first, first,
+      "Mon, Mar 22", second,
+      "Tue, Mar 23", second,
+      "Wed, Mar 31",
+      "Mon, Apr 5", second,
+    ]
+}
+
+// The Migration Bureau opens on Tuesday, and she may have gone last Thursday with the old one.
+test "an errand can be marked from its card though the copy on it is still on its way" {
+  tab = renewing("2027-03-07", "2027-03-10", arrives: "2027-03-02")
+  number = number_of(tab, "Extend the entry visa")
+  expect tab.texts(css(".step"))[number - 1].contains("Passport (valid through Mar 1, 2037)")
+  expect tab.is_visible("I've done this: errand {number}")
 }
 
 test "a visa that would run out is extended first" {

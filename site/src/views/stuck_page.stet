@@ -1,11 +1,12 @@
 // What she sees when no plan can finish her file. It explains why, and promises no date.
 import icons { Icon }
 import ../guide
+import ../rules/copies { copies_on }
 import ../rules/days { Day }
 import ../rules/knots { Knot }
 import ../rules/papers { Paper }
 import ../rules/rondavia { all_ways }
-import ../rules/ways { Way }
+import ../rules/ways { Holding, Way }
 import ./paper_icon { PaperIcon }
 import ./reply_dialog { ReplyDialog }
 import ./ring { Ring }
@@ -92,8 +93,8 @@ view Blocked(knot: Knot, paper: Paper, on.change) {
     <PaperIcon paper={paper}/>
     <div>
       <h4>{paper.title}</h4>
-      if guide.situation.last_valid_day(paper) is some(last) {
-        <p class="lapsed">{lapse(last, guide.today)}</p>
+      for line in lapses(guide.told.copies_of(paper, all_ways), guide.today) {
+        <p class="lapsed">{line}</p>
       }
       if ways.is_empty() { <p>"No office in Rondavia issues one."</p> }
       for way in ways { <ShutWay knot={knot} way={way}/> }
@@ -108,9 +109,17 @@ view Blocked(knot: Knot, paper: Paper, on.change) {
   </li>
 }
 
-fn lapse(last_day: Day, today: Day) -> Text {
-  if last_day < today { return "Yours ran out on {day_with_year(last_day)}." }
-  "Yours is only valid through {day_with_year(last_day)}, which isn't long enough."
+// Says of the copy in her hand, and of the one on its way, that it doesn't last.
+fn lapses(held: [Holding], today: Day) -> List<Text> {
+  copies = copies_on(today, held)
+  [copies.in_hand, copies.coming].filter_map(picked => {
+    it = try picked
+    last_day = day_with_year(try it.until)
+    if it.has_expired(today) { return "Yours ran out on {last_day}." }
+    is_second = it.from > today and copies.in_hand is not none
+    subject = if is_second { "The one that arrives on {day_with_year(it.from)}" } else { "Yours" }
+    "{subject} is only valid through {last_day}, which isn't long enough."
+  })
 }
 
 fn why_shut(knot: Knot, way: Way) -> Text {

@@ -1,4 +1,4 @@
-import test_tabs { css }
+import test_tabs { css, wait }
 import ../rules/knots { find_knots }
 import ../rules/samples { way }
 import ../visitor { answer_all, begin, headline, newcomer, rule_out }
@@ -19,6 +19,25 @@ test "a visa that runs out before it can be extended closes a circle, and no dat
     "Apply for a residence card: needs an entry visa.",
   ]
   expect tab.count(css(".step")) == 0 and not tab.has_text(css(".verdict"), "Mar")
+}
+
+// The second visa lasts from a Friday to a Monday, so the Migration Bureau never sees it.
+test "with two copies that don't last, each is given its own last day" {
+  tab = newcomer(visa_expires: "2027-03-01")
+  tab.click("Change my answer about an entry visa")
+  tab.click("It's on its way")
+  tab.type("Arrives on", "2027-03-05")
+  tab.type("Valid through", "2027-03-08")
+  tab.click("Save")
+  answer_all(tab, [])
+  second = "The one that arrives on Mar 5, 2027 is only valid through Mar 8, 2027, which isn't long enough."
+  expect tab.texts(css(".lapsed"))
+    == ["Yours is only valid through Mar 1, 2027, which isn't long enough.", second]
+  wait(24h)
+  expect tab.texts(css(".lapsed")) == ["Yours ran out on Mar 1, 2027.", second]
+  wait(72h)
+  expect tab.texts(css(".lapsed"))
+    == ["Yours is only valid through Mar 8, 2027, which isn't long enough."]
 }
 
 test "one more day on the visa opens the circle" {

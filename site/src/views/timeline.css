@@ -12,6 +12,7 @@
 
 .name { display: flex; gap: 0.5rem; align-items: baseline; font-size: 0.9rem; line-height: 1.15; }
 .name small { flex: none; width: 1.1rem; font-family: var(--font-typed); text-align: end; color: var(--muted-foreground); }
+.name i { display: block; font-size: 0.8em; color: var(--muted-foreground); }
 
 .calendar { position: absolute; inset: 0 0 0 var(--names); }
 .calendar span { position: absolute; inset-block: 0; }

@@ -2,7 +2,8 @@ import ../rules/days { Day }
 import ../rules/itinerary { Step }
 import ../rules/lanes { Lane, lanes_of, marked_mondays }
 import ../rules/plan { Plan }
-import ./words { day_with_year, listed, month_and_day }
+import ../rules/ways { Holding }
+import ./words { day_with_year, listed, month_and_day, which_copy }
 
 // The days that the chart covers, including both ends.
 data Scale { first: Day, last: Day }
@@ -36,14 +37,16 @@ pub view Timeline(plan: Plan, steps: List<Step>) {
           }
           <span class="finish" style.left="{scale.at(scale.last)}%"></span>
         </div>
-        for i, lane in rows key i { <LaneRow lane={lane} scale={scale}/> }
+        for i, lane in rows key i {
+          <LaneRow lane={lane} scale={scale} held={plan.situation.held}/>
+        }
       </div>
       <Legend/>
     </div>
   </section>
 }
 
-view LaneRow(lane: Lane, scale: Scale) {
+view LaneRow(lane: Lane, scale: Scale, held: List<Holding>) {
   holding = lane.holding
   end = (holding.until else scale.last) + 1
 
@@ -51,7 +54,12 @@ view LaneRow(lane: Lane, scale: Scale) {
     <small>
       if lane.step_number is some(number) { "{number}" } else { "–" }
     </small>
-    {holding.paper.title}
+    <span>
+      {holding.paper.title}
+      if lane.step_number is none and which_copy(holding, held) is some(words) {
+        <i>" ({words})"</i>
+      }
+    </span>
   </p>
   <div class="lane" role="img" aria-label={story(lane)} data-tip={story(lane)}>
     if holding.from > scale.first {

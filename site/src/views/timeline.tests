@@ -1,5 +1,5 @@
 import test_tabs { BrowserTab, css }
-import ../visitor { newcomer }
+import ../visitor { newcomer, renewing }
 
 with test_tabs
 
@@ -41,4 +41,18 @@ test "a dot marks each day that a paper is shown" {
 test "a day on which a paper is shown twice is read out once" {
   expect newcomer().name_of(css(".lane[aria-label^='Lease']"))
     == "Lease: in hand from Mar 9 through Mar 7, 2028, and shown on Mar 9, Mar 15 and Mar 29."
+}
+
+test "each copy of a paper has its own bar, with the days on which that one is shown" {
+  tab = renewing("2027-03-07", "2027-03-10", arrives: "2027-03-15")
+  expect tab.texts(css(".name"))[..2]
+    == ["– Passport (valid through Mar 10, 2027)", "– Passport (valid through Mar 1, 2037)"]
+  expect days_covered(tab, ".lane[aria-label^='Passport'] .valid") == [(0, 10), (14, 29)]
+  expect ["Mar 1 ", "Mar 15 "].map(
+    from => tab.name_of(css(".lane[aria-label^='Passport: in hand from {from}']"))
+  )
+    == [
+      "Passport: in hand from Mar 1 through Mar 10, 2027, and shown on Mar 1, Mar 2, Mar 3 and Mar 9.",
+      "Passport: in hand from Mar 15 through Mar 1, 2037, and shown on Mar 15 and Mar 29.",
+    ]
 }

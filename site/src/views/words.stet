@@ -20,6 +20,12 @@ pub fn validity(holding: Holding) -> Text {
   "{ready} and valid through {day_with_year(until)}"
 }
 
+// Tells one of her copies from another. It's none if she has no other, or if they don't expire.
+pub fn which_copy(it: Holding, held: [Holding]) -> Text? {
+  if held.count(other => other.paper == it.paper) < 2 { return none }
+  "valid through {day_with_year(try it.until)}"
+}
+
 // Three or more days in a row are written as a range.
 pub fn opening_days(office: Office) -> Text {
   days = office.open_on
