@@ -41,14 +41,10 @@ pub view ReplyChoices(paper: Paper, children: view(), on.reply: Reply) {
   >
     children()
     <ReplacedVisits paper={paper}/>
-    // "It's on its way" adds a copy to the one in her hand, so this is how she takes that one back.
-    if @pending is none | some(:coming) and @if_late?.coming is some(late) {
-      <p class="muted">
-        "{why_in_hand(late)} "
-        <button class="link" on.click={choose(:late)}>"That one hasn't come yet"</button>
-      </p>
-    }
     if @pending is some(choice) {
+      if choice == :coming {
+        <MayBeLate it={@if_late?.coming} on.late={choose(:late)}/>
+      }
       <DatesForm
         key={choice}
         paper={paper}
@@ -74,6 +70,7 @@ pub view ReplyChoices(paper: Paper, children: view(), on.reply: Reply) {
         </button>
         <button on.click={choose(:coming)}><Icon name={icons.hourglass}/> "It's on its way"</button>
       </div>
+      <MayBeLate it={@if_late?.coming} on.late={choose(:late)}/>
     }
   </div>
 }
@@ -84,9 +81,18 @@ fn starting_copies(paper: Paper, held: [Holding], today: Day) -> Copies {
   Copies { coming: held.filter(it => it.from != long_ago).min_by(it => it.from) }
 }
 
-fn why_in_hand(it: Holding) -> Text {
-  if it.from == long_ago { return "You said that you have one in hand." }
-  "One was due on {day_with_year(it.from)}, so it counts as in your hand."
+// "It's on its way" adds a copy to the one in her hand, so this is how she takes that one back.
+view MayBeLate(it: Holding?, on.late) {
+  held = it else return
+
+  <p class="muted">
+    if held.from == long_ago {
+      "You said that you have one in hand. "
+    } else {
+      "One was due on {day_with_year(held.from)}, so it counts as in your hand. "
+    }
+    <button class="link" on.click={on.late()}>"That one hasn't come yet"</button>
+  </p>
 }
 
 view ReplacedVisits(paper: Paper) {

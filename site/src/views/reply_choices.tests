@@ -200,6 +200,7 @@ test "however the page came to count on her only copy, she types just one date t
   days_left = each(20, 29)
   tab = come_back(with_a_visa(each(Source.all), days_left))
   change_visa(tab)
+  expect tab.is_focused(css("dialog [aria-label=Yes]"))
   tab.click("That one hasn't come yet")
   tab.type("Arrives on", "2027-03-06")
   tab.click("Save")
