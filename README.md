@@ -104,8 +104,11 @@ Either way:
 - **The questions don't stop too soon.** Whatever she holds among the papers that she wasn't asked
   about, it couldn't bring the date forward or get her unstuck. She's never asked about a paper that
   she has answered for.
-- **Her latest answer about a paper is all that counts,** until she marks another errand for it. An
-  answer leaves the other papers' answers and errands as they were.
+- **Her latest answer about a paper is all that counts,** until she marks another errand for it. Each
+  of its copies counts on just the days that she gave for it. An answer leaves the other papers' answers
+  and errands as they were.
+- **A second copy never costs her a date.** If either copy alone gets her one, then with both she's
+  given one that's no later, or is asked another question first.
 
 advice.stet, in site/src/rules, states the main rules in terms of her answers, so start there. The
 other claims are in interview.stet, itinerary.stet, knots.stet, plan.stet and answers.stet.

@@ -43,6 +43,8 @@ pub fn advice_for(told: Answers, ways: [Way], today: Day) -> Advice {
       and any errand in plan.errands { errand.way.gives == :file and errand.day == plan.finish }
   }
 
+  claim if result is :go(plan) { plan.finish < told.start(today) + 365 }
+
   // No other errands finish her file sooner, or at all if she's given no date.
   claim every rival: List<Errand> {
     if keeps_the_rules(told, ways, today, rival) {
@@ -80,4 +82,41 @@ pub fn advice_for(told: Answers, ways: [Way], today: Day) -> Advice {
   // She may hold nothing more, and may run no errands, so the claims about all cases cover those.
   prove could_be(known, known, unasked) and is_workable(known, [])
   advise(known, unasked)
+}
+
+// Whether `more` says all that `told` does, with a second copy of any paper, or further replies.
+spec fn has_extra_copies(more: Answers, told: Answers) -> Bool {
+  more == Answers { ..told, replies: more.replies } and every reply in told.replies {
+    any fuller in more.replies {
+      fuller == reply
+        or (fuller.paper == reply.paper
+          and reply.renewal is none
+          and (fuller.dates == reply.dates or fuller.renewal == reply.dates))
+    }
+  }
+}
+
+// If either copy alone gets her a date, then with both she gets one that's no later.
+pub proof fn second_copy_never_hurts(told: Answers, more: Answers, ways: [Way], today: Day) {
+  require has_extra_copies(more, told)
+  claim if advice_for(told, ways, today) returns fewer {
+    if advice_for(more, ways, today) returns advice and fewer is :go(alone) {
+      match advice {
+        :ask(_) => true
+        :go(both) => both.finish <= alone.finish
+        :stuck(_, _) | :too_far => false
+      }
+    }
+  }
+
+  // Any errands that can be run with one copy can still be run with two.
+  prove every paper: Paper {
+    every day: Day {
+      if told.vouch_for(ways, paper, day) { more.vouch_for(ways, paper, day) }
+    }
+  }
+
+  prove every errands: List<Errand> {
+    if keeps_the_rules(told, ways, today, errands) { keeps_the_rules(more, ways, today, errands) }
+  }
 }

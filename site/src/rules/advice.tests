@@ -1,4 +1,6 @@
 import time
+import ../visitor { in_days }
+import ./examples { Example }
 import ./answers { Date, Dates, Reply, Visit }
 import ./detours { find_detours }
 import ./itinerary { steps_of }
@@ -73,4 +75,31 @@ test "whatever she types, the questions end in a plan or a knot that can be draw
       expect not told.ruled_out.is_empty() or knots.all(knot => not knot.circles().is_empty())
     }
   }
+}
+
+// Finishes the interview with "No", and ranks how it ends: by the date, then a long wait, then a
+// knot.
+fn outcome(told: Answers, reply: Reply, today: Day) -> (Int, Day) {
+  var all_told = told
+  all_told.record(reply, all_ways)
+  loop {
+    match advice_for(all_told, all_ways, today) {
+      :ask(question) => all_told.replies.push(Reply { paper: question.paper })
+      :go(plan) => return (0, plan.finish)
+      :too_far => return (1, 0)
+      :stuck(_, _) => return (2, 0)
+    }
+  }
+}
+
+test "two copies end no worse than either alone, even if one is over a year away" {
+  set_time_limit(120s)
+  paper = each(Paper.passport, :visa)
+  in_hand = Dates { expires: in_days(each(-1, 1, 9)) }
+  arrives = each(1, 14, 400)
+  coming = Dates { arrives: in_days(arrives), expires: in_days(arrives + each(0, 99)) }
+  told = Example.just_landed.answers(in_days(0))
+  today = in_days(0).day_number()
+  both = outcome(told, Reply { paper, dates: in_hand, renewal: coming }, today)
+  expect [in_hand, coming].all(dates => both <= outcome(told, Reply { paper, dates }, today))
 }

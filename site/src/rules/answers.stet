@@ -156,13 +156,23 @@ pub const long_ago: Day = 0
 pub fn Answers.copies_of(self, paper: Paper, ways: [Way]) -> List<Holding> {
   claim every it in result { it.paper == paper }
   claim every day: Day {
-    if day >= long_ago { (any it in result { it.covers(paper, day) }) == @vouch_for(ways, paper, day) }
+    if day >= long_ago {
+      (any it in result { it.covers(paper, day) }) == @vouch_for(ways, paper, day)
+    }
   }
 
   @holdings(ways, long_ago).filter(it => it.paper == paper)
 }
 
 fn Reply.holdings(self, start: Day) -> List<Holding> {
+  claim every paper: Paper {
+    every day: Day {
+      if day >= start {
+        (any holding in result { holding.covers(paper, day) }) == @vouches_for(paper, day)
+      }
+    }
+  }
+
   @copies().map(dates => Holding {
     paper: @paper,
     from: dates.arrives?.day_number() else start,

@@ -52,7 +52,10 @@ spec fn leave_nothing_out(knots: [Knot], situation: Situation, day: Day) -> Bool
 }
 
 pub fn advise(known: Situation, unasked: [Paper]) -> Advice {
-  claim if result is :go(plan) { plan.situation == known }
+  claim if result is :go(plan) {
+    plan.situation == known and plan.finish < known.start + days_searched
+  }
+
   claim if result is :ask(question) { unasked.has(question.paper) }
 
   // The questions never stop while one that's left could change the verdict.

@@ -209,8 +209,8 @@ fn could_go_sooner(plan: Plan, errand: Errand) -> Bool {
   false
 }
 
-// Whether nothing stands in the step's way by `today`, so that she may have run it already. The copy
-// on its card may still be on its way, if she has another.
+// Whether nothing stands in the step's way by `today`, so that she may have run it already. The
+// copy on its card may still be on its way, if she has another.
 pub fn Step.could_be_done(self, situation: Situation, today: Day) -> Bool {
   not @is_held_back
     and @proofs.all(it => it.from_step is none and situation.will_have([], it.holding.paper, today))

@@ -21,7 +21,7 @@ pub type Outcome = planned(Plan) | stuck(since: Day, reachable: List<Paper>) | t
 
 pub fn quickest(situation: Situation) -> Outcome {
   claim match result {
-    :planned(plan) => plan.situation == situation
+    :planned(plan) => plan.situation == situation and plan.finish < situation.start + days_searched
     :stuck(since, reachable) => can_never_finish(situation)
       and is_stuck_since(situation, since, reachable)
       and since < situation.start + days_searched

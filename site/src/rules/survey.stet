@@ -47,6 +47,7 @@ pub fn survey(situation: Situation) -> Survey {
   claim match result {
     :finishes(leads, last) => last < leads.errands.size
       and leads.errands[last].finishes_file()
+      and leads.errands[last].day < situation.start + days_searched
       and is_in_order(situation, leads.errands)
       and cannot_finish_before(situation, leads.errands[last].day)
     :stuck(since, reachable) => can_never_finish(situation)
