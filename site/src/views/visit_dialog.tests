@@ -96,3 +96,26 @@ test "whenever she comes back, she can mark all that she did, and keeps her date
 
   expect headline(tab).ends_with(", March {plan.finish - today + 1}, 2027")
 }
+
+fn amara() -> BrowserTab { come_back(Example.just_landed.answers(in_days(0))) }
+
+fn warnings(tab: BrowserTab) -> List<Text> { tab.texts(css("[role=alert] li")) }
+
+test "an errand that she lacked the papers for earns no date until she has been warned" {
+  tab = amara()
+  before = tab.stored(:local, "answers")
+  mark_done(tab, "Apply for a residence card", "2027-02-25")
+  expect headline(tab) == "Monday, March 29, 2027"
+  expect warnings(tab) == [
+    "Likeness: you didn't have a photo strip.",
+    "Health: you didn't have a medical certificate.",
+    "Address: you didn't have a lease or an address certificate.",
+  ]
+  tab.click("Cancel")
+  expect tab.stored(:local, "answers") == before and headline(tab) == "Monday, March 29, 2027"
+
+  mark_done(tab, "Apply for a residence card", "2027-02-25")
+  tab.click("Mark it anyway")
+  answer_all(tab, [])
+  expect headline(tab) == "Monday, March 22, 2027"
+}
