@@ -6,8 +6,10 @@ import widgets/toasts
 import ./rules/advice { advice_for }
 import ./rules/answers { Answers, Date, Reply, Visit }
 import ./rules/days { Day, date_of }
+import ./rules/doubts { mark_done }
 import ./rules/examples { Example }
 import ./rules/rondavia { all_ways }
+import ./rules/ways { Way }
 
 // Once another tab has saved something, undoing a fresh start here would erase it.
 live saved = storage.slot("answers", Answers {}, on.outside_change: start_over.stop())
@@ -53,10 +55,8 @@ pub fn rule_out(way_id: Text) {
 
 pub fn allow(way_id: Text) { @saved.change(it => it.ruled_out.retain(id => id != way_id)) }
 
-pub fn add_visit(visit: Visit) {
-  @saved.change(it => {
-    if not it.visits.has(visit) { it.visits.push(visit) }
-  })
+pub fn add_visit(way: Way, date: Date, is_warned: Bool) {
+  @saved.change(it => mark_done(edit it, all_ways, way, date, is_warned))
 }
 
 pub fn remove_visit(visit: Visit) {

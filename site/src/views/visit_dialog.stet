@@ -17,7 +17,7 @@ pub view VisitDialog(way: Way, on.close) {
   fn save() {
     went = @date else return
     if @problem is not none { return }
-    guide.add_visit(Visit { way_id: way.id, date: went })
+    guide.add_visit(way, went, false)
     on.close()
   }
 
