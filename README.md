@@ -13,12 +13,6 @@ are experimental. It has only been tried in Chromium.
     stet prove          # proves the claims
     stet release        # writes the site to site/dist
 
-## Questions for the owner
-
-1. **Should a finished errand be checked against her papers?** It's taken on her word, on any past day
-   when the office was open. If she marks the residence card by mistake, with no lease or photos, she's
-   promised a date that counts on it. A check would also refuse her when a paper came early.
-
 ## Using it
 
 Choose a first day and answer the questions, by clicking or with Y and N. Or open one of the four
@@ -27,6 +21,9 @@ examples. Any answer can be changed later, in the folder.
 - **I can't do this** rules an errand out, and finds another way if there is one.
 - **I've done this** records the day that she went. The rest is always planned from today. If the
   errand has no card any more, **I've done another errand**, in the folder, lists them all.
+- **If her answers say that she couldn't have run it on that day,** she's warned, and told which proofs
+  she lacked. She can pick another day, cancel, or mark it anyway. The check is made only when she marks
+  the errand. It isn't made again if she later changes an answer, or undoes another errand.
 - **A paper that can expire may have two copies,** one in hand and one on its way. She can begin with
   either, and add the other in the same form. "No" removes both.
 - **If a paper is late, or isn't what was expected,** she changes her answer about it. The form starts
@@ -48,6 +45,9 @@ examples. Any answer can be changed later, in the folder.
   two are valid on an errand's day, its card names the one that lasts longer.
 - In the form, a copy is in hand from the day that it's due, even once it has run out, and is saved as
   that. "Yes" about her only copy, while it's on its way, means that it has come, unless she adds it back.
+- In the check of a finished errand, a copy that she said was in hand counts on any day through its
+  last. One on its way, or from another errand, counts from its arrival. A paper with no answer and no
+  finished errand counts as held. An errand that she has ruled out gets a warning too.
 - Nothing is issued on the spot, so a day's errands can be run in any order. There's no limit on how
   many fit in a day.
 - Waits are in calendar days. Offices open on fixed weekdays, and there are no public holidays.
@@ -110,15 +110,26 @@ Either way:
 - **A second copy never costs her a date.** If either copy alone gets her one, then with both she's
   given one that's no later, or is asked another question first.
 
+When she marks an errand as done:
+
+- **One that her answers rule out is only saved if she insists.** That's one that she said she can't do,
+  or for which she had no separate, valid paper for each proof on that day. Any other is saved. That she
+  can only insist from the warning is only tested.
+- **The proofs that she's told she had no paper for are just those.** Naming the proofs that would have
+  had to share a paper is only tested.
+
 advice.stet, in site/src/rules, states the main rules in terms of her answers, so start there. The
-other claims are in interview.stet, itinerary.stet, knots.stet, plan.stet and answers.stet.
+other claims are in interview.stet, itinerary.stet, knots.stet, plan.stet, answers.stet, copies.stet
+and doubts.stet.
 
 ## What's only tested
 
 - That the planner always answers, and doesn't panic or run forever. It's run on generated answers,
   and its date is compared with a plain model's in generated countries.
-- That the forms save what she types, that today is her local date, and that the page passes those
-  and Rondavia's rule book to the planner.
+- That the forms start from the right copies and save what she types, that today is her local date, and
+  that the page passes those and Rondavia's rule book to the planner.
+- That answers which were saved before a paper could have two copies get the same advice.
+- That a second copy doesn't leave her stuck where one alone would only have taken over a year.
 - All that's drawn. Page tests read back the dates, the papers to bring, the circles, the shut doors
   and the chart's bars.
 - That a named circle is the shortest, and that a way which lacks two proofs lists them separately.
@@ -126,7 +137,8 @@ other claims are in interview.stet, itinerary.stet, knots.stet, plan.stet and an
 - That each question lies on a branch that leads to the desk, and that she's never sent for a paper
   without being asked about it first.
 - That she can mark all that she has done whenever she comes back, and keeps her date.
-- That a double click saves no more than a single one, and that Undo doesn't erase another tab's work.
+- That a double click saves no more than a single one, and doesn't get past a warning.
+- That Undo doesn't erase another tab's work.
 - That no errand of a plan can be left out. Another plan with the same date may have fewer.
 - The reason given for "Don't go sooner", which errands can be marked as done, the circles that a plan
   breaks, and the calendar file.

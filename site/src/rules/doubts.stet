@@ -2,8 +2,12 @@
 import ./answers { Answers, Date, Visit }
 import ./days { Day }
 import ./papers { Paper }
-import ./slots { fills }
+import ./slots { Slot, can_fill, fills }
 import ./ways { Way }
+
+// Why she couldn't have run an errand. She had no paper at all for the `missing` slots, and too few
+// to give each of the `crowded` ones its own.
+pub data Doubt { is_ruled_out: Bool, missing: List<Slot>, crowded: List<Slot> }
 
 // A paper that she has told the page nothing about counts as held.
 spec fn may_have_held(told: Answers, ways: [Way], paper: Paper, day: Day) -> Bool {
@@ -29,6 +33,53 @@ pub fn mark_done(edit told: Answers, ways: [Way], way: Way, date: Date, is_warne
 
   claim told == Answers { ..old told, visits: told.visits }
 
+  if not is_warned and doubt_about(told, ways, way, date.day_number()) is not none { return }
   marked = Visit { way_id: way.id, date }
   if not told.visits.has(marked) { told.visits.push(marked) }
+}
+
+pub fn doubt_about(told: Answers, ways: [Way], way: Way, day: Day) -> Doubt? {
+  claim (result is none) == could_have_run(told, ways, way, day)
+  claim if result is some(doubt) {
+    doubt.is_ruled_out == told.ruled_out.has(way.id) and every slot: Slot {
+      doubt.missing.has(slot)
+        == (way.slots.has(slot)
+          and every paper in slot.accepts { not may_have_held(told, ways, paper, day) })
+    }
+  }
+
+  in_hand = papers_on(told, ways, day)
+  is_ruled_out = told.ruled_out.has(way.id)
+  if not is_ruled_out and can_fill(way.slots, in_hand) { return none }
+  Doubt {
+    is_ruled_out,
+    missing: way.slots.filter(slot => not slot.accepts.any(paper => in_hand.has(paper))),
+    crowded: crowded_slots(way.slots, in_hand),
+  }
+}
+
+fn papers_on(told: Answers, ways: [Way], day: Day) -> List<Paper> {
+  claim every paper: Paper { result.has(paper) == may_have_held(told, ways, paper, day) }
+
+  held = told.holdings(ways, day)
+  Paper.all.filter(paper => {
+    held.any(holding => holding.covers(paper, day))
+      or (told.reply_about(paper) is none
+        and not told.visits.any(visit => visit.was_for(paper, ways)))
+  })
+}
+
+// The slots that she has a paper for, but not once as many others as possible have had theirs.
+fn crowded_slots(slots: [Slot], in_hand: [Paper]) -> List<Slot> {
+  var crowded = List<Slot>()
+  for at, slot in slots {
+    var others = List<Slot>()
+    for other in slots[..at] + slots[at + 1..] {
+      if can_fill(copy others + [other], in_hand) { others.push(other) }
+    }
+
+    if can_fill([slot], in_hand) and not can_fill(others + [slot], in_hand) { crowded.push(slot) }
+  }
+
+  crowded
 }

@@ -33,6 +33,7 @@ test "a new passport on its way doesn't take the place of the one in her hand" {
 test "saying that an extension is late keeps the visa in her hand" {
   tab = holding(passport: "2031-03-01", visa: "2027-03-18")
   mark_done(tab, "Extend the entry visa", "2027-02-25")
+  expect tab.count(css("dialog")) == 0
   tab.click("Change: Extend the entry visa, 2027-02-25")
   expect tab.is_visible(
     "Your answer will replace what you marked as done: Extend the entry visa on Thu, Feb 25."

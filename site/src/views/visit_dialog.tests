@@ -1,5 +1,7 @@
-import test_tabs { BrowserTab, css, role, wait }
+import test_tabs { BrowserTab, css, open_tab, role, wait }
 import ../rules/advice { advice_for }
+import ../rules/answers { Answers, Dates, Reply }
+import ../rules/papers { Paper }
 import ../rules/examples { Example }
 import ../rules/rondavia { all_ways }
 import ../visitor {
@@ -91,6 +93,7 @@ test "whenever she comes back, she can mark all that she did, and keeps her date
   answer_all(tab, [])
   for errand in plan.errands.filter(errand => errand.day < today) {
     mark_done(tab, errand.way.task, "{date_of(errand.day)}")
+    expect warnings(tab) == []
     answer_all(tab, [])
   }
 
@@ -118,4 +121,89 @@ test "an errand that she lacked the papers for earns no date until she has been 
   tab.click("Mark it anyway")
   answer_all(tab, [])
   expect headline(tab) == "Monday, March 22, 2027"
+}
+
+test "a paper from another errand counts from its arrival, and a better day ends the warning" {
+  tab = amara()
+  mark_done(tab, "Ask for an employer's guarantee", "2027-02-24")
+  expect tab.count(css("dialog")) == 0
+  answer_all(tab, [])
+  mark_done(tab, "Rent a home on a guarantee", "2027-02-25")
+  expect warnings(tab) == ["Sponsor: you didn't have an employer's guarantee."]
+  tab.type("When did you go?", "2027-02-26")
+  expect warnings(tab) == [] and not tab.is_visible("Mark it anyway")
+  tab.click("Mark as done")
+  answer_all(tab, [])
+  expect headline(tab) == "Monday, March 22, 2027"
+}
+
+test "one paper isn't taken for two proofs, but one that she hasn't spoken of counts as held" {
+  has_denied_a_license = each(true, false)
+  dates = Dates { expires: in_days(305) }
+  denied: List<Paper> = [:passport, :birth_certificate, :translation, :tax_number]
+  tab = come_back(Answers {
+    first_day: in_days(0),
+    replies: [
+      Reply { paper: :residence_card, dates },
+      Reply { paper: :lease, dates },
+      Reply { paper: :contract, dates: Dates {} },
+    ] + denied.map(paper => Reply { paper }),
+  })
+
+  if has_denied_a_license {
+    tab.click("Change driving license")
+    tab.click("No")
+  }
+
+  mark_done(tab, "Open a bank account", "2027-02-26")
+  if has_denied_a_license {
+    expect warnings(tab)
+      == ["Identity and Second identity: each takes a separate paper, and you had too few."]
+  }
+
+  expect tab.count(css(".visit")) == if has_denied_a_license { 0 } else { 1 }
+}
+
+test "an errand that she said she can't do gets a warning too" {
+  tab = come_back(Example.no_way_in.answers(in_days(0)))
+  mark_done(tab, "Check in at the guesthouse", "2027-03-01")
+  expect warnings(tab) == ["You said that you can't do this errand."]
+  expect tab.is_visible("No date can be promised")
+}
+
+fn open_from_folder(tab: BrowserTab, task: Str) {
+  tab.click("I've done another errand")
+  tab.click(role(:menuitem, task))
+}
+
+test "a double click doesn't get past the warning, or close it" {
+  tab = amara()
+  tab.resize(each(1280, 340), each(800, 500))
+  open_from_folder(tab, "Apply for a residence card")
+  tab.double_click("Mark as done")
+  expect warnings(tab).size == 3 and tab.count(css(".visit")) == 0
+  expect not tab.overflows_horizontally(css("dialog"))
+}
+
+test "a second Enter doesn't get past the warning, and another day gets one of its own" {
+  tab = amara()
+  open_from_folder(tab, "Apply for a residence card")
+  tab.press_in(each("When did you go?", "Mark as done"), "enter")
+  tab.press("enter")
+  tab.press_in("When did you go?", "enter")
+  expect warnings(tab).size == 3 and tab.count(css(".visit")) == 0
+  tab.type("When did you go?", "2027-02-23")
+  expect not tab.is_visible("Mark it anyway")
+  tab.click("Mark as done")
+  expect warnings(tab).size == 3 and tab.count(css(".visit")) == 0
+}
+
+test "an errand is judged by what she has answered in another tab since she opened it" {
+  first = amara()
+  open_from_folder(first, "Have a medical exam")
+  second = open_tab("/")
+  second.click("Change passport")
+  second.click("No")
+  first.click("Mark as done")
+  expect warnings(first) == ["Identity: you didn't have a passport or a residence card."]
 }
