@@ -47,7 +47,8 @@ examples. Any answer can be changed later, in the folder.
   that. "Yes" about her only copy, while it's on its way, means that it has come, unless she adds it back.
 - In the check of a finished errand, a copy that she said was in hand counts on any day through its
   last. One on its way, or from another errand, counts from its arrival. A paper with no answer and no
-  finished errand counts as held. An errand that she has ruled out gets a warning too.
+  finished errand counts as held. An errand that she has ruled out gets a warning too, but one from
+  before her first day doesn't.
 - Nothing is issued on the spot, so a day's errands can be run in any order. There's no limit on how
   many fit in a day.
 - Waits are in calendar days. Offices open on fixed weekdays, and there are no public holidays.
@@ -115,8 +116,8 @@ When she marks an errand as done:
 - **One that her answers rule out is only saved if she insists.** That's one that she said she can't do,
   or for which she had no separate, valid paper for each proof on that day. Any other is saved. That she
   can only insist from the warning is only tested.
-- **The proofs that she's told she had no paper for are just those.** Naming the proofs that would have
-  had to share a paper is only tested.
+- **A proof is named as missing just when she had no paper that it accepts.** Naming the proofs that
+  would have had to share a paper is only tested.
 
 advice.stet, in site/src/rules, states the main rules in terms of her answers, so start there. The
 other claims are in interview.stet, itinerary.stet, knots.stet, plan.stet, answers.stet, copies.stet
