@@ -22,8 +22,9 @@ examples. Any answer can be changed later, in the folder.
 - **I've done this** records the day that she went. The rest is always planned from today. If the
   errand has no card any more, **I've done another errand**, in the folder, lists them all.
 - **If her answers say that she couldn't have run it on that day,** she's warned, and told which proofs
-  she lacked. She can pick another day, cancel, or mark it anyway. The check is made only when she marks
-  the errand. It isn't made again if she later changes an answer, or undoes another errand.
+  she lacked, or which trip or workday was in the way. She can pick another day, cancel, or mark it
+  anyway. The check is made only when she marks the errand. It isn't made again if she later changes an
+  answer, adds a day off or undoes another errand. A day when the office was shut is refused.
 - **A paper that can expire may have two copies,** one in hand and one on its way. She can begin with
   either, and add the other in the same form. "No" removes both.
 - **If a paper is late, or isn't what was expected,** she changes her answer about it. The form starts
@@ -32,9 +33,16 @@ examples. Any answer can be changed later, in the folder.
   marked as done, and the page says so first.
 - **That one hasn't come yet** moves a copy from her hand to on its way, as when it's overdue. "It's on
   its way" would keep it, and add a second.
-- **Add to calendar** and **Print** take the errands along. Neither follows later changes.
+- **Days off,** in the folder, are trips and workdays, which she can add, change and remove. On a trip,
+  from its first day through its last, she runs no errand. On a workday, which holds every week, she can
+  only go to the onboarding desk. The chart marks both, and holidays, and a printout lists her entries.
+- **If her days off cost her time,** the page gives the date that she'd have with none, and names each
+  entry whose removal alone would win days back. If they cost her the date itself, it says so, names
+  each entry whose removal alone would get her one, and gives no date of any kind.
+- **Add to calendar** and **Print** take the errands along. Neither follows later changes. The page with
+  no date can be printed too.
 - **Start over** can be undone for ten seconds, unless another tab has saved an answer since.
-- **Rule book** lists every requirement.
+- **Rule book** lists every requirement, and the holidays.
 
 ## What the brief left open
 
@@ -51,7 +59,14 @@ examples. Any answer can be changed later, in the folder.
   before her first day doesn't.
 - Nothing is issued on the spot, so a day's errands can be run in any order. There's no limit on how
   many fit in a day.
-- Waits are in calendar days. Offices open on fixed weekdays, and there are no public holidays.
+- Waits are in calendar days, and run on through days off and holidays, as expiry does.
+- Offices open on fixed weekdays. All but the guesthouse are shut on January 1, May 1, June 14,
+  December 25 and December 26. A holiday on a weekend isn't moved.
+- Trips may overlap, or lie in the past. One that ends before it begins is refused. An entry that's the
+  same as another is kept once.
+- What her days off cost is judged by her answers so far. A paper that she wasn't asked about counts as
+  not held, and holidays always stay. If she'd have no date without her entries either, they aren't blamed.
+- An office that's open only on her workdays is a shut door, and the page says that's why.
 - The search looks 365 days ahead. If the file would take longer, the page says so and gives no date.
 - If she rules out the only way to a paper, that's shown as a dead end, and not as a circle.
   So is a paper that could only be renewed with itself, since a circle has at least two papers.
