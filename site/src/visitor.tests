@@ -92,3 +92,14 @@ pub fn mark_done(tab: BrowserTab, task: Str, date: Str) {
   tab.type("When did you go?", date)
   tab.click("Mark as done")
 }
+
+// Without June 14, a Monday, she'd finish on that day.
+pub fn starting_in_may() -> BrowserTab {
+  tab = begin(first_day: "2027-05-17")
+  answer_all(tab, [
+    ("a passport", "2031-03-01"),
+    ("an entry visa", "2027-08-15"),
+    ("a work contract", ""),
+  ])
+  tab
+}

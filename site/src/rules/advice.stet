@@ -17,6 +17,7 @@ spec fn can_go(told: Answers, ways: [Way], today: Day, errand: Errand) -> Bool {
     and errand.day >= today
     and (if told.first_day is some(first) { errand.day >= first.day_number() })
     and errand.way.office.open_on.has(weekday(errand.day))
+    and every holiday in errand.way.office.shut_on { not holiday.falls_on(errand.day) }
 }
 
 spec fn brings_separate_proofs(errand: Errand) -> Bool {

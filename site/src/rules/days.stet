@@ -28,6 +28,19 @@ pub fn date_of(day: Day) -> time.Date {
   time.Date.from_day_number(day)
 }
 
+// It comes on the same date every year, even if that's on a weekend.
+pub data Holiday { month: time.Month, day: Int }
+
+pub fn Holiday.falls_on(self, day: Day) -> Bool {
+  claim every date: time.Date {
+    if date.day_number() == day { result == (date.month == @month and date.day == @day) }
+  }
+
+  // A day beyond the calendar has no date.
+  date = date_of(time.DayNumber.of(day) else return false)
+  date.month == @month and date.day == @day
+}
+
 test "weekdays agree with the calendar" (date: time.Date) {
   expect Int(weekday(date.day_number())) + 1 == date.weekday()
 }

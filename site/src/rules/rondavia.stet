@@ -1,35 +1,37 @@
 // The requirements of Rondavia, an invented country. A paper's usual way is listed first, and so is
 // the paper that's usually shown in each slot. Taken alone, the usual ways run in circles.
-import ./days { Weekday }
+import ./days { Holiday, Weekday }
 import ./slots { Slot }
 import ./ways { Office, Way }
 
 const weekdays: List<Weekday> = [:monday, :tuesday, :wednesday, :thursday, :friday]
 
-const desk = Office { name: "Onboarding desk", open_on: weekdays }
-const payroll = Office { name: "Payroll office", open_on: [:friday] }
-const consulate = Office { name: "Consulate", open_on: [:monday, :wednesday] }
-const migration = Office { name: "Migration Bureau", open_on: [:tuesday, :thursday] }
-const town_hall = Office { name: "Town hall", open_on: [:monday, :wednesday, :friday] }
+pub const holidays: List<Holiday> = [
+  Holiday { month: 1, day: 1 },
+  Holiday { month: 5, day: 1 },
+  Holiday { month: 6, day: 14 },
+  Holiday { month: 12, day: 25 },
+  Holiday { month: 12, day: 26 },
+]
 
-const revenue = Office {
-  name: "Revenue Office",
-  open_on: [:monday, :tuesday, :wednesday, :thursday],
-}
+fn office(name: Str, open_on: [Weekday]) -> Office { Office { name, open_on, shut_on: holidays } }
 
-const health_fund = Office { name: "Health Fund", open_on: [:wednesday, :friday] }
-const clinic = Office { name: "Harbor Clinic", open_on: [:monday, :thursday] }
-const bank = Office { name: "Bank of Rondavia", open_on: weekdays }
-const post_office = Office { name: "Post office", open_on: weekdays + [:saturday] }
+const desk = office("Onboarding desk", weekdays)
+const payroll = office("Payroll office", [:friday])
+const consulate = office("Consulate", [:monday, :wednesday])
+const migration = office("Migration Bureau", [:tuesday, :thursday])
+const town_hall = office("Town hall", [:monday, :wednesday, :friday])
+const revenue = office("Revenue Office", [:monday, :tuesday, :wednesday, :thursday])
+const health_fund = office("Health Fund", [:wednesday, :friday])
+const clinic = office("Harbor Clinic", [:monday, :thursday])
+const bank = office("Bank of Rondavia", weekdays)
+const post_office = office("Post office", weekdays + [:saturday])
+const agency = office("Rental agency", [:tuesday, :wednesday, :thursday, :friday, :saturday])
+const translator = office("Sworn translator", [:tuesday, :friday])
+const studio = office("Photo studio", weekdays + [:saturday])
 
-const agency = Office {
-  name: "Rental agency",
-  open_on: [:tuesday, :wednesday, :thursday, :friday, :saturday],
-}
-
-const translator = Office { name: "Sworn translator", open_on: [:tuesday, :friday] }
+// It's open on holidays too.
 const guesthouse = Office { name: "Station Guesthouse", open_on: Weekday.all }
-const studio = Office { name: "Photo studio", open_on: weekdays + [:saturday] }
 
 const identity = Slot { label: "Identity", accepts: [:passport, :residence_card] }
 const nationality = Slot { label: "Nationality", accepts: [:passport] }

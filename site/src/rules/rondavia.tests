@@ -1,3 +1,5 @@
+import time
+import ./days { weekday }
 import ./papers { Paper }
 import ./slots { can_fill }
 
@@ -26,4 +28,18 @@ test "every paper but the file is asked for somewhere" {
 test "only the driving license and the host's letter can't be applied for" {
   unobtainable = Paper.all.filter(paper => not all_ways.any(way => way.gives == paper))
   expect unobtainable == [:driving_license, :host_letter]
+}
+
+// In 2027 three of them are on a weekend, and 2028 is a leap year.
+test "every office but the guesthouse is shut on the five holidays, and on no day in their place" {
+  year = each(2026, 2027, 2028, 2199)
+  first = time.Date.of(year, 1, 1) else panic("it's in the calendar")
+  for date in first.through(time.Date.of(year, 12, 31) else panic("it's in the calendar")) {
+    is_holiday = ["01-01", "05-01", "06-14", "12-25", "12-26"].any(it => "{date}".ends_with(it))
+    day = date.day_number()
+    for way in all_ways {
+      expect way.office.is_open(day)
+        == (way.id == "lodging-slip" or (way.office.open_on.has(weekday(day)) and not is_holiday))
+    }
+  }
 }

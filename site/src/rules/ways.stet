@@ -1,11 +1,15 @@
 // A way is one procedure for getting a paper. A paper may have several, or none.
-import ./days { Day, Weekday, weekday }
+import ./days { Day, Holiday, Weekday, weekday }
 import ./papers { Paper }
 import ./slots { Slot }
 
-pub data Office { name: Text, open_on: List<Weekday> }
+pub data Office { name: Text, open_on: List<Weekday>, shut_on: List<Holiday> = [] }
 
-pub fn Office.is_open(self, day: Day) -> Bool { @open_on.has(weekday(day)) }
+pub fn Office.has_holiday(self, day: Day) -> Bool { @shut_on.any(it => it.falls_on(day)) }
+
+pub fn Office.is_open(self, day: Day) -> Bool {
+  @open_on.has(weekday(day)) and not @has_holiday(day)
+}
 
 // Nothing is issued on the spot. So the errands of one day can be run in any order, and no two
 // errands can ever vouch for each other.

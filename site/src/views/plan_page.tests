@@ -1,5 +1,7 @@
 import test_tabs { css }
-import ../visitor { answer_all, begin, headline, newcomer, number_of, renewing, rule_out }
+import ../visitor {
+  answer_all, begin, headline, newcomer, number_of, renewing, rule_out, starting_in_may,
+}
 
 with test_tabs
 
@@ -133,6 +135,10 @@ test "with everything in hand, she waits only for the desk to open" {
   ])
   expect headline(tab) == "Monday, March 8, 2027"
   expect tab.texts(css(".step h4")) == ["1. Finish the file"]
+}
+
+test "the file isn't finished on a holiday" {
+  expect headline(starting_in_may()) == "Tuesday, June 15, 2027"
 }
 
 // The guesthouse slip comes on March 4, and the provisional address on Sunday the 14th. The

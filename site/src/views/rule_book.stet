@@ -1,10 +1,10 @@
 import fields
 import extra/data_table
 import ../rules/papers { Paper }
-import ../rules/rondavia { all_ways }
+import ../rules/rondavia { all_ways, holidays }
 import ../rules/ways { Way }
 import ./paper_icon { PaperIcon }
-import ./words { listed, opening_days }
+import ./words { holiday_name, listed, opening_days }
 
 // A way, in the plain fields that the table searches and sorts by.
 pub data Entry {
@@ -50,6 +50,12 @@ pub view RuleBook() {
         "Every line under “Bring” takes a separate paper, which has to be valid on the day. Nothing "
         "is issued on the spot. Waits are in calendar days, and papers come by courier on any day of "
         "the week. No office issues a driving license or a host's letter."
+      </p>
+      <p class="holidays">
+        <strong>"Holidays. "</strong>
+        "Every office but the guesthouse, the onboarding desk included, is shut on "
+        "{listed(holidays.map(holiday_name), "and")} of every year. A holiday on a weekend isn't "
+        "moved. Waits and expiry run on through holidays."
       </p>
     </header>
     <div class="sheet stack">

@@ -21,3 +21,12 @@ test "her plan is still there after a look at the rules" {
   tab.click("Guide")
   expect headline(tab) == "Monday, March 29, 2027"
 }
+
+test "the rule book lists the holidays" {
+  tab = open_tab("/")
+  tab.click("Rule book")
+  expect tab.has_text(
+    css(".holidays"),
+    "is shut on January 1, May 1, June 14, December 25 and December 26 of every year.",
+  )
+}

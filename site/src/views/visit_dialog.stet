@@ -5,7 +5,7 @@ import ../rules/days { Day, date_of }
 import ../rules/doubts { Doubt, doubt_about }
 import ../rules/rondavia { all_ways }
 import ../rules/ways { Office, Way }
-import ./words { any_of, listed, opening_days }
+import ./words { any_of, holiday_name, listed, opening_days }
 
 // Asks when she ran an errand, since the wait for its paper began then.
 pub view VisitDialog(way: Way, on.close) {
@@ -79,16 +79,20 @@ view Warning(doubt: Doubt, on.insist) {
   </div>
 }
 
+// Holidays can put it weeks back.
 fn last_open_day(office: Office, today: Day) -> Date? {
-  for day in reverse today - 6..=today {
-    if office.is_open(day) { return Date.of(date_of(day)) }
-  }
-
-  none
+  if office.open_on.is_empty() { return none }
+  var day = today
+  while not office.is_open(day) { day -= 1 }
+  Date.of(date_of(day))
 }
 
 fn problem_with(office: Office, day: Day, today: Day) -> Text? {
   if day > today { return "That day hasn't come yet." }
+  if office.shut_on.first_where(it => it.falls_on(day)) is some(holiday) {
+    return "It's shut on {holiday_name(holiday)}, which is a holiday."
+  }
+
   if not office.is_open(day) { return "It's only open {opening_days(office)}." }
   none
 }

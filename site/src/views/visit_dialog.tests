@@ -1,4 +1,5 @@
 import test_tabs { BrowserTab, css, open_tab, role, wait }
+import time
 import ../rules/advice { advice_for }
 import ../rules/answers { Answers, Dates, Reply }
 import ../rules/papers { Paper }
@@ -206,4 +207,32 @@ test "an errand is judged by what she has answered in another tab since she open
   second.click("No")
   first.click("Mark as done")
   expect warnings(first) == ["Identity: you didn't have a passport or a residence card."]
+}
+
+test "an errand can't be marked on a holiday, unless it's at the guesthouse" {
+  tab = amara()
+  open_from_folder(tab, "Have photos taken")
+  tab.type("When did you go?", "2027-01-01")
+  expect tab.is_visible("It's shut on January 1, which is a holiday.")
+  expect tab.is_disabled("Mark as done")
+  tab.press_in("When did you go?", "enter")
+  tab.click("Cancel")
+  expect tab.count(css(".visit")) == 0
+  mark_done(tab, "Check in at the guesthouse", "2026-12-26")
+  expect tab.count(css(".visit")) == 1
+}
+
+// Payroll opens on Fridays, and both December 25 and January 1 were Fridays.
+test "the day that's offered goes back past the holidays" {
+  payroll = all_ways.first_where(way => way.id == "payslip") else panic("it's in the rule book")
+  january_7 = in_days(-53).day_number()
+  expect last_open_day(payroll.office, january_7) == time.Date.of(2026, 12, 18)
+}
+
+test "an errand that was marked on a holiday, before there were any, still counts" {
+  var told = Example.just_landed.answers(in_days(0))
+  told.visits = [Visit { way_id: "photos", date: in_days(-59) }]
+  tab = come_back(told)
+  expect tab.is_visible("Undo: Have photos taken, 2027-01-01")
+  expect tab.count(css(".step")) == 9 and not tab.has_text(css(".errands"), "Have photos taken")
 }

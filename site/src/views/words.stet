@@ -1,6 +1,7 @@
 // How days, lists and papers are put into words.
 import locale
-import ../rules/days { Day, Weekday, date_of, weekday }
+import time
+import ../rules/days { Day, Holiday, Weekday, date_of, weekday }
 import ../rules/papers { Paper }
 import ../rules/ways { Holding, Office }
 
@@ -13,6 +14,12 @@ pub fn short_day(day: Day) -> Text { "{weekday(day).short}, {month_and_day(day)}
 pub fn day_with_year(day: Day) -> Text { locale.date(date_of(day), :medium) }
 
 pub fn full_day(day: Day) -> Text { locale.date(date_of(day), :full) }
+
+// As in "June 14".
+pub fn holiday_name(holiday: Holiday) -> Text {
+  date = time.Date.of(2000, holiday.month, holiday.day) else panic("a leap year has every date")
+  "{locale.date(date, :month)} {holiday.day}"
+}
 
 pub fn validity(holding: Holding) -> Text {
   ready = "ready on {short_day(holding.from)}"
