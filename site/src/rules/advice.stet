@@ -2,6 +2,7 @@
 // worded apart from errands.stet on purpose, so that a slip there can't change both.
 import ./answers { Answers }
 import ./days { Day, weekday }
+import ./days_off { is_open_only_on_workdays }
 import ./errands { Errand, Situation, is_workable, provides }
 import ./interview { Advice, advise, could_be }
 import ./papers { Paper }
@@ -17,7 +18,13 @@ spec fn can_go(told: Answers, ways: [Way], today: Day, errand: Errand) -> Bool {
     and errand.day >= today
     and (if told.first_day is some(first) { errand.day >= first.day_number() })
     and errand.way.office.open_on.has(weekday(errand.day))
-    and every holiday in errand.way.office.shut_on { not holiday.falls_on(errand.day) }
+    and (every holiday in errand.way.office.shut_on { not holiday.falls_on(errand.day) })
+    and every entry in told.days_off {
+      match entry {
+        :trip(trip) => errand.day < trip.first.day_number() or errand.day > trip.last.day_number()
+        :workday(worked) => errand.way.office.is_at_work or weekday(errand.day) != worked
+      }
+    }
 }
 
 spec fn brings_separate_proofs(errand: Errand) -> Bool {

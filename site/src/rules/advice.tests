@@ -2,6 +2,8 @@ import time
 import ../visitor { in_days }
 import ./examples { Example }
 import ./answers { Date, Dates, Reply, Visit }
+import ./days { Weekday }
+import ./days_off { Trip }
 import ./detours { find_detours }
 import ./itinerary { steps_of }
 import ./lanes { lanes_of }
@@ -16,6 +18,8 @@ data Typed {
   others: [(Paper, i8?, i8?, (i8, i8)?)?; 6],
   visits: [(u8, u8)?; 3],
   ruled_out: [u8?; 2],
+  trips: [(i8, i8)?; 3],
+  workdays: [Weekday?; 2],
 }
 
 fn Typed.date(self, days: Int) -> Date {
@@ -51,6 +55,12 @@ fn Typed.answers(self) -> Answers {
     date: @date(-Int(ago)),
   }))
 
+  for (one_end, other_end) in @trips.filter_map(trip => trip) {
+    (one, other) = (@date(one_end), @date(other_end))
+    told.days_off.push(:trip(Trip { first: min(one, other), last: max(one, other) }))
+  }
+
+  for day in @workdays.filter_map(day => day) { told.days_off.push(:workday(day)) }
   told
 }
 
@@ -72,7 +82,8 @@ test "whatever she types, the questions end in a plan or a knot that can be draw
     other => {
       :stuck(_, knots) = other else panic("nothing that she typed is a year away")
       expect not knots.is_empty()
-      expect not told.ruled_out.is_empty() or knots.all(knot => not knot.circles().is_empty())
+      expect told.situation(all_ways, today).ways != all_ways
+        or knots.all(knot => not knot.circles().is_empty())
     }
   }
 }

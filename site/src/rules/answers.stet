@@ -2,6 +2,7 @@
 import json { Json }
 import time
 import ./days { Day }
+import ./days_off { DayOff, is_open_only_on_workdays }
 import ./errands { Situation }
 import ./papers { Paper }
 import ./ways { Holding, Way }
@@ -26,6 +27,7 @@ pub data Answers {
   // The ids of the ways that she can't or won't take.
   ruled_out: List<Text> = [],
   visits: List<Visit> = [],
+  days_off: List<DayOff> = [],
 }
 
 pub Dates is Json
@@ -114,6 +116,7 @@ pub spec fn Answers.vouch_for(self, ways: [Way], paper: Paper, day: Day) -> Bool
 
 pub fn Answers.situation(self, ways: [Way], today: Day) -> Situation {
   claim result.start >= today and result.start == @start(today)
+  claim result.days_off == @days_off
 
   // From the first day on, the planner counts on just the papers that she said she'd have.
   claim every paper: Paper {
@@ -125,13 +128,19 @@ pub fn Answers.situation(self, ways: [Way], today: Day) -> Situation {
   }
 
   claim every way in result.ways { ways.has(way) and not @ruled_out.has(way.id) }
-  claim every way in ways { result.ways.has(way) or @ruled_out.has(way.id) }
+  claim every way in ways {
+    result.ways.has(way)
+      == not (@ruled_out.has(way.id) or is_open_only_on_workdays(way.office, @days_off))
+  }
 
   start = @start(today)
   Situation {
-    ways: ways.filter(way => not @ruled_out.has(way.id)),
+    ways: ways.filter(way => {
+      not @ruled_out.has(way.id) and not is_open_only_on_workdays(way.office, @days_off)
+    }),
     held: @holdings(ways, start),
     start,
+    days_off: @days_off,
   }
 }
 

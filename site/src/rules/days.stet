@@ -1,3 +1,4 @@
+import json { Json }
 import time
 
 // A day is counted from January 1, 1970, so that waiting is plain addition.
@@ -12,6 +13,8 @@ pub table Weekday | short: Str {
   saturday        | "Sat"
   sunday          | "Sun"
 }
+
+pub Weekday is Json
 
 pub fn weekday(day: Day) -> Weekday {
   claim every date: time.Date {

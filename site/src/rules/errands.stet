@@ -1,11 +1,17 @@
 // What it means for a list of errands to work. The planner's claims are all stated in these terms.
 import ./days { Day }
+import ./days_off { DayOff }
 import ./papers { Paper }
 import ./slots { fills }
-import ./ways { Holding, Way }
+import ./ways { Holding, Office, Way }
 
 // The ways that are open to a new hire, what she holds, and the first day that she can go out.
-pub data Situation { ways: List<Way>, held: List<Holding>, start: Day }
+pub data Situation { ways: List<Way>, held: List<Holding>, start: Day, days_off: List<DayOff> = [] }
+
+// Whether the office is open on `day`, and she's free to go there.
+pub fn Situation.can_visit(self, office: Office, day: Day) -> Bool {
+  office.is_open(day) and not @days_off.any(entry => entry.keeps_her_from(office, day))
+}
 
 // `brings` has a paper for each of the way's slots.
 pub data Errand { way: Way, day: Day, brings: List<Paper> }
@@ -27,11 +33,11 @@ pub spec fn is_in_hand(situation: Situation, errands: [Errand], paper: Paper, da
     or (any errand in errands { provides(errand, paper, day) })
 }
 
-// Whether the office is open and takes these papers, if she has them.
+// Whether she can go to the office, and it takes these papers, if she has them.
 pub fn Situation.allows(self, errand: Errand) -> Bool {
   @ways.has(errand.way)
     and errand.day >= @start
-    and errand.way.office.is_open(errand.day)
+    and @can_visit(errand.way.office, errand.day)
     and fills(errand.brings, errand.way.slots)
 }
 

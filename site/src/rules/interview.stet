@@ -26,6 +26,7 @@ pub type Advice = ask(Question) | go(Plan) | stuck(since: Day, knots: List<Knot>
 pub spec fn could_be(actual: Situation, known: Situation, unasked: [Paper]) -> Bool {
   actual.ways == known.ways
     and actual.start == known.start
+    and actual.days_off == known.days_off
     and every holding in actual.held { known.held.has(holding) or unasked.has(holding.paper) }
 }
 

@@ -29,13 +29,18 @@ pub fn steps_of(plan: Plan) -> List<Step> {
   claim every step in result { has_its_uses(result, step) }
   claim every step in result { step.is_held_back == has_earlier_day(plan, step.errand) }
   claim every step in result {
-    is_last_safe_day(step.errand, step.proofs, step.used_on, step.latest)
+    is_last_safe_day(plan, step.errand, step.proofs, step.used_on, step.latest)
+  }
+
+  // She's never told that an errand can wait until a day when it's shut or she can't go.
+  claim every step in result {
+    plan.situation.can_visit(step.errand.way.office, step.latest)
   }
 
   // Whichever steps she puts off, and to whichever of the days that she's offered, she's never
   // turned away, and her file is finished on the same day.
   claim every moved: List<Errand> {
-    if is_put_off(result, moved) {
+    if is_put_off(plan, result, moved) {
       is_workable(plan.situation, moved)
         and any errand in moved { errand.finishes_file() and errand.day == plan.finish }
     }
@@ -49,7 +54,7 @@ pub fn steps_of(plan: Plan) -> List<Step> {
     Step {
       number: i + 1,
       errand,
-      latest: latest_day(errand, proofs, used_on),
+      latest: latest_day(plan, errand, proofs, used_on),
       proofs,
       used_on,
       is_held_back: could_go_sooner(plan, errand),
@@ -60,14 +65,14 @@ pub fn steps_of(plan: Plan) -> List<Step> {
   steps
 }
 
-// Whether `moved` has each step's errand on a day when its office is open, from the step's own day
-// to its latest.
-spec fn is_put_off(steps: [Step], moved: [Errand]) -> Bool {
+// Whether `moved` has each step's errand on a day when she can go to its office, from the step's
+// own day to its latest.
+spec fn is_put_off(plan: Plan, steps: [Step], moved: [Errand]) -> Bool {
   moved.size == steps.size and every i, step in steps {
     moved[i].way == step.errand.way
       and moved[i].brings == step.errand.brings
       and step.errand.day <= moved[i].day <= step.latest
-      and step.errand.way.office.is_open(moved[i].day)
+      and plan.situation.can_visit(step.errand.way.office, moved[i].day)
   }
 }
 
@@ -111,19 +116,26 @@ spec fn has_its_uses(steps: [Step], step: Step) -> Bool {
     }
 }
 
-// Whether the office is open on `day`, her copies haven't expired, and the new paper comes in time.
-spec fn is_safe_day(errand: Errand, proofs: [Proof], used_on: [Day], day: Day) -> Bool {
-  errand.way.office.is_open(day)
+// Whether she can go on `day`, her copies haven't expired, and the new paper comes in time.
+spec fn is_safe_day(plan: Plan, errand: Errand, proofs: [Proof], used_on: [Day], day: Day) -> Bool {
+  plan.situation.can_visit(errand.way.office, day)
     and (every it in proofs { day <= (it.holding.until else day) })
     and every use in used_on { day + errand.way.wait <= use }
 }
 
 // The last visit to the desk stays where it is, and so does an errand whose paper isn't used.
-spec fn is_last_safe_day(errand: Errand, proofs: [Proof], used_on: [Day], latest: Day) -> Bool {
+spec fn is_last_safe_day(
+  plan: Plan,
+  errand: Errand,
+  proofs: [Proof],
+  used_on: [Day],
+  latest: Day,
+) -> Bool {
   if errand.finishes_file() or used_on.is_empty() { return latest == errand.day }
-  (latest == errand.day or latest > errand.day and is_safe_day(errand, proofs, used_on, latest))
+  (latest == errand.day
+      or latest > errand.day and is_safe_day(plan, errand, proofs, used_on, latest))
     and every day: Day {
-      if day > latest { not is_safe_day(errand, proofs, used_on, day) }
+      if day > latest { not is_safe_day(plan, errand, proofs, used_on, day) }
     }
 }
 
@@ -176,14 +188,15 @@ fn days_used(errands: [Errand], all_proofs: [List<Proof>], step_number: Int) -> 
 
 // It's measured against the other steps' own days, and they only ever move later. That's why
 // several steps can be put off at once.
-fn latest_day(errand: Errand, proofs: [Proof], used_on: [Day]) -> Day {
-  claim is_last_safe_day(errand, proofs, used_on, result)
+fn latest_day(plan: Plan, errand: Errand, proofs: [Proof], used_on: [Day]) -> Day {
+  claim is_last_safe_day(plan, errand, proofs, used_on, result)
 
   if errand.finishes_file() { return errand.day }
   first_use = used_on.min() else return errand.day
   var latest = errand.day
   for day in errand.day..=first_use - errand.way.wait {
-    if errand.way.office.is_open(day) and not proofs.any(it => it.holding.has_expired(day)) {
+    if plan.situation.can_visit(errand.way.office, day)
+        and not proofs.any(it => it.holding.has_expired(day)) {
       latest = day
     }
   }
@@ -193,7 +206,7 @@ fn latest_day(errand: Errand, proofs: [Proof], used_on: [Day]) -> Day {
 
 spec fn has_earlier_day(plan: Plan, errand: Errand) -> Bool {
   any day in plan.situation.start..errand.day {
-    errand.way.office.is_open(day)
+    plan.situation.can_visit(errand.way.office, day)
       and every paper in errand.brings { is_in_hand(plan.situation, plan.errands, paper, day) }
   }
 }
@@ -203,7 +216,7 @@ fn could_go_sooner(plan: Plan, errand: Errand) -> Bool {
 
   for day in plan.situation.start..errand.day {
     has_papers = errand.brings.all(paper => plan.situation.will_have(plan.errands, paper, day))
-    if has_papers and errand.way.office.is_open(day) { return true }
+    if has_papers and plan.situation.can_visit(errand.way.office, day) { return true }
   }
 
   false

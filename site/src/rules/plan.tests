@@ -1,4 +1,4 @@
-import ./days { weekday }
+import ./days { date_of, weekday }
 import ./samples { Sample, held, monday, outline, way }
 import ./ways { Holding, Way }
 
@@ -65,6 +65,16 @@ fn model_finish(situation: Situation, days: Int) -> Day? {
       }
 
       if not has_papers or not it.office.open_on.has(weekday(day)) { continue }
+      date = date_of(day)
+      if it.office.shut_on.any(shut => (shut.month, shut.day) == (date.month, date.day)) {
+        continue
+      }
+
+      if situation.days_off.any(entry => entry is :trip(away) and away.first <= date <= away.last) {
+        continue
+      }
+
+      if situation.days_off.has(:workday(weekday(day))) and it.gives != :file { continue }
       if it.gives == :file { return day }
       for age in 0..(it.lasts else days) { calendar.add((it.gives, day + it.wait + age)) }
     }

@@ -16,7 +16,7 @@ pub const holidays: List<Holiday> = [
 
 fn office(name: Str, open_on: [Weekday]) -> Office { Office { name, open_on, shut_on: holidays } }
 
-const desk = office("Onboarding desk", weekdays)
+const desk = Office { ..office("Onboarding desk", weekdays), is_at_work: true }
 const payroll = office("Payroll office", [:friday])
 const consulate = office("Consulate", [:monday, :wednesday])
 const migration = office("Migration Bureau", [:tuesday, :thursday])

@@ -1,13 +1,23 @@
 // Small countries for the tests of the rules.
-import ./days { Day, Weekday }
+import time
+import ./answers { Answers, Date }
+import ./days { Day, Holiday, Weekday }
+import ./days_off { DayOff, Trip }
 import ./errands { Errand, Situation }
 import ./papers { Paper }
 import ./rondavia { all_ways }
 import ./slots { Slot }
 import ./ways { Days, Holding, Office, Way }
 
-// January 5, 1970, so that `monday + 4` reads as a Friday.
-pub const monday: Day = 4
+// January 4, 2027, so that `monday + 4` reads as a Friday.
+pub const monday: Day = 20822
+
+// From and through these many days after `monday`.
+pub fn trip(first: Int, last: Int) -> DayOff {
+  :trip(Trip { first: after_monday(first), last: after_monday(last) })
+}
+
+fn after_monday(days: Int) -> Date { time.Date.from_day_number(monday + days) }
 
 pub fn way(
   gives: Paper,
@@ -40,10 +50,26 @@ pub data SampleWay {
   wait: Small,
   lasts: Small?,
   closed_on: [Weekday; 3],
+  holiday: Small?,
 }
 
 pub data SampleHolding { paper: Small, arrives: Small, lasts: Small? }
-pub data Sample { ways: [SampleWay; 6], desk: SampleWay, held: [SampleHolding; 2] }
+pub type SampleDayOff = away(first: u8, days: Small) | at_work(Weekday)
+
+// A trip begins within `span` days, or has begun already.
+pub fn SampleDayOff.entry(self, span: Int) -> DayOff {
+  match self {
+    :away(first, days) => trip(first % span - 2, first % span - 2 + days)
+    :at_work(day) => :workday(day)
+  }
+}
+
+pub data Sample {
+  ways: [SampleWay; 6],
+  desk: SampleWay,
+  held: [SampleHolding; 2],
+  days_off: [SampleDayOff?; 3],
+}
 
 const sample_papers: [Paper; 5] = [:passport, :visa, :lease, :payslip, :bank_account]
 
@@ -58,13 +84,19 @@ fn SampleWay.to_way(self, gives: Paper, least_slots: Int) -> Way {
     accepts
   })
 
-  way(
+  var made = way(
     gives,
     needs,
     wait: @wait + 1,
     lasts: @lasts.map(days => days * 2 + 1),
     open_on: Weekday.all.filter(day => not @closed_on.has(day)),
   )
+  if @holiday is some(days) {
+    made.office.shut_on = [Holiday { month: 1, day: 4 + days * 2 }]
+  }
+
+  made.office.is_at_work = gives == :file
+  made
 }
 
 pub fn Sample.situation(self) -> Situation {
@@ -76,6 +108,7 @@ pub fn Sample.situation(self) -> Situation {
       until: it.lasts.map(days => monday + it.arrives + days),
     }),
     start: monday,
+    days_off: @days_off.filter_map(it => it?.entry(14)),
   }
 }
 
@@ -93,6 +126,7 @@ pub data Hire {
   others: List<(Paper, Small, u8)>,
   ruled_out: [u8?; 3],
   arrival: Small,
+  days_off: [SampleDayOff?; 3],
 }
 
 pub fn Hire.situation(self) -> Situation {
@@ -102,12 +136,12 @@ pub fn Hire.situation(self) -> Situation {
     Holding { paper, from: start + weeks * 7, until: start + weeks * 7 + days }
   })
 
+  told = Answers { ruled_out: closed, days_off: @days_off.filter_map(it => it?.entry(40)) }
   Situation {
-    ways: all_ways.filter(it => not closed.has(it.id)),
+    ..told.situation(all_ways, start),
     held: others + [
       held(:passport, until: @passport_days.map(days => start + days)),
       held(:visa, until: @visa_days.map(days => start + days)),
     ],
-    start,
   }
 }

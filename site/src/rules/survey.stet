@@ -105,12 +105,12 @@ fn errands_on(situation: Situation, day: Day, least: Map<Paper, Int>) -> List<Er
     errand.day == day and situation.allows(errand) and is_drawn_from(errand.brings, least.keys())
   }
 
-  claim misses_no_way(situation.ways, day, least.keys(), result)
+  claim misses_no_way(situation, day, least.keys(), result)
 
   in_hand = least.keys()
   var found = List<Errand>()
   for way in situation.ways {
-    if not way.office.is_open(day) { continue }
+    if not situation.can_visit(way.office, day) { continue }
     brings = fillings(way.slots, in_hand).min_by(papers => effort_of(papers, least)) else continue
     found.push(Errand { way, day, brings })
   }

@@ -3,12 +3,16 @@ import ./days { Day, Holiday, Weekday, weekday }
 import ./papers { Paper }
 import ./slots { Slot }
 
-pub data Office { name: Text, open_on: List<Weekday>, shut_on: List<Holiday> = [] }
-
-pub fn Office.has_holiday(self, day: Day) -> Bool { @shut_on.any(it => it.falls_on(day)) }
+pub data Office {
+  name: Text,
+  open_on: List<Weekday>,
+  shut_on: List<Holiday> = [],
+  // Whether it's where she works, so that she can go on a workday.
+  is_at_work: Bool = false,
+}
 
 pub fn Office.is_open(self, day: Day) -> Bool {
-  @open_on.has(weekday(day)) and not @has_holiday(day)
+  @open_on.has(weekday(day)) and not @shut_on.any(holiday => holiday.falls_on(day))
 }
 
 // Nothing is issued on the spot. So the errands of one day can be run in any order, and no two

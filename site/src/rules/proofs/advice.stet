@@ -3,8 +3,12 @@ part of advice
 proof fn same_rules(told: Answers, ways: [Way], today: Day, known: Situation) {
   require known.start
     == if told.first_day is some(first) { max(today, first.day_number()) } else { today }
+  require known.days_off == told.days_off
   require every way: Way {
-    known.ways.has(way) == (ways.has(way) and not told.ruled_out.has(way.id))
+    known.ways.has(way)
+      == (ways.has(way)
+        and not told.ruled_out.has(way.id)
+        and not is_open_only_on_workdays(way.office, told.days_off))
   }
 
   require every paper: Paper {

@@ -3,6 +3,7 @@ part of interview
 spec fn is_hopeful(hopeful: Situation, known: Situation, unasked: [Paper]) -> Bool {
   hopeful.ways == known.ways
     and hopeful.start == known.start
+    and hopeful.days_off == known.days_off
     and (every holding in known.held { hopeful.held.has(holding) })
     and every paper in unasked {
       any supposed in hopeful.held {

@@ -8,18 +8,18 @@ proof fn can_be_put_off(plan: Plan, steps: [Step]) {
   require every step in steps { shows_what_it_brings(plan, step.errand, step.proofs) }
   require every step in steps { has_its_uses(steps, step) }
   require every step in steps {
-    is_last_safe_day(step.errand, step.proofs, step.used_on, step.latest)
+    is_last_safe_day(plan, step.errand, step.proofs, step.used_on, step.latest)
   }
 
   claim every moved: List<Errand> {
-    if is_put_off(steps, moved) {
+    if is_put_off(plan, steps, moved) {
       is_workable(plan.situation, moved)
         and any errand in moved { errand.finishes_file() and errand.day == plan.finish }
     }
   }
 
   prove every moved: List<Errand> {
-    if is_put_off(steps, moved) {
+    if is_put_off(plan, steps, moved) {
       is_workable(plan.situation, moved)
         and any errand in moved { errand.finishes_file() and errand.day == plan.finish }
     }

@@ -13,9 +13,11 @@ spec fn is_complete(situation: Situation, found: [Errand], day: Day) -> Bool {
   }
 }
 
-spec fn misses_no_way(ways: [Way], day: Day, in_hand: [Paper], found: [Errand]) -> Bool {
-  every way in ways {
-    if way.office.is_open(day) and is_fillable(way.slots, in_hand) { goes(found, way, day) }
+spec fn misses_no_way(situation: Situation, day: Day, in_hand: [Paper], found: [Errand]) -> Bool {
+  every way in situation.ways {
+    if situation.can_visit(way.office, day) and is_fillable(way.slots, in_hand) {
+      goes(found, way, day)
+    }
   }
 }
 
@@ -27,7 +29,7 @@ proof fn keeps_complete(
   day: Day,
   in_hand: [Paper],
 ) {
-  require is_complete(situation, found, day) and misses_no_way(situation.ways, day, in_hand, today)
+  require is_complete(situation, found, day) and misses_no_way(situation, day, in_hand, today)
   require every paper: Paper {
     in_hand.has(paper) == is_in_hand(situation, found, paper, day)
   }

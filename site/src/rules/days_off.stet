@@ -1,0 +1,36 @@
+// The days on which she can't go to an office, though it's open.
+import json { Json }
+import ./answers { Date }
+import ./days { Day, Weekday, weekday }
+import ./ways { Office }
+
+// Both ends are included.
+pub data Trip { first: Date, last: Date } where first <= last
+
+// One entry in her folder. A workday holds every week.
+pub type DayOff = trip(Trip) | workday(Weekday)
+
+pub Trip is Json
+pub DayOff is Json
+
+pub fn DayOff.falls_on(self, day: Day) -> Bool {
+  match self {
+    :trip(trip) => trip.first.day_number() <= day <= trip.last.day_number()
+    :workday(worked) => worked == weekday(day)
+  }
+}
+
+pub fn DayOff.keeps_her_from(self, office: Office, day: Day) -> Bool {
+  @falls_on(day) and (self is :trip(_) or not office.is_at_work)
+}
+
+// Unlike a trip, this never ends, so the office is of no use to her.
+pub fn is_open_only_on_workdays(office: Office, days_off: [DayOff]) -> Bool {
+  claim if result {
+    every day: Day {
+      not office.is_open(day) or any entry in days_off { entry.keeps_her_from(office, day) }
+    }
+  }
+
+  not office.is_at_work and office.open_on.all(day => days_off.has(:workday(day)))
+}
