@@ -2,7 +2,7 @@ import json
 import test_tabs { BrowserTab, css, open_blank_tab, open_tab, role }
 import ./rules/answers { Visit }
 import ./rules/examples { Example }
-import ./visitor { answer_all, begin, come_back, headline, in_days, newcomer }
+import ./visitor { answer_all, begin, come_back, days_off, headline, in_days, newcomer }
 
 with test_tabs
 
@@ -176,7 +176,7 @@ test "answers that were saved with one copy of each paper open with the same adv
       `"ruled_out":["bank-account"],"visits":[{"way_id":"guarantee","date":"2027-03-01"}]}`,
     ].join(""),
   )
-  expect headline(tab) == "Wednesday, March 31, 2027"
+  expect headline(tab) == "Wednesday, March 31, 2027" and days_off(tab) == []
   expect tab.texts(css(".day h3, .step h4")) == [
     "Mon, Mar 1", "1. Have photos taken", "2. Have a medical exam",
     "Tue, Mar 2", "3. Extend the entry visa",

@@ -6,6 +6,7 @@ import widgets/toasts
 import ./rules/advice { advice_for }
 import ./rules/answers { Answers, Date, Reply, Visit }
 import ./rules/days { Day, date_of }
+import ./rules/days_off { DayOff }
 import ./rules/doubts { mark_done }
 import ./rules/examples { Example }
 import ./rules/rondavia { all_ways }
@@ -62,6 +63,15 @@ pub fn add_visit(way: Way, date: Date, is_warned: Bool) {
 pub fn remove_visit(visit: Visit) {
   @saved.change(it => it.visits.retain(other => other != visit))
 }
+
+pub fn save_day_off(entry: DayOff, replacing: DayOff?) {
+  @saved.change(it => {
+    if replacing is some(earlier) { it.remove_day_off(earlier) }
+    it.add_day_off(entry)
+  })
+}
+
+pub fn remove_day_off(entry: DayOff) { @saved.change(it => it.remove_day_off(entry)) }
 
 pub action start_over() {
   overlap if running

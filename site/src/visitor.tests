@@ -103,3 +103,27 @@ pub fn starting_in_may() -> BrowserTab {
   ])
   tab
 }
+
+pub fn example(person: Str) -> BrowserTab {
+  tab = open_tab("/")
+  tab.click(css("b", text: person))
+  tab
+}
+
+// The days are in 2027, as in "03-08".
+pub fn add_trip(tab: BrowserTab, first: Str, last: Str) {
+  tab.click("Add a trip")
+  tab.type("First day away", "2027-{first}")
+  tab.type("Last day away", "2027-{last}")
+  tab.click("Save")
+  answer_all(tab, [])
+}
+
+pub fn add_workday(tab: BrowserTab, day: Str) {
+  tab.click("Add a workday")
+  tab.type("Day of the week", day)
+  tab.click("Save")
+  answer_all(tab, [])
+}
+
+pub fn days_off(tab: BrowserTab) -> List<Text> { tab.texts(css(".days-off .entry span")) }

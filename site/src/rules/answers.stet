@@ -72,6 +72,21 @@ pub fn Answers.record(edit self, reply: Reply, ways: [Way]) {
   @replies.push(reply)
 }
 
+pub fn Answers.add_day_off(edit self, entry: DayOff) {
+  claim self == Answers { ..old self, days_off: @days_off }
+  claim every kept: DayOff { @days_off.has(kept) == (kept == entry or (old @days_off).has(kept)) }
+
+  if not @days_off.has(entry) { @days_off.push(entry) }
+  @days_off.sort_by(it => it.order())
+}
+
+pub fn Answers.remove_day_off(edit self, entry: DayOff) {
+  claim self == Answers { ..old self, days_off: @days_off }
+  claim every kept: DayOff { @days_off.has(kept) == (kept != entry and (old @days_off).has(kept)) }
+
+  @days_off.retain(other => other != entry)
+}
+
 pub fn Answers.unasked(self) -> List<Paper> {
   claim every paper: Paper {
     result.has(paper) == (paper != :file and every reply in @replies { reply.paper != paper })

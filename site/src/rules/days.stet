@@ -4,14 +4,14 @@ import time
 // A day is counted from January 1, 1970, so that waiting is plain addition.
 pub type Day = Int
 
-pub table Weekday | short: Str {
-  monday          | "Mon"
-  tuesday         | "Tue"
-  wednesday       | "Wed"
-  thursday        | "Thu"
-  friday          | "Fri"
-  saturday        | "Sat"
-  sunday          | "Sun"
+pub table Weekday | short: Str | title: Str {
+  monday | "Mon" | "Monday"
+  tuesday | "Tue" | "Tuesday"
+  wednesday | "Wed" | "Wednesday"
+  thursday | "Thu" | "Thursday"
+  friday | "Fri" | "Friday"
+  saturday | "Sat" | "Saturday"
+  sunday | "Sun" | "Sunday"
 }
 
 pub Weekday is Json

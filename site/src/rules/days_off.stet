@@ -20,6 +20,14 @@ pub fn DayOff.falls_on(self, day: Day) -> Bool {
   }
 }
 
+// Workdays come first, and then trips by their dates.
+pub fn DayOff.order(self) -> (Bool, Int, Int) {
+  match self {
+    :workday(worked) => (false, Int(worked), 0)
+    :trip(trip) => (true, trip.first.day_number(), trip.last.day_number())
+  }
+}
+
 pub fn DayOff.keeps_her_from(self, office: Office, day: Day) -> Bool {
   @falls_on(day) and (self is :trip(_) or not office.is_at_work)
 }

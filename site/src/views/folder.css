@@ -50,3 +50,7 @@ form button { align-self: end; }
 .entry button { flex: none; }
 .visit { flex: 1; }
 .visit small { display: block; font-size: 0.8rem; color: var(--muted-foreground); }
+
+.days-off .entry span { flex: 1; }
+.adders { display: flex; flex-wrap: wrap; gap: 0.4rem; }
+.adders button { flex: 1 1 auto; }

@@ -4,13 +4,15 @@ import widgets/menus
 import ../guide
 import ../rules/answers { Date, Dates }
 import ../rules/days { Day }
+import ../rules/days_off { DayOff }
 import ../rules/papers { Paper }
 import ../rules/rondavia { all_ways }
 import ../rules/ways { Way }
+import ./day_off_dialog { ChangeDialog, TripDialog, WorkdayDialog }
 import ./paper_icon { PaperIcon }
 import ./reply_dialog { ReplyDialog }
 import ./visit_dialog { VisitDialog }
-import ./words { day_with_year, validity }
+import ./words { day_off_name, day_with_year, validity }
 
 pub view Folder() {
   var changing: Paper? = none
@@ -45,6 +47,7 @@ pub view Folder() {
         </button>
       }
     </section>
+    <DaysOff/>
     <Visits on.change={@changing = value}/>
     if guide.advice is not :ask(_) and guide.situation.start == guide.today { <AnotherVisit/> }
     <RuledOut/>
@@ -68,6 +71,39 @@ view FirstDay() {
     <p class="muted">
       "That day has passed, so errands start from today. Mark any that you've done."
     </p>
+  }
+}
+
+type DayOffTask = add_trip | add_workday | change(DayOff)
+
+view DaysOff() {
+  var opened: DayOffTask? = none
+
+  <section class="days-off" id="days-off" tabindex="-1" aria-label="Your days off">
+    <h3 class="eyebrow">"Your days off"</h3>
+    if guide.told.days_off.is_empty() { <p class="muted">"None so far."</p> }
+    for entry in guide.told.days_off key entry.order() {
+      name = day_off_name(entry)
+      <p class="entry">
+        <span>{name}</span>
+        <button class="link" aria-label="Change: {name}" on.click={@opened = :change(entry)}>
+          "Change"
+        </button>
+        <button class="link" aria-label="Remove: {name}" on.click={guide.remove_day_off(entry)}>
+          "Remove"
+        </button>
+      </p>
+    }
+    <div class="adders">
+      <button class="small" on.click={@opened = :add_trip}>"Add a trip"</button>
+      <button class="small" on.click={@opened = :add_workday}>"Add a workday"</button>
+    </div>
+  </section>
+  match @opened {
+    some(:add_trip) => <TripDialog given={none} on.close={@opened = none}/>
+    some(:add_workday) => <WorkdayDialog given={none} on.close={@opened = none}/>
+    some(:change(entry)) => <ChangeDialog entry={entry} on.close={@opened = none}/>
+    none => {}
   }
 }
 

@@ -19,6 +19,18 @@ pub view PlanPage(plan: Plan) {
         <p class="eyebrow">"The earliest your file can be finished"</p>
         <h1 id="headline" tabindex="-1">{full_day(plan.finish)}</h1>
         <p class="summary">{summary(plan)}</p>
+        <p class="muted screen-only">
+          "Away or at work on some days? "
+          <button
+            class="link"
+            on.click={
+              Window.focus("days-off")
+              Window.scroll_to("days-off")
+            }
+          >
+            "Put your days off in your folder"
+          </button>
+        </p>
         <div class="row screen-only">
           <button
             class="primary"

@@ -3,6 +3,7 @@ import icons { Icon }
 import ../guide
 import ../rules/copies { copies_on }
 import ../rules/days { Day }
+import ../rules/days_off { is_open_only_on_workdays }
 import ../rules/knots { Knot }
 import ../rules/papers { Paper }
 import ../rules/rondavia { all_ways }
@@ -10,7 +11,7 @@ import ../rules/ways { Holding, Way }
 import ./paper_icon { PaperIcon }
 import ./reply_dialog { ReplyDialog }
 import ./ring { Ring }
-import ./words { any_of, circle_in_words, day_with_year }
+import ./words { any_of, circle_in_words, day_with_year, opening_days }
 
 pub view StuckPage(knots: List<Knot>) {
   var changing: Paper? = none
@@ -129,7 +130,15 @@ fn why_shut(knot: Knot, way: Way) -> Text {
 view ShutWay(knot: Knot, way: Way) {
   if knot.ways.has(way) {
     <p>{why_shut(knot, way)}</p>
-  } else {
+  }
+
+  if is_open_only_on_workdays(way.office, guide.told.days_off) {
+    <p>
+      "{way.task}: the {way.office.name} is open only on your workdays ({opening_days(way.office)})."
+    </p>
+  }
+
+  if guide.told.ruled_out.has(way.id) {
     <p>
       "{way.task}: you ruled this out. "
       <button class="link" aria-label="Allow it again: {way.task}" on.click={guide.allow(way.id)}>

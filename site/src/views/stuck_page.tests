@@ -1,7 +1,7 @@
 import test_tabs { css, wait }
 import ../rules/knots { find_knots }
 import ../rules/samples { way }
-import ../visitor { answer_all, begin, headline, newcomer, rule_out }
+import ../visitor { add_workday, answer_all, begin, example, headline, newcomer, rule_out }
 
 with test_tabs
 
@@ -132,4 +132,15 @@ test "a door that lacks two proofs names both" {
   ways = [bank, way(:lease, [[:payslip]]), way(:payslip, [[:lease]]), way(:file, [[:bank_account]])]
   [knot] = find_knots(ways, []) else panic("there's one knot")
   expect why_shut(knot, bank) == "Get a bank account: needs a lease, and also a payslip or a lease."
+}
+
+test "an office that's open only on her workdays is a shut door, which she didn't rule out" {
+  tab = example("Amara")
+  add_workday(tab, "Tuesday")
+  add_workday(tab, "Thursday")
+  expect tab.texts(css(".knot h2")) == ["A dead end"]
+  expect tab.texts(css(".blocked h4")) == ["Residence card"]
+  expect tab.texts(css(".blocked p")) == [
+    "Apply for a residence card: the Migration Bureau is open only on your workdays (Tue and Thu).",
+  ]
 }

@@ -2,6 +2,7 @@
 import locale
 import time
 import ../rules/days { Day, Holiday, Weekday, date_of, weekday }
+import ../rules/days_off { DayOff }
 import ../rules/papers { Paper }
 import ../rules/ways { Holding, Office }
 
@@ -19,6 +20,19 @@ pub fn full_day(day: Day) -> Text { locale.date(date_of(day), :full) }
 pub fn holiday_name(holiday: Holiday) -> Text {
   date = time.Date.of(2000, holiday.month, holiday.day) else panic("a leap year has every date")
   "{locale.date(date, :month)} {holiday.day}"
+}
+
+// As in "Trip from Mar 8 to Mar 12, 2027" or "Work on Mondays".
+pub fn day_off_name(entry: DayOff) -> Text {
+  match entry {
+    :workday(day) => "Work on {day.title}s"
+    :trip(trip) => {
+      (first, last) = (trip.first.day_number(), trip.last.day_number())
+      if first == last { return "Trip on {day_with_year(first)}" }
+      from = if trip.first.year == trip.last.year { month_and_day(first) } else { day_with_year(first) }
+      "Trip from {from} to {day_with_year(last)}"
+    }
+  }
 }
 
 pub fn validity(holding: Holding) -> Text {
