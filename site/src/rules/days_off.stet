@@ -29,6 +29,11 @@ pub fn DayOff.order(self) -> (Bool, Int, Int) {
 }
 
 pub fn DayOff.keeps_her_from(self, office: Office, day: Day) -> Bool {
+  claim result == match self {
+    :trip(trip) => trip.first.day_number() <= day and day <= trip.last.day_number()
+    :workday(worked) => weekday(day) == worked and not office.is_at_work
+  }
+
   @falls_on(day) and (self is :trip(_) or not office.is_at_work)
 }
 

@@ -1,13 +1,20 @@
 // Checks an errand that she marks as done against the rest of what she has told the page.
 import ./answers { Answers, Date, Visit }
 import ./days { Day }
+import ./days_off { DayOff }
 import ./papers { Paper }
 import ./slots { Slot, can_fill, fills }
 import ./ways { Way }
 
 // Why she couldn't have run an errand. She had no paper at all for the `missing` slots, and too few
-// to give each of the `crowded` ones its own.
-pub data Doubt { is_ruled_out: Bool, missing: List<Slot>, crowded: List<Slot> }
+// to give each of the `crowded` ones its own. `days_off` are the entries that kept her from the
+// office.
+pub data Doubt {
+  is_ruled_out: Bool,
+  days_off: List<DayOff>,
+  missing: List<Slot>,
+  crowded: List<Slot>,
+}
 
 // A paper that she has told the page nothing about counts as held.
 spec fn may_have_held(told: Answers, ways: [Way], paper: Paper, day: Day) -> Bool {
@@ -17,9 +24,11 @@ spec fn may_have_held(told: Answers, ways: [Way], paper: Paper, day: Day) -> Boo
 }
 
 spec fn could_have_run(told: Answers, ways: [Way], way: Way, day: Day) -> Bool {
-  not told.ruled_out.has(way.id) and any papers: List<Paper> {
-    fills(papers, way.slots) and every paper in papers { may_have_held(told, ways, paper, day) }
-  }
+  not told.ruled_out.has(way.id)
+    and (every entry in told.days_off { not entry.keeps_her_from(way.office, day) })
+    and any papers: List<Paper> {
+      fills(papers, way.slots) and every paper in papers { may_have_held(told, ways, paper, day) }
+    }
 }
 
 // An errand that her answers rule out is only saved once she has been warned. Her word is final
@@ -48,11 +57,20 @@ pub fn doubt_about(told: Answers, ways: [Way], way: Way, day: Day) -> Doubt? {
     }
   }
 
+  claim if result is some(doubt) {
+    every entry: DayOff {
+      doubt.days_off.has(entry)
+        == (told.days_off.has(entry) and entry.keeps_her_from(way.office, day))
+    }
+  }
+
   in_hand = papers_on(told, ways, day)
+  days_off = told.days_off.filter(entry => entry.keeps_her_from(way.office, day))
   is_ruled_out = told.ruled_out.has(way.id)
-  if not is_ruled_out and can_fill(way.slots, in_hand) { return none }
+  if not is_ruled_out and days_off.is_empty() and can_fill(way.slots, in_hand) { return none }
   Doubt {
     is_ruled_out,
+    days_off,
     missing: way.slots.filter(slot => not slot.accepts.any(paper => in_hand.has(paper))),
     crowded: crowded_slots(way.slots, in_hand),
   }

@@ -2,10 +2,11 @@ import widgets/dialog
 import ../guide
 import ../rules/answers { Date, Visit }
 import ../rules/days { Day, date_of }
+import ../rules/days_off { DayOff }
 import ../rules/doubts { Doubt, doubt_about }
 import ../rules/rondavia { all_ways }
 import ../rules/ways { Office, Way }
-import ./words { any_of, holiday_name, listed, opening_days }
+import ./words { any_of, day_off_name, holiday_name, listed, opening_days }
 
 // Asks when she ran an errand, since the wait for its paper began then.
 pub view VisitDialog(way: Way, on.close) {
@@ -64,6 +65,9 @@ view Warning(doubt: Doubt, on.insist) {
     <p><strong>"By your own answers, you couldn't have done this on that day."</strong></p>
     <ul>
       if doubt.is_ruled_out { <li>"You said that you can't do this errand."</li> }
+      for entry in doubt.days_off key entry.order() {
+        <li><b>{day_off_name(entry)}</b> ": {why_not(entry)}."</li>
+      }
       for slot in doubt.missing key slot.label {
         <li><b>{slot.label}</b> ": you didn't have {any_of(slot.accepts)}."</li>
       }
@@ -77,6 +81,11 @@ view Warning(doubt: Doubt, on.insist) {
     <p>"Check the errand and the day. If you did go then, the plan will count on it."</p>
     <button type="button" on.click={on.insist()}>"Mark it anyway"</button>
   </div>
+}
+
+table why_not(entry: DayOff) -> Str {
+  :trip(_)    => "you were away"
+  :workday(_) => "you could only go to the onboarding desk"
 }
 
 // Holidays can put it weeks back.

@@ -6,7 +6,8 @@ import ../rules/papers { Paper }
 import ../rules/examples { Example }
 import ../rules/rondavia { all_ways }
 import ../visitor {
-  answer_all, begin, come_back, headline, in_days, mark_done, newcomer, number_of,
+  add_trip, add_workday, answer_all, begin, come_back, headline, in_days, mark_done, newcomer,
+  number_of,
 }
 
 with test_tabs
@@ -234,5 +235,47 @@ test "an errand that was marked on a holiday, before there were any, still count
   told.visits = [Visit { way_id: "photos", date: in_days(-59) }]
   tab = come_back(told)
   expect tab.is_visible("Undo: Have photos taken, 2027-01-01")
+  expect tab.count(css(".step")) == 9 and not tab.has_text(css(".errands"), "Have photos taken")
+}
+
+fn amara_with_days_off() -> BrowserTab {
+  tab = amara()
+  add_trip(tab, "02-24", "02-25")
+  add_workday(tab, "Friday")
+  tab
+}
+
+test "an errand on a day off gets a warning that names the entry, and can be marked anyway" {
+  tab = amara_with_days_off()
+  mark_done(tab, "Have photos taken", "2027-02-25")
+  expect warnings(tab) == ["Trip from Feb 24 to Feb 25, 2027: you were away."]
+  tab.type("When did you go?", "2027-02-26")
+  tab.click("Mark as done")
+  expect warnings(tab) == ["Work on Fridays: you could only go to the onboarding desk."]
+  expect tab.count(css(".visit")) == 0
+  tab.click("Mark it anyway")
+  expect tab.count(css(".visit")) == 1 and not tab.has_text(css(".errands"), "Have photos taken")
+}
+
+test "an errand at the desk on a workday gets no warning, and nor does the guesthouse on a holiday" {
+  tab = amara_with_days_off()
+  mark_done(tab, "Ask for an employer's guarantee", "2027-02-26")
+  answer_all(tab, [])
+  mark_done(tab, "Check in at the guesthouse", "2026-12-26")
+  expect tab.count(css("dialog")) == 0 and tab.count(css(".visit")) == 2
+}
+
+test "a warning names every entry that was in the way" {
+  tab = amara_with_days_off()
+  add_trip(tab, "02-25", "02-27")
+  mark_done(tab, "Have photos taken", "2027-02-26")
+  expect tab.texts(css("[role=alert] li b"))
+    == ["Work on Fridays", "Trip from Feb 25 to Feb 27, 2027"]
+}
+
+test "an errand that's marked still counts when she adds a trip on its day" {
+  tab = amara()
+  mark_done(tab, "Have photos taken", "2027-02-25")
+  add_trip(tab, "02-24", "02-25")
   expect tab.count(css(".step")) == 9 and not tab.has_text(css(".errands"), "Have photos taken")
 }
