@@ -6,6 +6,7 @@ import ./days_off { is_open_only_on_workdays }
 import ./errands { Errand, Situation, is_workable, provides }
 import ./interview { Advice, advise, could_be }
 import ./papers { Paper }
+import ./plan { quickest }
 import ./reach { is_gone, outlasts }
 import ./ways { Way }
 
@@ -90,6 +91,34 @@ pub fn advice_for(told: Answers, ways: [Way], today: Day) -> Advice {
   // She may hold nothing more, and may run no errands, so the claims about all cases cover those.
   prove could_be(known, known, unasked) and is_workable(known, [])
   advise(known, unasked)
+}
+
+// Whether `date` is the first day on which any errands finish her file, or is none and there's no
+// such day within a year. A paper that she wasn't asked about counts as not held.
+pub spec fn is_her_date(told: Answers, ways: [Way], today: Day, date: Day?) -> Bool {
+  (if date is some(day) {
+    day < told.start(today) + 365 and any errands: List<Errand> {
+      keeps_the_rules(told, ways, today, errands)
+        and any errand in errands { errand.way.gives == :file and errand.day == day }
+    }
+  })
+    and every rival: List<Errand> {
+      if keeps_the_rules(told, ways, today, rival) {
+        every errand in rival {
+          errand.way.gives != :file or errand.day >= (date else (told.start(today) + 365))
+        }
+      }
+    }
+}
+
+// The date that she'd be given if she answered "No" to any further question.
+pub fn date_for(told: Answers, ways: [Way], today: Day) -> Day? {
+  claim is_her_date(told, ways, today, result)
+
+  known = told.situation(ways, today)
+  proof same_rules(told, ways, today, known)
+  :planned(plan) = quickest(known) else return none
+  plan.finish
 }
 
 // Whether `more` says all that `told` does, with a second copy of any paper, or further replies.
