@@ -5,6 +5,7 @@ import time
 import widgets/toasts
 import ./rules/advice { advice_for }
 import ./rules/answers { Answers, Date, Reply, Visit }
+import ./rules/costs { cost_of_days_off }
 import ./rules/days { Day, date_of }
 import ./rules/days_off { DayOff }
 import ./rules/doubts { mark_done }
@@ -20,6 +21,7 @@ pub var today = local_day()
 pub live told = @saved.value
 pub live situation = @told.situation(all_ways, @today)
 pub live advice = advice_for(@told, all_ways, @today)
+pub live cost = cost_of_days_off(@told, all_ways, @today)
 pub live has_first_day_passed = @told.first_day is some(first) and first.day_number() < @today
 
 fn local_day() -> Day {

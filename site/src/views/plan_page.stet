@@ -1,11 +1,13 @@
 import browser
 import icons { Icon }
+import ../guide
 import ../rules/detours { find_detours }
 import ../rules/itinerary { steps_of }
 import ../rules/plan { Plan }
 import ../rules/rondavia { all_ways }
 import ./broken_circles { BrokenCircles }
 import ./calendar_file { calendar_file }
+import ./costs { LostDays }
 import ./errands { Errands }
 import ./timeline { Timeline }
 import ./words { full_day, month_and_day, short_day }
@@ -53,6 +55,7 @@ pub view PlanPage(plan: Plan) {
         "Ready by" <b>{month_and_day(plan.finish)}</b>
       </p>
     </section>
+    if guide.cost is some(cost) { <LostDays cost={cost} finish={plan.finish}/> }
     <Timeline plan={plan} steps={@steps}/>
     <BrokenCircles found={find_detours(plan, all_ways)}/>
     <Errands steps={@steps}/>

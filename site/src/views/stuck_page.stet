@@ -8,6 +8,7 @@ import ../rules/knots { Knot }
 import ../rules/papers { Paper }
 import ../rules/rondavia { all_ways }
 import ../rules/ways { Holding, Way }
+import ./costs { LostDate }
 import ./paper_icon { PaperIcon }
 import ./reply_dialog { ReplyDialog }
 import ./ring { Ring }
@@ -36,19 +37,24 @@ pub view StuckPage(knots: List<Knot>) {
 }
 
 pub view TooFarPage() {
-  <div class="stuck">
+  <div class="chapters stuck">
     <NoDate headline="Your file can't be finished within a year.">
       "This guide looks no further than that. Check the dates on the papers that are on their way."
     </NoDate>
   </div>
 }
 
+// `children` explain it, unless her days off are why.
 view NoDate(headline: Str, children: view()) {
   <section class="sheet verdict">
     <div>
       <p class="eyebrow">"No date can be promised"</p>
       <h1 id="headline" tabindex="-1">{headline}</h1>
-      <p>children()</p>
+      if guide.cost is none {
+        <p>children()</p>
+      } else {
+        <p>"No order of errands that keeps to your days off can finish your file in time."</p>
+      }
       if guide.has_first_day_passed {
         <p class="screen-only">
           "If you've run an errand that isn't in your folder, mark it there first."
@@ -57,6 +63,7 @@ view NoDate(headline: Str, children: view()) {
     </div>
     <p class="stamp" aria-hidden="true">"File" <b>"On hold"</b></p>
   </section>
+  if guide.cost is some(cost) { <LostDate culprits={cost.culprits}/> }
 }
 
 view KnotSheet(knot: Knot, on.change: Paper) {

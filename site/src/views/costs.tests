@@ -1,0 +1,124 @@
+import test_tabs { BrowserTab, css }
+import ../visitor { add_trip, add_workday, answer_all, example, headline, starting_in_may }
+
+with test_tabs
+
+fn culprits(tab: BrowserTab) -> List<Text> { tab.texts(css(".culprit")) }
+
+fn expect_what_if(tab: BrowserTab, date: Str) {
+  expect tab.texts(css(".what-if")) == [
+    "With no trips or workdays, you could finish on {date}. That isn't your date as long as you keep them.",
+  ]
+}
+
+test "the trip that costs her days is named, and nothing is once she removes it" {
+  tab = example("Amara")
+  add_trip(tab, "03-08", "03-12")
+  add_trip(tab, "03-27", "03-28")
+  expect headline(tab) == "Thursday, April 1, 2027"
+    and tab.is_visible("Your days off cost you 3 days")
+  expect_what_if(tab, "Monday, March 29, 2027")
+  expect culprits(tab) == [
+    "Trip from Mar 8 to Mar 12, 2027: removing this alone would bring your date forward by 3 days.",
+  ]
+  tab.click("Remove this: Trip from Mar 8 to Mar 12, 2027")
+  answer_all(tab, [])
+  expect headline(tab) == "Monday, March 29, 2027" and tab.is_focused(css("h1"))
+  expect tab.count(css(".cost")) == 0
+}
+
+test "of two workdays, the one that costs her a day is named" {
+  tab = example("Amara")
+  add_workday(tab, "Monday")
+  expect tab.count(css(".cost")) == 0
+  add_workday(tab, "Wednesday")
+  expect culprits(tab)
+    == ["Work on Wednesdays: removing this alone would bring your date forward by 1 day."]
+}
+
+test "if no single entry would win a day back, it says so" {
+  tab = example("Amara")
+  add_trip(tab, "03-15", "03-19")
+  add_trip(tab, "03-13", "03-21")
+  expect headline(tab) == "Monday, April 5, 2027" and culprits(tab) == []
+  expect_what_if(tab, "Monday, March 29, 2027")
+  expect tab.is_visible("Removing just one of them wouldn't bring your date forward.")
+}
+
+// She's ready on March 29. Without the second trip she goes on the 30th, and without the first on
+// the 29th.
+test "each entry is given its own days, and not those of all of them" {
+  tab = example("Amara")
+  add_trip(tab, "03-29", "03-29")
+  add_trip(tab, "03-30", "04-01")
+  expect headline(tab) == "Friday, April 2, 2027"
+    and tab.is_visible("Your days off cost you 4 days")
+  expect culprits(tab) == [
+    "Trip on Mar 29, 2027: removing this alone would bring your date forward by 4 days.",
+    "Trip from Mar 30 to Apr 1, 2027: removing this alone would bring your date forward by 3 days.",
+  ]
+}
+
+test "a holiday isn't a cost of her days off" {
+  tab = starting_in_may()
+  expect tab.count(css(".cost")) == 0
+  add_trip(tab, "06-14", "06-14")
+  expect headline(tab) == "Tuesday, June 15, 2027" and tab.count(css(".cost")) == 0
+}
+
+test "the trip that costs her the date is named beside the circle, and can be corrected there" {
+  tab = example("Yuna")
+  add_trip(tab, "03-02", "03-04")
+  add_trip(tab, "03-20", "03-21")
+  expect tab.is_visible("No date can be promised") and tab.is_visible("Your days off are why")
+  expect tab.texts(css(".circle"))
+    == ["To get an entry visa you need a residence card, which needs an entry visa."]
+  expect culprits(tab)
+    == ["Trip from Mar 2 to Mar 4, 2027: removing this alone would get you a date."]
+  expect not ["Mar 29", "March 29", "exception"].any(words => tab.screen().contains(words))
+  tab.click("Change this: Trip from Mar 2 to Mar 4, 2027")
+  tab.type("Last day away", "2027-03-03")
+  tab.click("Save")
+  answer_all(tab, [])
+  expect headline(tab) == "Monday, March 29, 2027" and tab.is_focused(css("h1"))
+  extended = tab.texts(css(".day")).filter(day => day.contains("Extend the entry visa"))
+  expect extended.map(day => day.starts_with("Thu, Mar 4")) == [true]
+}
+
+test "two workdays that shut an office are both named, and removing either gets her the date" {
+  tab = example("Amara")
+  add_workday(tab, "Tuesday")
+  add_workday(tab, "Thursday")
+  expect tab.is_visible("No date can be promised") and tab.is_visible("Your days off are why")
+  expect tab.texts(css(".culprit b")) == ["Work on Tuesdays", "Work on Thursdays"]
+  tab.click("Remove this: Work on {each("Tuesdays", "Thursdays")}")
+  answer_all(tab, [])
+  expect headline(tab) == "Monday, March 29, 2027"
+}
+
+test "if no single entry would get her a date, it says so" {
+  tab = example("Yuna")
+  add_trip(tab, "03-02", "03-04")
+  add_trip(tab, "03-01", "03-05")
+  expect tab.is_visible("Your days off are why") and culprits(tab) == []
+  expect tab.has_text(css(".cost"), "Removing just one of them wouldn't get you one.")
+}
+
+test "a trip isn't blamed if she'd have no date without it" {
+  tab = example("Dalia")
+  add_trip(tab, "03-08", "03-12")
+  expect tab.is_visible("No date can be promised") and tab.count(css(".cost")) == 0
+  expect tab.has_text(css(".verdict"), "or an exception")
+}
+
+test "a trip that puts the file over a year away is named too" {
+  tab = example("Amara")
+  tab.click("Add a trip")
+  tab.type("First day away", "2027-03-29")
+  tab.type("Last day away", "2028-03-01")
+  tab.click("Save")
+  answer_all(tab, [])
+  expect headline(tab) == "Your file can't be finished within a year."
+  expect culprits(tab)
+    == ["Trip from Mar 29, 2027 to Mar 1, 2028: removing this alone would get you a date."]
+}
