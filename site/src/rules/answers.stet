@@ -74,7 +74,9 @@ pub fn Answers.record(edit self, reply: Reply, ways: [Way]) {
 
 pub fn Answers.add_day_off(edit self, entry: DayOff) {
   claim self == Answers { ..old self, days_off: @days_off }
-  claim every kept: DayOff { @days_off.has(kept) == (kept == entry or (old @days_off).has(kept)) }
+  claim every kept: DayOff {
+    @days_off.has(kept) == (kept == entry or (old @days_off).has(kept))
+  }
 
   if not @days_off.has(entry) { @days_off.push(entry) }
   @days_off.sort_by(it => it.order())
@@ -82,7 +84,9 @@ pub fn Answers.add_day_off(edit self, entry: DayOff) {
 
 pub fn Answers.remove_day_off(edit self, entry: DayOff) {
   claim self == Answers { ..old self, days_off: @days_off }
-  claim every kept: DayOff { @days_off.has(kept) == (kept != entry and (old @days_off).has(kept)) }
+  claim every kept: DayOff {
+    @days_off.has(kept) == (kept != entry and (old @days_off).has(kept))
+  }
 
   @days_off.retain(other => other != entry)
 }

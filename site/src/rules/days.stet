@@ -5,13 +5,13 @@ import time
 pub type Day = Int
 
 pub table Weekday | short: Str | title: Str {
-  monday | "Mon" | "Monday"
-  tuesday | "Tue" | "Tuesday"
-  wednesday | "Wed" | "Wednesday"
-  thursday | "Thu" | "Thursday"
-  friday | "Fri" | "Friday"
-  saturday | "Sat" | "Saturday"
-  sunday | "Sun" | "Sunday"
+  monday          | "Mon"      | "Monday"
+  tuesday         | "Tue"      | "Tuesday"
+  wednesday       | "Wed"      | "Wednesday"
+  thursday        | "Thu"      | "Thursday"
+  friday          | "Fri"      | "Friday"
+  saturday        | "Sat"      | "Saturday"
+  sunday          | "Sun"      | "Sunday"
 }
 
 pub Weekday is Json

@@ -57,10 +57,13 @@ pub fn survey(situation: Situation) -> Survey {
       and has_hope_on(situation, situation.start + days_searched - 1)
   }
 
-  var leads = Leads { errands: [], efforts: [] }
+  // Each day only looks at the `fresh` leads, or a long survey would get slower as it went.
+  var leads = Leads { errands: [], efforts: [] }, fresh = Leads { errands: [], efforts: [] }
   for day in situation.start..situation.start + days_searched {
     // The leads can all be run, and they include whatever any plan could have done by now.
     invariant is_in_order(situation, leads.errands) and is_complete(situation, leads.errands, day)
+
+    invariant stand_in_for(fresh.errands, leads.errands, day)
 
     // None of them finishes the file, so the first one that does is the earliest.
     invariant every errand in leads.errands { not errand.finishes_file() }
@@ -68,7 +71,9 @@ pub fn survey(situation: Situation) -> Survey {
     // There was hope yesterday, so if there's none today, this is the first such day.
     invariant day == situation.start or has_hope_on(situation, day - 1)
 
-    left = unexpired(situation, leads.errands, day)
+    fresh = fresh.thinned(day)
+    proof stand_ins_will_do(situation, fresh.errands, leads.errands, day)
+    left = unexpired(situation, fresh.errands, day)
     reachable = within_reach(situation.ways, left)
     proof overstates_nothing(situation, leads.errands, day, left, reachable)
     if not reachable.has(:file) {
@@ -76,7 +81,11 @@ pub fn survey(situation: Situation) -> Survey {
       return :stuck(day, reachable)
     }
 
-    leads.add_day(situation, day)
+    least = least_efforts(situation, fresh.errands, fresh.efforts, day)
+    today = errands_on(situation, day, least)
+    proof keeps_complete(situation, leads.errands, today, day, least.keys())
+    leads.add(today, least)
+    fresh.add(today, least)
     if leads.errands.find_where(errand => errand.finishes_file()) is some(last) {
       return :finishes(leads, last)
     }
@@ -85,17 +94,52 @@ pub fn survey(situation: Situation) -> Survey {
   :too_far
 }
 
-fn Leads.add_day(edit self, situation: Situation, day: Day) {
-  proved require day >= situation.start
-  proved require is_in_order(situation, @errands) and is_complete(situation, @errands, day)
-  claim is_in_order(situation, @errands) and is_complete(situation, @errands, day + 1)
-  claim every errand in @errands { errand.day == day or (old @errands).has(errand) }
+fn Leads.add(edit self, errands: [Errand], least: Map<Paper, Int>) {
+  claim @errands == old @errands + errands
 
-  least = least_efforts(situation, @errands, @efforts, day)
-  today = errands_on(situation, day, least)
-  proof keeps_complete(situation, @errands, today, day, least.keys())
-  @efforts += today.map(errand => effort_of(errand.brings, least))
-  @errands += today
+  @efforts += errands.map(errand => effort_of(errand.brings, least))
+  @errands += errands
+}
+
+// Leaves out each lead whose paper has expired, or is outdone by an easier one that comes on `day`.
+fn Leads.thinned(self, day: Day) -> Leads {
+  claim stand_in_for(result.errands, @errands, day)
+
+  var coming = List<Size>()
+  for i, errand in @errands {
+    invariant every at in coming {
+      at < @errands.size and @errands[at].day + @errands[at].way.wait == day
+    }
+
+    if errand.day + errand.way.wait == day { coming.push(i) }
+  }
+
+  var kept = Leads { errands: [], efforts: [] }
+  for i, errand in @errands {
+    invariant every it in kept.errands { @errands.has(it) }
+    invariant every it in @errands[..i] {
+      lapses_before(it, day)
+        or kept.errands.has(it)
+        or any at in coming { outdoes(@errands[at], it, day) }
+    }
+
+    if errand.issue().has_expired(day) { continue }
+    if coming.any(at => outdoes(@errands[at], errand, day) and @efforts[at] <= @efforts[i]) {
+      continue
+    }
+
+    kept.errands.push(errand)
+    kept.efforts.push(@efforts[i])
+  }
+
+  kept
+}
+
+// Whether both papers have come by `day`, and the first is a newer copy of the second.
+fn outdoes(newer: Errand, older: Errand, day: Day) -> Bool {
+  newer.way.gives == older.way.gives
+    and newer.way.lasts == older.way.lasts
+    and older.day + older.way.wait < newer.day + newer.way.wait <= day
 }
 
 // One errand for each way that can be taken on `day`, bringing the papers of least effort.

@@ -1,4 +1,4 @@
-import ./samples { held, monday, way }
+import ./samples { Hire, held, monday, way }
 import ./ways { Holding, Way }
 
 fn finishing_day(ways: [Way], holdings: [Holding]) -> Day? {
@@ -44,4 +44,16 @@ test "the search covers a year, and no more" {
   expect finishing_day(ways, [Holding { paper: :visa, from: monday + 364 }]) == monday + 364
   late = Situation { ways, held: [Holding { paper: :visa, from: monday + 365 }], start: monday }
   expect survey(late) == :too_far
+}
+
+test "thinning the leads changes no errand's papers or effort" (hire: Hire) {
+  situation = hire.situation()
+  :finishes(leads, last) = survey(situation) else return
+  var all = Leads { errands: [], efforts: [] }
+  for day in situation.start..=leads.errands[last].day {
+    least = least_efforts(situation, all.errands, all.efforts, day)
+    all.add(errands_on(situation, day, least), least)
+  }
+
+  expect leads == all
 }

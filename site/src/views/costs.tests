@@ -1,5 +1,11 @@
 import test_tabs { BrowserTab, css }
-import ../visitor { add_trip, add_workday, answer_all, example, headline, starting_in_may }
+import ../rules/answers { Dates, Reply }
+import ../rules/days_off { DayOff, Trip }
+import ../rules/examples { Example }
+import ../rules/rondavia { all_ways }
+import ../visitor {
+  add_trip, add_workday, answer_all, come_back, example, headline, in_days, starting_in_may,
+}
 
 with test_tabs
 
@@ -121,4 +127,21 @@ test "a trip that puts the file over a year away is named too" {
   expect headline(tab) == "Your file can't be finished within a year."
   expect culprits(tab)
     == ["Trip from Mar 29, 2027 to Mar 1, 2028: removing this alone would get you a date."]
+}
+
+// This is about the most work that thirty trips can make. Her health card comes on Monday, January
+// 10, 2028, and she's away on each of the next 30 days, of which 22 are weekdays.
+test "thirty trips at the end of a long wait are each judged alone" {
+  set_time_limit(120s)
+  var told = Example.just_landed.answers(in_days(0))
+  told.ruled_out = ["insurance"]
+  told.record(Reply { paper: :insurance, dates: Dates { arrives: in_days(315) } }, all_ways)
+  told.days_off =
+    List.filled_by(30, i => DayOff.trip(Trip { first: in_days(315 + i), last: in_days(315 + i) }))
+  tab = come_back(told)
+  answer_all(tab, [])
+  expect headline(tab) == "Wednesday, February 9, 2028" and culprits(tab).size == 22
+  expect_what_if(tab, "Monday, January 10, 2028")
+  expect culprits(tab)[5]
+    == "Trip on Jan 17, 2028: removing this alone would bring your date forward by 23 days."
 }

@@ -29,7 +29,12 @@ pub fn day_off_name(entry: DayOff) -> Text {
     :trip(trip) => {
       (first, last) = (trip.first.day_number(), trip.last.day_number())
       if first == last { return "Trip on {day_with_year(first)}" }
-      from = if trip.first.year == trip.last.year { month_and_day(first) } else { day_with_year(first) }
+      from = if trip.first.year == trip.last.year {
+        month_and_day(first)
+      } else {
+        day_with_year(first)
+      }
+
       "Trip from {from} to {day_with_year(last)}"
     }
   }

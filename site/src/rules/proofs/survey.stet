@@ -13,6 +13,26 @@ spec fn is_complete(situation: Situation, found: [Errand], day: Day) -> Bool {
   }
 }
 
+// Whether `fresh` are some of `errands`, and give her all that those would from `day` on.
+spec fn stand_in_for(fresh: [Errand], errands: [Errand], day: Day) -> Bool {
+  (every errand in fresh { errands.has(errand) }) and every errand in errands {
+    lapses_before(errand, day)
+      or fresh.has(errand)
+      or any newer in fresh { outdoes(newer, errand, day) }
+  }
+}
+
+proof fn stand_ins_will_do(situation: Situation, fresh: [Errand], errands: [Errand], day: Day) {
+  require stand_in_for(fresh, errands, day)
+  claim every paper: Paper {
+    is_in_hand(situation, fresh, paper, day) == is_in_hand(situation, errands, paper, day)
+  }
+
+  claim every paper: Paper {
+    outlasts(situation, fresh, paper, day) == outlasts(situation, errands, paper, day)
+  }
+}
+
 spec fn misses_no_way(situation: Situation, day: Day, in_hand: [Paper], found: [Errand]) -> Bool {
   every way in situation.ways {
     if situation.can_visit(way.office, day) and is_fillable(way.slots, in_hand) {
