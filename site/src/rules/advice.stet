@@ -54,6 +54,13 @@ pub fn advice_for(told: Answers, ways: [Way], today: Day) -> Advice {
 
   claim if result is :go(plan) { plan.finish < told.start(today) + 365 }
 
+  // It's the date that her days off are judged against.
+  claim match result {
+    :ask(_) => true
+    :go(plan) => is_her_date(told, ways, today, plan.finish)
+    :stuck(_, _) | :too_far => is_her_date(told, ways, today, none)
+  }
+
   // No other errands finish her file sooner, or at all if she's given no date.
   claim every rival: List<Errand> {
     if keeps_the_rules(told, ways, today, rival) {
@@ -119,6 +126,34 @@ pub fn date_for(told: Answers, ways: [Way], today: Day) -> Day? {
   proof same_rules(told, ways, today, known)
   :planned(plan) = quickest(known) else return none
   plan.finish
+}
+
+// Whether `date` is sooner than `other`, or is a date where that's none.
+pub spec fn beats(date: Day?, other: Day?) -> Bool {
+  date is some(day) and (if other is some(later) { day < later })
+}
+
+// Whether `more` says just what `told` does, but for any further days off.
+spec fn has_extra_days_off(more: Answers, told: Answers) -> Bool {
+  more == Answers { ..told, days_off: more.days_off }
+    and every entry in told.days_off { more.days_off.has(entry) }
+}
+
+// Adding an entry never brings her date forward, or gets her one.
+pub proof fn day_off_never_helps(told: Answers, more: Answers, ways: [Way], today: Day) {
+  require has_extra_days_off(more, told)
+  claim every before: Day? {
+    every after: Day? {
+      if is_her_date(told, ways, today, before) and is_her_date(more, ways, today, after) {
+        not beats(after, before)
+      }
+    }
+  }
+
+  // Any errands that keep to more days off keep to fewer.
+  prove every errands: List<Errand> {
+    if keeps_the_rules(more, ways, today, errands) { keeps_the_rules(told, ways, today, errands) }
+  }
 }
 
 // Whether `more` says all that `told` does, with a second copy of any paper, or further replies.
