@@ -3,6 +3,8 @@ import widgets/tabs
 import widgets/toasts
 import widgets/tooltips
 import ./guide
+import ./rules/costs { knots_to_show }
+import ./rules/rondavia { all_ways }
 import ./views/folder { Folder }
 import ./views/plan_page { PlanPage }
 import ./views/question { QuestionCard }
@@ -64,7 +66,7 @@ view Advice() {
   match guide.advice {
     :ask(question) => <QuestionCard key={question.paper} question={question}/>
     :go(plan) => <PlanPage plan={plan}/>
-    :stuck(_, knots) => <StuckPage knots={knots}/>
+    :stuck(_, knots) => <StuckPage knots={knots_to_show(guide.told, all_ways, guide.today, knots)}/>
     :too_far => <TooFarPage/>
   }
 }

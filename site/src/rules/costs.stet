@@ -1,8 +1,10 @@
 // What her days off cost her. It plans again with none of them, and then without each in turn.
-import ./advice { beats, date_for, day_off_never_helps, is_her_date }
+import ./advice { advice_for, beats, date_for, day_off_never_helps, is_her_date }
 import ./answers { Answers }
 import ./days { Day }
 import ./days_off { DayOff }
+import ./knots { Knot }
+import ./papers { Paper }
 import ./ways { Way }
 
 // Without just this entry, she'd finish on `date`.
@@ -117,4 +119,31 @@ proof fn one_wins_no_more_than_all(told: Answers, ways: [Way], today: Day, free:
   } by {
     day_off_never_helps(Answers { ..told, days_off: [] }, fewer, ways, today)
   }
+}
+
+// A workday can turn a circle into a dead end, and then looks to be all that stops her. So any
+// knots that she'd have with no entries come first, and then those of `hers` that aren't part of
+// one.
+pub fn knots_to_show(told: Answers, ways: [Way], today: Day, hers: [Knot]) -> List<Knot> {
+  // No paper that stops her is left out.
+  claim every knot in hers {
+    any shown in result {
+      every paper: Paper {
+        if knot.blames(paper) { shown.blames(paper) }
+      }
+    }
+  }
+
+  if told.days_off.is_empty() { return hers }
+  :stuck(_, lasting) = advice_for(Answers { ..told, days_off: [] }, ways, today) else return hers
+  lasting + hers.filter(knot => not lasting.any(other => is_part_of(knot, other)))
+}
+
+fn is_part_of(knot: Knot, other: Knot) -> Bool {
+  claim result == every paper: Paper {
+    if knot.blames(paper) { other.blames(paper) }
+  }
+
+  blamed = other.papers()
+  knot.papers().all(paper => blamed.has(paper))
 }

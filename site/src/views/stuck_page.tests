@@ -144,3 +144,32 @@ test "an office that's open only on her workdays is a shut door, which she didn'
     "Apply for a residence card: the Migration Bureau is open only on your workdays (Tue and Thu).",
   ]
 }
+
+// Each of these shuts an office on the circle, or one that would be a way out of it.
+test "workdays don't hide a circle that would stop her without them" {
+  tab = example("Dalia")
+  circles = tab.texts(css(".circle"))
+  expect circles.size == 3
+  (days, door) = each(
+    ("Friday", "Get on the payroll: the Payroll office is open only on your workdays (Fri)."),
+    (
+      "Tuesday Thursday",
+      "Apply for a residence card: the Migration Bureau is open only on your workdays (Tue and Thu).",
+    ),
+  )
+  for day in days.words() { add_workday(tab, day) }
+  expect tab.texts(css(".circle")) == circles and tab.count(css(".knot")) == 1
+  expect tab.is_visible(door) and tab.count(css(".cost")) == 0
+}
+
+test "an office that her workdays shut is shown beside a circle that has no need of it" {
+  tab = example("Dalia")
+  add_workday(tab, "Wednesday")
+  add_workday(tab, "Friday")
+  tab.click("Change health card")
+  tab.click("No")
+  expect tab.texts(css(".knot h2")) == ["An unbreakable circle", "A dead end"]
+  expect tab.is_visible(
+    "Join the Health Fund: the Health Fund is open only on your workdays (Wed and Fri)."
+  )
+}
