@@ -1,5 +1,6 @@
 // The life of each paper in a plan, from applying for it to its last use.
-import ./days { Day, weekday }
+import ./days { Day, Holiday, weekday }
+import ./days_off { DayOff }
 import ./itinerary { Proof, Step }
 import ./plan { Plan }
 import ./ways { Holding }
@@ -38,6 +39,37 @@ pub fn lanes_of(plan: Plan, steps: [Step]) -> List<Lane> {
 
 fn is_held_copy(it: Proof, holding: Holding) -> Bool {
   it.from_step is none and it.holding == holding
+}
+
+pub table Break | title: Str {
+  trip | "Trip"
+  workday | "Workday"
+  holiday | "Holiday"
+}
+
+// Days in a row of one kind, including both ends. Bands of different kinds may overlap.
+pub data Band { kind: Break, first: Day, last: Day }
+
+pub fn bands_of(days_off: [DayOff], holidays: [Holiday], start: Day, finish: Day) -> List<Band> {
+  var bands = List<Band>()
+  for kind in Break.all {
+    for day in start..=finish {
+      is_marked = match kind {
+        :trip => days_off.any(entry => entry is :trip(_) and entry.falls_on(day))
+        :workday => days_off.has(:workday(weekday(day)))
+        :holiday => holidays.any(holiday => holiday.falls_on(day))
+      }
+
+      if not is_marked { continue }
+      if bands.last() is some(band) and band.kind == kind and band.last == day - 1 {
+        bands[bands.size - 1].last = day
+      } else {
+        bands.push(Band { kind, first: day, last: day })
+      }
+    }
+  }
+
+  bands
 }
 
 // The Mondays to label, which are thinned out in a long plan so that there are at most five.

@@ -32,6 +32,12 @@
 .shown { width: 0.6rem; height: 0.6rem; border-radius: 50%; background: var(--ink); }
 .finish { background: color-mix(in srgb, var(--green-ink) 28%, transparent); }
 
+/* Each has a pattern of its own, so that they can be told apart in gray, and where they overlap. */
+.calendar :is(.trip, .workday, .holiday) { top: 1.3rem; }
+.trip { background: color-mix(in srgb, goldenrod 30%, transparent); }
+.workday { background: radial-gradient(var(--muted-foreground) 25%, #0000 30%) 0 0 / 4px 4px; opacity: 0.6; }
+.holiday { background: repeating-linear-gradient(var(--red-ink) 0 2px, #0000 0 5px); opacity: 0.45; }
+
 .legend { display: flex; flex-wrap: wrap; gap: 0.3rem 1.2rem; margin: 1rem 0 0; padding: 0; list-style: none; font-size: 0.82rem; color: var(--muted-foreground); }
 .legend li { display: flex; gap: 0.4rem; align-items: center; }
 .legend i:not(.shown) { width: 1.2rem; height: 0.8rem; }

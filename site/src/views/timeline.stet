@@ -1,7 +1,8 @@
 import ../rules/days { Day }
 import ../rules/itinerary { Step }
-import ../rules/lanes { Lane, lanes_of, marked_mondays }
+import ../rules/lanes { Band, Break, Lane, bands_of, lanes_of, marked_mondays }
 import ../rules/plan { Plan }
+import ../rules/rondavia { holidays }
 import ../rules/ways { Holding }
 import ./words { day_with_year, listed, month_and_day, which_copy }
 
@@ -18,6 +19,7 @@ fn Scale.middle_of(self, day: Day) -> F64 { ((@at(day) + @at(day + 1)) / 2.0).ro
 pub view Timeline(plan: Plan, steps: List<Step>) {
   scale = Scale { first: plan.situation.start, last: plan.finish }
   rows = lanes_of(plan, steps)
+  bands = bands_of(plan.situation.days_off, holidays, scale.first, scale.last)
 
   if rows.is_empty() { return }
 
@@ -26,6 +28,13 @@ pub view Timeline(plan: Plan, steps: List<Step>) {
     <div class="sheet">
       <div class="chart">
         <div class="calendar" aria-hidden="true">
+          for band in bands key (band.kind, band.first) {
+            <span
+              class="{band.kind.name}"
+              style.left="{scale.at(band.first)}%"
+              style.right="{(100.0 - scale.at(band.last + 1)).round_to(2)}%"
+            ></span>
+          }
           for monday in marked_mondays(scale.first, scale.last) {
             <span
               class="tick"
@@ -41,7 +50,7 @@ pub view Timeline(plan: Plan, steps: List<Step>) {
           <LaneRow lane={lane} scale={scale} held={plan.situation.held}/>
         }
       </div>
-      <Legend/>
+      <Legend bands={bands}/>
     </div>
   </section>
 }
@@ -89,12 +98,27 @@ fn story(lane: Lane) -> Text {
   "{holding.paper.title}: in hand from {month_and_day(holding.from)}{until}, and shown on {shown}."
 }
 
-view Legend() {
+view Legend(bands: List<Band>) {
   <ul class="legend">
     <li><i class="waiting"></i> "Waiting for it"</li>
     <li><i class="valid"></i> "In hand"</li>
     <li><i class="shown"></i> "Shown at an office"</li>
     <li><i class="valid expires"></i> "Expires"</li>
     <li><i class="finish"></i> "File finished"</li>
+    for kind in Break.all {
+      marked = bands.filter(band => band.kind == kind)
+      if marked.is_empty() { continue }
+      <li><i class="{kind.name}" role="img" aria-label={days_of(marked)}></i> {kind.title}</li>
+    }
   </ul>
+}
+
+fn days_of(bands: [Band]) -> Text {
+  listed(
+    bands.map(band => {
+      first = month_and_day(band.first)
+      if band.first == band.last { first } else { "{first} to {month_and_day(band.last)}" }
+    }),
+    "and",
+  )
 }

@@ -1,5 +1,5 @@
 import test_tabs { BrowserTab, css }
-import ../visitor { newcomer, renewing }
+import ../visitor { add_trip, add_workday, newcomer, renewing, starting_in_may }
 
 with test_tabs
 
@@ -55,4 +55,32 @@ test "each copy of a paper has its own bar, with the days on which that one is s
       "Passport: in hand from Mar 1 through Mar 10, 2027, and shown on Mar 1, Mar 2, Mar 3 and Mar 9.",
       "Passport: in hand from Mar 15 through Mar 1, 2037, and shown on Mar 15 and Mar 29.",
     ]
+}
+
+fn key_to_days(tab: BrowserTab) -> List<Text> { tab.texts(css(".legend li"))[5..] }
+
+test "trips and workdays are marked as far as the chart goes, and its key names them" {
+  tab = newcomer()
+  expect key_to_days(tab) == []
+  add_workday(tab, "Monday")
+  for (first, last) in [
+    ("02-20", "02-28"), ("03-05", "03-07"), ("03-06", "03-08"), ("03-30", "04-09"),
+  ] {
+    add_trip(tab, first, last)
+  }
+
+  expect days_covered(tab, ".calendar .trip") == [(4, 8)]
+  expect days_covered(tab, ".calendar .workday") == [(0, 1), (7, 8), (14, 15), (21, 22), (28, 29)]
+  expect key_to_days(tab) == ["Trip", "Workday"]
+  expect tab.name_of(css(".legend .trip")) == "Mar 5 to Mar 8"
+}
+
+// This chart has 30 days, from May 17 through June 15.
+test "a holiday is marked" {
+  tab = starting_in_may()
+  expect key_to_days(tab) == ["Holiday"] and tab.name_of(css(".legend .holiday")) == "Jun 14"
+  (holiday, finish) =
+    (tab.bounding_box(css(".calendar .holiday")), tab.bounding_box(css(".calendar .finish")))
+  expect (holiday.x + holiday.width - finish.x).abs() < 1.0
+    and (holiday.width - finish.width).abs() < 1.0
 }
