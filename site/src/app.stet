@@ -5,7 +5,7 @@ import widgets/tooltips
 import ./guide
 import ./rules/costs { knots_to_show }
 import ./rules/rondavia { all_ways }
-import ./views/folder { Folder }
+import ./views/folder { Folder, PrintedDaysOff }
 import ./views/plan_page { PlanPage }
 import ./views/question { QuestionCard }
 import ./views/rule_book { RuleBook }
@@ -53,7 +53,7 @@ view Page() {
         } else if guide.told.first_day is none {
           <Welcome/>
         } else {
-          <div class="workspace"><Advice/> <Folder/></div>
+          <div class="workspace"><Advice/> <Folder/> <PrintedDaysOff/></div>
         }
       </tabs.Panel>
     </main>

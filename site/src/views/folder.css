@@ -54,3 +54,9 @@ form button { align-self: end; }
 .days-off .entry span { flex: 1; }
 .adders { display: flex; flex-wrap: wrap; gap: 0.4rem; }
 .adders button { flex: 1 1 auto; }
+
+.printed { margin-top: 2.25rem; break-inside: avoid; }
+.printed h2 { font-size: 1.5rem; }
+.printed ul { margin: 0; columns: 2; }
+
+@media screen { .printed { display: none; } }

@@ -59,6 +59,18 @@ pub view Folder() {
   </aside>
 }
 
+// The rest of the folder isn't printed.
+pub view PrintedDaysOff() {
+  if not guide.told.days_off.is_empty() {
+    <section class="printed">
+      <h2>"Your days off"</h2>
+      <ul>
+        for entry in guide.told.days_off key entry.order() { <li>{day_off_name(entry)}</li> }
+      </ul>
+    </section>
+  }
+}
+
 // The date is only taken on request, since each half-typed one would bring a new plan.
 view FirstDay() {
   var day: Date? = guide.told.first_day

@@ -1,6 +1,7 @@
 import test_tabs { css }
 import ../visitor {
-  answer_all, begin, headline, newcomer, number_of, renewing, rule_out, starting_in_may,
+  add_trip, add_workday, answer_all, begin, headline, newcomer, number_of, renewing, rule_out,
+  starting_in_may,
 }
 
 with test_tabs
@@ -194,4 +195,14 @@ test "a printout has the errands, without the buttons or the folder" {
   tab.set_printing(true)
   expect tab.is_visible("10. Finish the file")
   expect not tab.is_visible("Your folder") and not tab.is_visible("Print")
+}
+
+test "a printout lists her entries, even those that cost nothing" {
+  tab = newcomer()
+  add_trip(tab, "03-27", "03-28")
+  add_workday(tab, "Monday")
+  expect not tab.is_visible(css(".printed"))
+  tab.set_printing(true)
+  expect tab.is_visible(css(".printed"))
+  expect tab.texts(css(".printed li")) == ["Work on Mondays", "Trip from Mar 27 to Mar 28, 2027"]
 }

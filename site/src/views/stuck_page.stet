@@ -1,4 +1,5 @@
 // What she sees when no plan can finish her file. It explains why, and promises no date.
+import browser
 import icons { Icon }
 import ../guide
 import ../rules/copies { copies_on }
@@ -53,13 +54,16 @@ view NoDate(headline: Str, children: view()) {
       if guide.cost is none {
         <p>children()</p>
       } else {
-        <p>"No order of errands that keeps to your days off can finish your file in time."</p>
+        <p>"This guide finds no order of errands that keeps to your days off and finishes your file."</p>
       }
       if guide.has_first_day_passed {
         <p class="screen-only">
           "If you've run an errand that isn't in your folder, mark it there first."
         </p>
       }
+      <div class="row screen-only">
+        <button on.click={Window.print()}><Icon name={icons.printer}/> "Print"</button>
+      </div>
     </div>
     <p class="stamp" aria-hidden="true">"File" <b>"On hold"</b></p>
   </section>
@@ -108,7 +112,7 @@ view Blocked(knot: Knot, paper: Paper, on.change) {
       for way in ways { <ShutWay knot={knot} way={way}/> }
     </div>
     <button
-      class="ghost small"
+      class="ghost small screen-only"
       aria-label="Change my answer about {paper.with_article()}"
       on.click={on.change()}
     >
@@ -148,7 +152,11 @@ view ShutWay(knot: Knot, way: Way) {
   if guide.told.ruled_out.has(way.id) {
     <p>
       "{way.task}: you ruled this out. "
-      <button class="link" aria-label="Allow it again: {way.task}" on.click={guide.allow(way.id)}>
+      <button
+        class="link screen-only"
+        aria-label="Allow it again: {way.task}"
+        on.click={guide.allow(way.id)}
+      >
         "Allow it again"
       </button>
     </p>

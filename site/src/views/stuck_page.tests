@@ -1,7 +1,9 @@
 import test_tabs { css, wait }
 import ../rules/knots { find_knots }
 import ../rules/samples { way }
-import ../visitor { add_workday, answer_all, begin, example, headline, newcomer, rule_out }
+import ../visitor {
+  add_trip, add_workday, answer_all, begin, example, headline, newcomer, rule_out,
+}
 
 with test_tabs
 
@@ -64,7 +66,7 @@ test "a paper that won't come for over a year gives no date either" {
   tab.click("A year or more")
   tab.click("Save")
   answer_all(tab, [("a residence card", "2035-01-01")])
-  expect headline(tab) == "Your file can't be finished within a year."
+  expect headline(tab) == "Your file can't be finished within a year." and tab.is_visible("Print")
 }
 
 test "with both ways around it ruled out, the circle of the brief is named in full" {
@@ -172,4 +174,18 @@ test "an office that her workdays shut is shown beside a circle that has no need
   expect tab.is_visible(
     "Join the Health Fund: the Health Fund is open only on your workdays (Wed and Fri)."
   )
+}
+
+test "the page with no date prints its circle and her entries, without the buttons" {
+  tab = example("Dalia")
+  add_trip(tab, "03-08", "03-12")
+  buttons = [
+    "Print",
+    "Change my answer about a lease",
+    "Allow it again: Check in at the guesthouse",
+  ]
+  expect buttons.all(label => tab.is_visible(label))
+  tab.set_printing(true)
+  expect tab.is_visible("An unbreakable circle") and not buttons.any(label => tab.is_visible(label))
+  expect tab.texts(css(".printed li")) == ["Trip from Mar 8 to Mar 12, 2027"]
 }
