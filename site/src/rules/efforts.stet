@@ -8,6 +8,10 @@ import ./papers { Paper }
 const question_effort = 1
 const errand_effort = 100
 
+// An errand is counted once for each chain that leads to it, so papers that renew each other can
+// double the count every day. Those that reach this are taken to be equally hard.
+const most_effort = 1_000_000_000
+
 // The least effort that puts each paper in her hand on `day`. `efforts` has one for each errand.
 pub fn least_efforts(
   situation: Situation,
@@ -48,5 +52,6 @@ pub fn least_efforts(
 
 // The effort of an errand that brings these papers.
 pub fn effort_of(brings: [Paper], least: Map<Paper, Int>) -> Int {
-  errand_effort + brings.sum(paper => least.get(paper) else panic("she only brings what's in hand"))
+  behind = brings.sum(paper => least.get(paper) else panic("she only brings what's in hand"))
+  min(errand_effort + behind, most_effort)
 }

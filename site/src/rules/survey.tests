@@ -57,3 +57,14 @@ test "thinning the leads changes no errand's papers or effort" (hire: Hire) {
 
   expect leads == all
 }
+
+// Each day's pair takes both of yesterday's, so a count of the errands behind them doubles daily.
+test "papers that keep renewing each other don't overflow the count of effort" {
+  both: List<List<Paper>> = [[:visa], [:lease]]
+  ways = [way(:visa, both, lasts: 1), way(:lease, both, lasts: 1), way(:file, [[:passport]])]
+  expect finishing_day(ways, [
+    held(:visa, until: monday),
+    held(:lease, until: monday),
+    Holding { paper: :passport, from: monday + 300 },
+  ]) == monday + 300
+}
