@@ -1,8 +1,9 @@
 import json
 import test_tabs { BrowserTab, css, open_blank_tab, open_tab, role }
 import ./rules/answers { Visit }
+import ./rules/days_off { Trip }
 import ./rules/examples { Example }
-import ./visitor { answer_all, begin, come_back, days_off, headline, in_days, newcomer }
+import ./visitor { answer_all, begin, come_back, entries, headline, in_days, newcomer }
 
 with test_tabs
 
@@ -85,6 +86,11 @@ test "on any button, a double click saves just what a single click would" {
   set_time_limit(4m)
   var told = each(Example.just_landed, :no_way_in).answers(in_days(0))
   told.ruled_out += ["postal-account", "translation"]
+  told.days_off = [
+    :workday(:monday),
+    :workday(:saturday),
+    :trip(Trip { first: in_days(7), last: in_days(11) }),
+  ]
   told.visits =
     ["photos", "medical", "birth-certificate"].map(id => Visit { way_id: id, date: in_days(0) })
   tab = come_back(told)
@@ -135,6 +141,10 @@ test "every screen fits a narrow phone" {
     "It's on its way",
     "Start over",
     css("b", text: "Yuna"),
+    "Add a workday",
+    "Save",
+    "Add a workday",
+    "Save",
     "Start over",
     css("b", text: "Dalia"),
     "Rule book",
@@ -176,7 +186,7 @@ test "answers that were saved with one copy of each paper open with the same adv
       `"ruled_out":["bank-account"],"visits":[{"way_id":"guarantee","date":"2027-03-01"}]}`,
     ].join(""),
   )
-  expect headline(tab) == "Wednesday, March 31, 2027" and days_off(tab) == []
+  expect headline(tab) == "Wednesday, March 31, 2027" and entries(tab) == []
   expect tab.texts(css(".day h3, .step h4")) == [
     "Mon, Mar 1", "1. Have photos taken", "2. Have a medical exam",
     "Tue, Mar 2", "3. Extend the entry visa",

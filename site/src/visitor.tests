@@ -126,4 +126,4 @@ pub fn add_workday(tab: BrowserTab, day: Str) {
   answer_all(tab, [])
 }
 
-pub fn days_off(tab: BrowserTab) -> List<Text> { tab.texts(css(".days-off .entry span")) }
+pub fn entries(tab: BrowserTab) -> List<Text> { tab.texts(css(".days-off .entry span")) }

@@ -42,9 +42,9 @@ fn is_held_copy(it: Proof, holding: Holding) -> Bool {
 }
 
 pub table Break | title: Str {
-  trip | "Trip"
-  workday | "Workday"
-  holiday | "Holiday"
+  trip          | "Trip"
+  workday       | "Workday"
+  holiday       | "Holiday"
 }
 
 // Days in a row of one kind, including both ends. Bands of different kinds may overlap.

@@ -1,5 +1,5 @@
 import test_tabs { css, open_tab }
-import ../visitor { add_trip, add_workday, answer_all, begin, days_off, example, headline }
+import ../visitor { add_trip, add_workday, answer_all, begin, entries, example, headline }
 
 with test_tabs
 
@@ -10,7 +10,7 @@ test "no errand falls in a trip, and trips are still there after a reload" {
   expect headline(tab) == "Thursday, April 1, 2027"
   tab.reload()
   expect headline(tab) == "Thursday, April 1, 2027"
-  expect days_off(tab) == ["Trip from Mar 8 to Mar 12, 2027", "Trip from Mar 27 to Mar 28, 2027"]
+  expect entries(tab) == ["Trip from Mar 8 to Mar 12, 2027", "Trip from Mar 27 to Mar 28, 2027"]
   days = tab.texts(css(".day h3"))
   expect days.size > 3
   expect [8, 9, 10, 11, 12, 27, 28].all(away => not days.any(day => day.ends_with("Mar {away}")))
@@ -38,7 +38,7 @@ test "a trip that ends before it begins, or has no end, can't be saved" {
   expect tab.is_visible("A trip can't end before it begins.") and tab.is_disabled("Save")
   tab.press_in("Last day away", "enter")
   tab.click("Cancel")
-  expect days_off(tab) == []
+  expect entries(tab) == []
 }
 
 test "on a workday she's sent to no office but the desk" {
@@ -56,7 +56,7 @@ test "on a workday she's sent to no office but the desk" {
 test "the file isn't finished on the day of a trip" {
   tab = example("Amara")
   add_trip(tab, "03-29", "03-29")
-  expect headline(tab) == "Tuesday, March 30, 2027" and days_off(tab) == ["Trip on Mar 29, 2027"]
+  expect headline(tab) == "Tuesday, March 30, 2027" and entries(tab) == ["Trip on Mar 29, 2027"]
 }
 
 test "an entry is corrected from what it was, and one that's the same as another is kept once" {
@@ -69,14 +69,14 @@ test "an entry is corrected from what it was, and one that's the same as another
   expect tab.value("Day of the week") == "tuesday"
   tab.type("Day of the week", "Friday")
   tab.click("Save")
-  expect days_off(tab) == ["Work on Mondays", "Work on Fridays"]
+  expect entries(tab) == ["Work on Mondays", "Work on Fridays"]
   add_workday(tab, "Friday")
   add_trip(tab, "01-02", "01-03")
   tab.click("Change: Trip from Jan 2 to Jan 3, 2027")
   expect tab.value("Last day away") == "2027-01-03"
   tab.type("First day away", "2026-12-30")
   tab.click("Save")
-  expect days_off(tab)
+  expect entries(tab)
     == ["Work on Mondays", "Work on Fridays", "Trip from Dec 30, 2026 to Jan 3, 2027"]
 }
 
@@ -86,9 +86,9 @@ test "entries go with Start over, and return with its Undo" {
   add_workday(tab, "Monday")
   tab.click("Start over")
   tab.click("Start")
-  expect days_off(tab) == []
+  expect entries(tab) == []
   tab.click("Undo")
-  expect days_off(tab) == ["Work on Mondays", "Trip on Mar 29, 2027"]
+  expect entries(tab) == ["Work on Mondays", "Trip on Mar 29, 2027"]
 }
 
 test "a correction keeps what another tab has done since it was begun" {
@@ -100,11 +100,19 @@ test "a correction keeps what another tab has done since it was begun" {
   add_workday(second, "Monday")
   second.click("Remove: Trip on Mar 29, 2027")
   first.click("Save")
-  expect days_off(second) == ["Work on Mondays", "Trip from Mar 29 to Mar 30, 2027"]
+  expect entries(second) == ["Work on Mondays", "Trip from Mar 29 to Mar 30, 2027"]
 }
 
 test "the plan points her to her days off" {
   tab = example("Amara")
   tab.click("Put your days off in your folder")
   expect tab.is_focused(css(".days-off"))
+}
+
+test "a key that's pressed in the dialog doesn't answer the question behind it" {
+  tab = begin()
+  tab.click("Add a workday")
+  tab.press_in(each("Day of the week", "Cancel"), "n")
+  tab.click("Cancel")
+  expect tab.is_visible("Question 1 of 18 at most") and tab.is_focused("Add a workday")
 }
