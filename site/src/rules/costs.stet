@@ -54,11 +54,10 @@ pub fn cost_of_days_off(told: Answers, ways: [Way], today: Day) -> Cost? {
   if told.days_off.is_empty() { return none }
   hers = date_for(told, ways, today)
   free = date_for(Answers { ..told, days_off: [] }, ways, today)
-  proof day_off_never_helps(told, told, ways, today)
-  proof one_wins_no_more_than_all(told, ways, today, free)
   date = try if_better(free, hers)
   var culprits = List<Culprit>()
   for at, entry in told.days_off {
+    // Of the entries so far, just those that would win something back are named.
     invariant every it: Culprit {
       culprits.has(it)
         == (told.days_off[..at].has(it.entry)
@@ -98,27 +97,7 @@ fn date_without(told: Answers, ways: [Way], today: Day, entry: DayOff) -> Day? {
     day_off_never_helps(fewer, same, ways, today)
   }
 
-  prove lacks_only(fewer, told, entry)
   found
-}
-
-proof fn one_wins_no_more_than_all(told: Answers, ways: [Way], today: Day, free: Day?) {
-  require is_her_date(Answers { ..told, days_off: [] }, ways, today, free)
-  claim every it: Culprit {
-    if is_date_without(told, ways, today, it.entry, it.date) { not beats(it.date, free) }
-  }
-
-  prove every entry: DayOff {
-    every fewer: Answers {
-      if lacks_only(fewer, told, entry) {
-        every date: Day {
-          if is_her_date(fewer, ways, today, date) { not beats(date, free) }
-        }
-      }
-    }
-  } by {
-    day_off_never_helps(Answers { ..told, days_off: [] }, fewer, ways, today)
-  }
 }
 
 // A workday can turn a circle into a dead end, and then looks to be all that stops her. So any

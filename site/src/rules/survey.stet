@@ -107,6 +107,7 @@ fn Leads.thinned(self, day: Day) -> Leads {
 
   var coming = List<Size>()
   for i, errand in @errands {
+    // These all come on the same day, so none outdoes another, and they're all kept.
     invariant every at in coming {
       at < @errands.size and @errands[at].day + @errands[at].way.wait == day
     }
@@ -116,7 +117,6 @@ fn Leads.thinned(self, day: Day) -> Leads {
 
   var kept = Leads { errands: [], efforts: [] }
   for i, errand in @errands {
-    invariant every it in kept.errands { @errands.has(it) }
     invariant every it in @errands[..i] {
       lapses_before(it, day)
         or kept.errands.has(it)

@@ -54,7 +54,9 @@ view NoDate(headline: Str, children: view()) {
       if guide.cost is none {
         <p>children()</p>
       } else {
-        <p>"This guide finds no order of errands that keeps to your days off and finishes your file."</p>
+        <p>
+          "This guide finds no order of errands that keeps to your days off and finishes your file."
+        </p>
       }
       if guide.has_first_day_passed {
         <p class="screen-only">
