@@ -67,6 +67,9 @@ examples. Any answer can be changed later, in the folder.
 - What her days off cost is judged by her answers so far. A paper that she wasn't asked about counts as
   not held, and holidays always stay. If she'd have no date without her entries either, they aren't blamed.
 - An office that's open only on her workdays is a shut door, and the page says that's why.
+- If she'd be stuck with no entries too, the page first shows what would stop her then, so that a workday
+  can't hide a circle. What else stops her comes after that.
+- The chart's key names trips, workdays and holidays only when the chart has some.
 - The search looks 365 days ahead. If the file would take longer, the page says so and gives no date.
 - If she rules out the only way to a paper, that's shown as a dead end, and not as a circle.
   So is a paper that could only be renewed with itself, since a circle has at least two papers.
@@ -85,15 +88,19 @@ With a plan:
 
 - **Every errand brings only papers that are in hand and valid on its day.** Each is within the dates
   that she typed, or comes from an errand that she has done or that's earlier in the plan. The office
-  is open on that weekday, the day isn't before today or her first day, and she hasn't ruled the
-  errand out.
+  is open on that weekday and has no holiday, the day isn't before today or her first day, and she
+  hasn't ruled the errand out.
+- **No errand falls in a trip,** or on a workday unless its office is where she works.
 - **No paper fills two slots of an errand,** and every slot gets a paper that it accepts.
 - **The date is the earliest.** The plan finishes the file on that day, and no list of errands that
   keeps these rules finishes it sooner.
 - **"Can wait until" is safe.** She can put off any of the errands together, each to any day up to
-  that one when its office is open. These rules still hold, and the file is finished on the same day.
-  On any later day, the office is shut, a copy on the card has expired, or the new paper comes too
-  late for the day that's planned for an errand that shows it.
+  that one when its office is open and she can go, and that day itself is always one. These rules still
+  hold, and the file is finished on the same day. On any later day, the office is shut, she can't go, a
+  copy on the card has expired, or the new paper comes too late for the day that's planned for an errand
+  that shows it.
+- **"Don't go sooner" is said just when she could,** on an earlier day when the office is open, she can
+  go, and she has the papers.
 - **Each errand is grouped under its own day,** and each paper on its card is a valid copy that comes
   from where the card says.
 
@@ -107,7 +114,8 @@ Without one:
 - **Just enough is blamed,** leaving further expiry aside. The blamed papers come in knots. With every
   paper outside a knot in hand, she still couldn't finish, but any one paper in it would open the way.
   If someone with every paper could finish, then there's at least one knot, and undoing them all
-  brings the file within reach.
+  brings the file within reach. Where knots that she'd have with no days off are shown too, this holds of
+  each set in its own case, and every paper that's blamed in hers is still shown.
 - **An unbreakable circle is named in full.** Every paper that lies on a circle in a knot is in a named
   circle. Each of those closes, and has no paper twice. Each link is a real requirement: a way to the
   one paper is shut to her, and has a slot that accepts the next.
@@ -126,17 +134,28 @@ Either way:
 - **A second copy never costs her a date.** If either copy alone gets her one, then with both she's
   given one that's no later, or is asked another question first.
 
+Of her days off, counting a paper that she wasn't asked about as not held:
+
+- **Adding an entry never brings her date forward,** or gets her one.
+- **They're blamed just when she'd do better with none,** and the date that's worked out for that is the
+  earliest.
+- **An entry is named just when removing it alone would win back days, or her date,** and the date that's
+  worked out for that is the earliest. Turning it into a count of days, and showing no date when she has
+  none, are only tested.
+
 When she marks an errand as done:
 
 - **One that her answers rule out is only saved if she insists.** That's one that she said she can't do,
-  or for which she had no separate, valid paper for each proof on that day. Any other is saved. That she
-  can only insist from the warning is only tested.
+  that a trip or a workday kept her from, or for which she had no separate, valid paper for each proof on
+  that day. Any other is saved. That she can only insist from the warning, and that the form refuses a day
+  when the office was shut, are only tested.
+- **An entry is named just when it kept her from that office on that day.**
 - **A proof is named as missing just when she had no paper that it accepts.** Naming the proofs that
   would have had to share a paper is only tested.
 
 advice.stet, in site/src/rules, states the main rules in terms of her answers, so start there. The
-other claims are in interview.stet, itinerary.stet, knots.stet, plan.stet, answers.stet, copies.stet
-and doubts.stet.
+other claims are in interview.stet, itinerary.stet, knots.stet, plan.stet, answers.stet, copies.stet,
+costs.stet and doubts.stet.
 
 ## What's only tested
 
@@ -144,12 +163,15 @@ and doubts.stet.
   and its date is compared with a plain model's in generated countries.
 - That the forms start from the right copies and save what she types, that today is her local date, and
   that the page passes those and Rondavia's rule book to the planner.
-- That answers which were saved before a paper could have two copies get the same advice.
+- That the rule book has the right holidays for each office, and that only the desk is at her work.
+- That answers which were saved before a paper could have two copies get the same advice, and open with
+  no days off.
 - That a second copy doesn't leave her stuck where one alone would only have taken over a year.
 - All that's drawn. Page tests read back the dates, the papers to bring, the circles, the shut doors
-  and the chart's bars.
+  and the chart's bars and marks.
 - That a named circle is the shortest, and that a way which lacks two proofs lists them separately.
-- That in Rondavia, with no errand ruled out, whatever stops her is a circle.
+- That in Rondavia, with no errand ruled out and no office shut by her workdays, whatever stops her is a
+  circle. That such an office is shown as a shut door, and hides no circle that she'd have anyway.
 - That each question lies on a branch that leads to the desk, and that she's never sent for a paper
   without being asked about it first.
 - That she can mark all that she has done whenever she comes back, and keeps her date.
@@ -166,6 +188,9 @@ rondavia.stet. The planner pretends to run every errand on every day that it cou
 keeps those that the finish depends on (trace), and then drops and advances what it can (tidy). The
 interview plans as if she held everything that she hasn't been asked about, and asks about whatever
 that plan leans on. site/src/guide.stet has the state, and site/src/views has the screens.
+
+To price her days off, the page plans again without each entry (costs). With thirty trips, a change took
+about 60 ms in Chromium for a short plan, and up to about 350 ms for one of eleven months.
 
 The page uses Stet's look, icons, tabs, dialog, menus, toasts, tooltips, shortcuts and data_table. It
 leaves out tree_view, since the branch behind a question is a single chain with nothing to open or
