@@ -39,6 +39,8 @@ examples. Any answer can be changed later, in the folder.
 - **If her days off cost her time,** the page gives the date that she'd have with none, and names each
   entry whose removal alone would win days back. If they cost her the date itself, it says so, names
   each entry whose removal alone would get her one, and gives no date of any kind.
+- **If she's stuck and her entries aren't blamed,** but with none she'd be asked another question, the
+  page says that her days off may be why. It names no entry as the cause, and says nothing of an exception.
 - **Add to calendar** and **Print** take the errands along. Neither follows later changes. The page with
   no date can be printed too.
 - **Start over** can be undone for ten seconds, unless another tab has saved an answer since.
@@ -57,8 +59,12 @@ examples. Any answer can be changed later, in the folder.
   last. One on its way, or from another errand, counts from its arrival. A paper with no answer and no
   finished errand counts as held. An errand that she has ruled out gets a warning too, but one from
   before her first day doesn't.
-- Nothing is issued on the spot, so a day's errands can be run in any order. There's no limit on how
-  many fit in a day.
+- Photos and the work contract are handed over on the spot. Each is hers from the day of its errand,
+  planned or done, and she can show it that same day. Dates that she typed for one stand as typed.
+- Those two errands are listed first in their day, and the rest can be run in any order. There's no limit
+  on how many fit in a day.
+- Either can wait until the very day that its paper is shown. Its card says when it has to come first,
+  and so does its calendar event if it's planned for that day.
 - Waits are in calendar days, and run on through days off and holidays, as expiry does.
 - Offices open on fixed weekdays. All but the guesthouse are shut on January 1, May 1, June 14,
   December 25 and December 26. A holiday on a weekend isn't moved.
