@@ -26,6 +26,9 @@ pub table Paper       | title: Str             | article: Str | can_expire: Bool
 
 pub Paper is Json
 
+// Whether a rule book may have it handed over on the spot.
+pub fn Paper.can_be_instant(self) -> Bool { self is :photos | :contract }
+
 // The paper's name in the middle of a sentence.
 pub fn Paper.noun(self) -> Text { @title.lower_ascii() }
 

@@ -71,5 +71,5 @@ fn in_order(errands: [Errand]) -> List<Errand> {
   claim every errand in errands { result.has(errand) }
   claim every i in 1..result.size { result[i - 1].day <= result[i].day }
 
-  errands.sorted_by(errand => (errand.day, Int(errand.way.gives)))
+  errands.sorted_by(errand => (errand.day, not errand.way.is_instant(), Int(errand.way.gives)))
 }

@@ -29,6 +29,30 @@ test "a paper is fetched twice if one copy can't last for both errands" {
     == ["0: medical <-", "1: visa <- medical", "5: medical <-", "6: file <- visa medical"]
 }
 
+test "an instant errand is listed before those of its day that bring its paper" {
+  plan = plan_for([
+    way(:passport, [[:photos]]),
+    way(:visa, [[:contract]]),
+    way(:photos, [], wait: 0),
+    way(:contract, [], wait: 0),
+    way(:file, [[:passport], [:visa]]),
+  ])
+  expect outline(plan.errands) == [
+    "0: contract <-",
+    "0: photos <-",
+    "0: passport <- photos",
+    "0: visa <- contract",
+    "1: file <- passport visa",
+  ]
+}
+
+test "each errand of a plan can be run on just those that are listed before it" (sample: Sample) {
+  :planned(plan) = quickest(sample.situation()) else return
+  for i, errand in plan.errands {
+    expect plan.situation.has_papers_for(errand, plan.errands[..i])
+  }
+}
+
 test "a paper that she's known to hold is preferred to a supposed one" {
   plan = plan_for(
     [way(:file, [[:lease, :visa]])],
@@ -55,7 +79,8 @@ fn model_finish(situation: Situation, days: Int) -> Day? {
   }
 
   for day in monday..end {
-    for it in situation.ways {
+    // It goes round once for each way, so a paper is counted that day whichever is listed first.
+    for it in situation.ways.flat_map(_ => situation.ways) {
       has_papers = match it.slots.map(
         slot => slot.accepts.filter(paper => calendar.has((paper, day)))
       ) {

@@ -7,7 +7,7 @@ import ./errands { Errand, Situation }
 import ./papers { Paper }
 import ./rondavia { all_ways }
 import ./slots { Slot }
-import ./ways { Days, Holding, Office, Way }
+import ./ways { Days, Holding, Office, Wait, Way, may_be_instant }
 
 // January 4, 2027, so that `monday + 4` reads as a Friday.
 pub const monday: Day = 20822
@@ -22,7 +22,7 @@ fn after_monday(days: Int) -> Date { time.Date.from_day_number(monday + days) }
 pub fn way(
   gives: Paper,
   needs: [List<Paper>],
-  wait: Days = 1,
+  wait: Wait = 1,
   lasts: Days? = none,
   open_on: [Weekday] = Weekday.all,
 ) -> Way {
@@ -48,6 +48,7 @@ pub data SampleWay {
   needs: [(Small, Small); 2],
   slot_count: Small,
   wait: Small,
+  is_instant: Bool,
   lasts: Small?,
   closed_on: [Weekday; 3],
   holiday: Small?,
@@ -71,7 +72,7 @@ pub data Sample {
   days_off: [SampleDayOff?; 3],
 }
 
-const sample_papers: [Paper; 5] = [:passport, :visa, :lease, :payslip, :bank_account]
+const sample_papers: [Paper; 5] = [:passport, :photos, :lease, :contract, :bank_account]
 
 fn SampleWay.to_way(self, gives: Paper, least_slots: Int) -> Way {
   needs = @needs[..max(least_slots, @slot_count % 3)].map(((usual, other)) => {
@@ -91,6 +92,7 @@ fn SampleWay.to_way(self, gives: Paper, least_slots: Int) -> Way {
     lasts: @lasts.map(days => days * 2 + 1),
     open_on: Weekday.all.filter(day => not @closed_on.has(day)),
   )
+  if @is_instant and may_be_instant(gives, made.slots) { made.wait = 0 }
   if @holiday is some(days) {
     made.office.shut_on = [Holiday { month: 1, day: 4 + days * 2 }]
   }

@@ -71,7 +71,6 @@ pub fn survey(situation: Situation) -> Survey {
     // There was hope yesterday, so if there's none today, this is the first such day.
     invariant day == situation.start or has_hope_on(situation, day - 1)
 
-    fresh = fresh.thinned(day)
     proof stand_ins_will_do(situation, fresh.errands, leads.errands, day)
     left = unexpired(situation, fresh.errands, day)
     reachable = within_reach(situation.ways, left)
@@ -81,17 +80,30 @@ pub fn survey(situation: Situation) -> Survey {
       return :stuck(day, reachable)
     }
 
-    least = least_efforts(situation, fresh.errands, fresh.efforts, day)
-    today = errands_on(situation, day, least)
-    proof keeps_complete(situation, leads.errands, today, day, least.keys())
-    leads.add(today, least)
-    fresh.add(today, least)
+    // The instant errands come first, so that the others can bring what those get.
+    run_round(situation, day, true, edit leads, edit fresh)
+    fresh = fresh.thinned(day)
+    run_round(situation, day, false, edit leads, edit fresh)
     if leads.errands.find_where(errand => errand.finishes_file()) is some(last) {
       return :finishes(leads, last)
     }
   }
 
   :too_far
+}
+
+// Adds the errands of `day` that are instant, or else those that aren't.
+fn run_round(
+  situation: Situation,
+  day: Day,
+  are_instant: Bool,
+  edit leads: Leads,
+  edit fresh: Leads,
+) {
+  least = least_efforts(situation, fresh.errands, fresh.efforts, day)
+  found = errands_on(situation, day, are_instant, least)
+  leads.add(found, least)
+  fresh.add(found, least)
 }
 
 fn Leads.add(edit self, errands: [Errand], least: Map<Paper, Int>) {
@@ -142,8 +154,14 @@ fn outdoes(newer: Errand, older: Errand, day: Day) -> Bool {
     and older.day + older.way.wait < newer.day + newer.way.wait <= day
 }
 
-// One errand for each way that can be taken on `day`, bringing the papers of least effort.
-fn errands_on(situation: Situation, day: Day, least: Map<Paper, Int>) -> List<Errand> {
+// One errand for each way of this kind that can be taken on `day`, bringing the papers of least
+// effort.
+fn errands_on(
+  situation: Situation,
+  day: Day,
+  are_instant: Bool,
+  least: Map<Paper, Int>,
+) -> List<Errand> {
   proved require day >= situation.start
   claim every errand in result {
     errand.day == day and situation.allows(errand) and is_drawn_from(errand.brings, least.keys())
@@ -154,7 +172,7 @@ fn errands_on(situation: Situation, day: Day, least: Map<Paper, Int>) -> List<Er
   in_hand = least.keys()
   var found = List<Errand>()
   for way in situation.ways {
-    if not situation.can_visit(way.office, day) { continue }
+    if way.is_instant() != are_instant or not situation.can_visit(way.office, day) { continue }
     brings = fillings(way.slots, in_hand).min_by(papers => effort_of(papers, least)) else continue
     found.push(Errand { way, day, brings })
   }

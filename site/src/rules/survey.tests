@@ -13,6 +13,13 @@ test "waits add up, and a closed office adds more" {
   expect finishing_day([clinic, way(:file, [[:medical]], open_on: [:tuesday])], []) == monday + 8
 }
 
+test "a paper that's handed over on the spot can be shown that day, and that day counts" {
+  studio = way(:photos, [], wait: 0, lasts: 2, open_on: [:monday])
+  expect finishing_day([way(:file, [[:photos]]), studio], []) == monday
+  expect finishing_day([way(:file, [[:photos]], open_on: [:tuesday]), studio], []) == monday + 1
+  expect finishing_day([way(:file, [[:photos]], open_on: [:wednesday]), studio], []) is none
+}
+
 test "a longer chain wins if it's quicker" {
   ways = [
     way(:lease, [], wait: 9),
@@ -51,8 +58,10 @@ test "thinning the leads changes no errand's papers or effort" (hire: Hire) {
   :finishes(leads, last) = survey(situation) else return
   var all = Leads { errands: [], efforts: [] }
   for day in situation.start..=leads.errands[last].day {
-    least = least_efforts(situation, all.errands, all.efforts, day)
-    all.add(errands_on(situation, day, least), least)
+    for are_instant in [true, false] {
+      least = least_efforts(situation, all.errands, all.efforts, day)
+      all.add(errands_on(situation, day, are_instant, least), least)
+    }
   }
 
   expect leads == all

@@ -15,20 +15,29 @@ pub fn Office.is_open(self, day: Day) -> Bool {
   @open_on.has(weekday(day)) and not @shut_on.any(holiday => holiday.falls_on(day))
 }
 
-// Nothing is issued on the spot. So the errands of one day can be run in any order, and no two
-// errands can ever vouch for each other.
 pub type Days = Int where it >= 1
+pub type Wait = Int where it >= 0
 
+// A way with no wait takes no paper that could itself have come with none. So no errands can ever
+// vouch for each other, and those of one day work in any order that has the instant ones first.
 pub data Way {
   key id: Text,
   task: Text,
   office: Office,
   slots: List<Slot>,
   gives: Paper,
-  wait: Days,
+  wait: Wait,
   // This counts the day that the paper arrives. It's none for a paper that never expires.
   lasts: Days? = none,
+} where wait >= 1 or may_be_instant(gives, slots)
+
+pub fn may_be_instant(gives: Paper, slots: [Slot]) -> Bool {
+  gives.can_be_instant()
+    and slots.all(slot => slot.accepts.all(paper => not paper.can_be_instant()))
 }
+
+// Whether its paper is handed over on the spot.
+pub fn Way.is_instant(self) -> Bool { @wait == 0 }
 
 // One copy of a paper, and the days on which it can be shown, including both ends.
 // A supposed one stands for a paper that she hasn't been asked about yet.
