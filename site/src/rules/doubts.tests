@@ -28,6 +28,14 @@ test "marking an errand for a paper tells the page something about it" {
   expect lacks_a_visa(Answers { visits: [extension] }, days) == (days is -36 | -5)
 }
 
+test "photos or a contract from an errand count from that errand's day" {
+  (way_id, paper) = each(("photos", Paper.photos), ("contract", Paper.contract))
+  told = Answers { visits: [Visit { way_id, date: in_days(0) }] }
+  days = each(-1, 0, 179, 180)
+  doubt = doubt_about(told, all_ways, way(:lease, [[paper]]), in_days(days).day_number())
+  expect (doubt is not none) == (days == -1 or (days == 180 and paper == :photos))
+}
+
 // The groups of slots that can't be filled, though they could be with any one slot fewer.
 fn smallest_failures(slots: [Slot], in_hand: [Paper]) -> List<List<Slot>> {
   var groups: List<List<Slot>> = [[]]

@@ -88,7 +88,7 @@ pub const all_ways: List<Way> = [
     office: desk,
     slots: [identity],
     gives: :contract,
-    wait: 1,
+    wait: 0,
   },
   Way {
     id: "birth-certificate",
@@ -112,7 +112,7 @@ pub const all_ways: List<Way> = [
     office: studio,
     slots: [],
     gives: :photos,
-    wait: 1,
+    wait: 0,
     lasts: 180,
   },
   Way {

@@ -30,6 +30,32 @@ test "only the driving license and the host's letter can't be applied for" {
   expect unobtainable == [:driving_license, :host_letter]
 }
 
+test "each way has its wait, and its paper lasts as long as it should" {
+  expect all_ways.map(way => "{way.id} {way.wait} {way.lasts.map(days => "{days}") else "-"}") == [
+    "passport 21 3650",
+    "visa 10 90",
+    "visa-extension 5 30",
+    "contract 0 -",
+    "birth-certificate 14 -",
+    "translation 3 -",
+    "photos 0 180",
+    "guarantee 2 21",
+    "lodging-slip 3 14",
+    "medical 2 10",
+    "bank-account 5 -",
+    "postal-account 12 -",
+    "lease 3 365",
+    "guaranteed-lease 6 365",
+    "payslip 7 60",
+    "address-certificate 2 30",
+    "provisional-address 9 10",
+    "tax-number 6 -",
+    "insurance 4 365",
+    "residence-card 14 365",
+    "file 1 -",
+  ]
+}
+
 // In 2027 three of them are on a weekend, and 2028 is a leap year.
 test "every office but the guesthouse is shut on the five holidays, and on no day in their place" {
   year = each(2026, 2027, 2028, 2199)

@@ -29,7 +29,7 @@ fn event_lines(step: Step, now: Moment) -> List<Text> {
 fn details(step: Step) -> Text {
   var lines = step.proofs.map(it => "Bring: {it.holding.paper.title} ({it.label})")
   if not step.errand.finishes_file() {
-    lines.push("Get: {step.errand.way.gives.title}, {validity(step.errand.issue())}")
+    lines.push("Get: {step.errand.way.gives.title}, {validity(step.errand.way, step.errand.day)}")
   }
 
   lines.join("\n")

@@ -19,13 +19,14 @@ test "no errand falls in a trip, and trips are still there after a reload" {
   expect headline(tab) == "Monday, March 29, 2027" and tab.is_focused(css(".days-off"))
 }
 
-// With no trip, the photos can wait until March 8, and the first medical exam until March 4.
+// With no trip, the first medical exam can wait until March 4. The photos can be taken on the day
+// that she's back, and shown then.
 test "no card says that it can wait until a day when she's away" {
   tab = example("Amara")
   add_trip(tab, "03-04", "03-08")
   expect headline(tab) == "Monday, March 29, 2027"
   rooms = tab.texts(css(".room"))
-  expect rooms[..3] == ["Can wait until Wed, Mar 3", "Keep to this day", "Keep to this day"]
+  expect rooms[..3] == ["Can wait until Tue, Mar 9", "Keep to this day", "Keep to this day"]
   expect [4, 5, 6, 7, 8].all(away => not rooms.any(room => room.ends_with("Mar {away}")))
 }
 

@@ -55,7 +55,7 @@ view StepCard(step: Step, on.done) {
       if not step.errand.finishes_file() {
         <dt>"Get"</dt>
         <dd class="outcome">
-          <strong>{way.gives.title}</strong> ", {validity(step.errand.issue())}"
+          <strong>{way.gives.title}</strong> ", {validity(way, step.errand.day)}"
         </dd>
       }
     </dl>

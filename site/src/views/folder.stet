@@ -127,9 +127,7 @@ view Visits(on.change: Paper) {
         way = visit.way(all_ways) else continue
         <p class="entry">
           <span class="visit">
-            {way.task} <small>
-              "{way.gives.title}, {validity(way.issue(visit.date.day_number()))}"
-            </small>
+            {way.task} <small>"{way.gives.title}, {validity(way, visit.date.day_number())}"</small>
           </span>
           <button
             class="link"

@@ -34,7 +34,7 @@ test "each errand says what it gets, and how long it can wait" {
   ]
   tight = "Keep to this day"
   expect tab.texts(css(".room")) == [
-    "Can wait until Mon, Mar 8",
+    "Can wait until Tue, Mar 9",
     tight,
     "Can wait until Thu, Mar 4",
     tight,

@@ -147,7 +147,7 @@ test "a paper that can't expire has one copy, whose day she can correct" {
 
   tab.click("Change: Sign the work contract, 2027-03-01")
   tab.click(css("dialog button", text: "It's on its way"))
-  expect tab.value("Arrives on") == "2027-03-02" and not tab.is_visible("I also have one in hand")
+  expect tab.value("Arrives on") == "2027-03-01" and not tab.is_visible("I also have one in hand")
   tab.type("Arrives on", "2027-03-04")
   tab.click("Save")
   expect tab.texts(css(".held small")) == ["Arrives on Mar 4, 2027"]

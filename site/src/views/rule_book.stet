@@ -33,6 +33,11 @@ fn entry(way: Way) -> Entry {
 
 fn choices(papers: [Paper]) -> Text { listed(papers.map(paper => paper.noun()), "or") }
 
+fn wait_in_words(way: Way) -> Text {
+  if way.gives == :file { return "None" }
+  if way.is_instant() { "On the spot" } else { way.wait.with_noun("day", "days") }
+}
+
 pub view RuleBook() {
   live columns = [
     data_table.column("paper", "To get", also_shows: ["task"]),
@@ -47,9 +52,10 @@ pub view RuleBook() {
     <header class="stack">
       <h1>"The rule book of Rondavia"</h1>
       <p>
-        "Every line under “Bring” takes a separate paper, which has to be valid on the day. Nothing "
-        "is issued on the spot. Waits are in calendar days, and papers come by courier on any day of "
-        "the week. No office issues a driving license or a host's letter."
+        "Every line under “Bring” takes a separate paper, which has to be valid on the day. A paper "
+        "that's handed over on the spot can be shown that same day. Waits are in calendar days, and the "
+        "other papers come by courier on any day of the week. No office issues a driving license or a "
+        "host's letter."
       </p>
       <p class="holidays">
         <strong>"Holidays. "</strong>
@@ -81,7 +87,7 @@ view Cell(way: Way, field: Str) {
       if way.slots.is_empty() { <li>"No papers"</li> }
       for i, slot in way.slots key i { <li><i>"{slot.label}: "</i> {choices(slot.accepts)}</li> }
     </ul>
-    "wait" => if way.gives == :file { "None" } else { {way.wait.with_noun("day", "days")} }
+    "wait" => { {wait_in_words(way)} }
     else => if way.lasts is some(days) { {days.with_noun("day", "days")} } else { "No limit" }
   }
 }

@@ -30,3 +30,16 @@ test "the rule book lists the holidays" {
     "is shut on January 1, May 1, June 14, December 25 and December 26 of every year.",
   )
 }
+
+test "photos and the contract are handed over on the spot, and the guarantee isn't" {
+  tab = open_tab("/")
+  tab.click("Rule book")
+  (task, wait_and_validity) = each(
+    ("Have photos taken", "On the spot 180 days"),
+    ("Sign the work contract", "On the spot No limit"),
+    ("Ask for an employer's guarantee", "2 days 21 days"),
+  )
+  rows = tab.texts(css("tbody tr")).filter(row => row.contains(task))
+  expect rows.map(row => row.ends_with(wait_and_validity)) == [true]
+  expect not tab.screen().contains("Nothing is issued on the spot")
+}

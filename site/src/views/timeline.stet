@@ -57,6 +57,7 @@ pub view Timeline(plan: Plan, steps: List<Step>) {
 
 view LaneRow(lane: Lane, scale: Scale, held: List<Holding>) {
   holding = lane.holding
+  applied = lane.applied_on else scale.first
   end = (holding.until else scale.last) + 1
 
   <p class="name">
@@ -71,8 +72,7 @@ view LaneRow(lane: Lane, scale: Scale, held: List<Holding>) {
     </span>
   </p>
   <div class="lane" role="img" aria-label={story(lane)} data-tip={story(lane)}>
-    if holding.from > scale.first {
-      applied = lane.applied_on else scale.first
+    if holding.from > applied {
       <span
         class="waiting"
         style.left="{scale.at(applied)}%"

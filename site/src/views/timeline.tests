@@ -1,5 +1,5 @@
 import test_tabs { BrowserTab, css }
-import ../visitor { add_trip, add_workday, newcomer, renewing, starting_in_may }
+import ../visitor { add_trip, add_workday, example, newcomer, renewing, starting_in_may }
 
 with test_tabs
 
@@ -21,9 +21,19 @@ test "the bars cover the days of waiting, and the days that each paper is valid"
   expect tab.texts(css(".name"))[..4]
     == ["– Entry visa", "1 Photo strip", "2 Employer's guarantee", "3 Medical certificate"]
   expect days_covered(tab, ".lane .waiting")
-    == [(0, 1), (0, 2), (0, 2), (2, 8), (8, 14), (8, 22), (14, 16), (14, 19), (23, 27)]
+    == [(0, 2), (0, 2), (2, 8), (8, 14), (8, 22), (14, 16), (14, 19), (23, 27)]
   expect days_covered(tab, ".lane .expires") == [(0, 12), (2, 23), (2, 12), (16, 26)]
   expect days_covered(tab, ".calendar .finish") == [(28, 29)]
+}
+
+test "photos have no stretch of waiting, even if they're taken after the chart begins" {
+  tab = example("Amara")
+  photos = ".lane[aria-label^='Photo strip']"
+  expect days_covered(tab, "{photos} .valid") == [(0, 29)]
+    and tab.count(css("{photos} .waiting")) == 0
+  add_workday(tab, "Monday")
+  expect days_covered(tab, "{photos} .valid") == [(1, 29)]
+    and tab.count(css("{photos} .waiting")) == 0
 }
 
 test "a dot marks each day that a paper is shown" {

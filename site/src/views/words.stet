@@ -4,7 +4,7 @@ import time
 import ../rules/days { Day, Holiday, Weekday, date_of, weekday }
 import ../rules/days_off { DayOff }
 import ../rules/papers { Paper }
-import ../rules/ways { Holding, Office }
+import ../rules/ways { Holding, Office, Way }
 
 pub fn month_and_day(day: Day) -> Text { locale.date(date_of(day), :month_and_day) }
 
@@ -40,8 +40,15 @@ pub fn day_off_name(entry: DayOff) -> Text {
   }
 }
 
-pub fn validity(holding: Holding) -> Text {
-  ready = "ready on {short_day(holding.from)}"
+// Of the paper that she gets by taking `way` on `day`.
+pub fn validity(way: Way, day: Day) -> Text {
+  holding = way.issue(day)
+  ready = if way.is_instant() {
+    "handed over on the spot"
+  } else {
+    "ready on {short_day(holding.from)}"
+  }
+
   until = holding.until else return ready
   "{ready} and valid through {day_with_year(until)}"
 }
