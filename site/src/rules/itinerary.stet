@@ -229,6 +229,9 @@ pub fn Step.could_be_done(self, situation: Situation, today: Day) -> Bool {
     and @proofs.all(it => it.from_step is none and situation.will_have([], it.holding.paper, today))
 }
 
+// Whether its paper is shown on `day`, so that if she goes then, she has to do this first.
+pub fn Step.comes_first_on(self, day: Day) -> Bool { @used_on.has(day) }
+
 // The steps of each day that has any.
 pub fn by_day(steps: [Step]) -> Map<Day, List<Step>> {
   claim every day, listed in result { listed == steps.filter(step => step.errand.day == day) }

@@ -31,6 +31,22 @@ test "a step can wait until its paper would come late, or one that it brings exp
   expect steps[4].proofs.map(it => it.from_step else 0) == [1, 4, 2, 3]
 }
 
+test "an instant step can wait until the day that its paper is shown, if its office is open" {
+  steps = tidy_steps(Situation {
+    ways: [
+      way(:contract, [], wait: 0),
+      way(:photos, [], wait: 0, open_on: [:monday, :wednesday]),
+      way(:lease, [], wait: 3),
+      way(:file, [[:contract], [:photos], [:lease]]),
+    ],
+    held: [],
+    start: monday,
+  })
+
+  expect steps.map(step => (step.latest - monday, step.comes_first_on(step.latest)))
+    == [(3, true), (2, false), (0, false), (3, false)]
+}
+
 test "the last visit to the desk isn't put off, even if a later errand shows the file" {
   after = way(:lease, [[:file]])
   situation = Situation { ways: [way(:file, []), after], held: [], start: monday }

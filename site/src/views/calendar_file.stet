@@ -2,7 +2,7 @@
 import time
 import ../rules/days { Day, date_of }
 import ../rules/itinerary { Step }
-import ./words { validity }
+import ./words { go_first, validity }
 
 pub fn calendar_file(steps: [Step], now: Moment) -> Text {
   lines = ["BEGIN:VCALENDAR", "VERSION:2.0", "PRODID:-//Papers to Get Papers//EN"]
@@ -32,6 +32,8 @@ fn details(step: Step) -> Text {
     lines.push("Get: {step.errand.way.gives.title}, {validity(step.errand.way, step.errand.day)}")
   }
 
+  // A calendar shows a day's events in any order.
+  if step.comes_first_on(step.errand.day) { lines.push(go_first) }
   lines.join("\n")
 }
 

@@ -22,7 +22,8 @@ dd { margin: 0; font-size: 0.95rem; }
 .proofs li { display: grid; padding: 0.25rem 0.6rem; border-radius: 4px; background: var(--desk); line-height: 1.3; }
 .proofs small, .proofs i { font-size: 0.75rem; font-style: normal; color: var(--muted-foreground); }
 
-.note { display: flex; gap: 0.5rem; align-items: center; font-size: 0.9rem; color: var(--red-ink); }
+.note, .order { display: flex; gap: 0.5rem; align-items: center; font-size: 0.9rem; }
+.note { color: var(--red-ink); }
 
 footer { display: flex; flex-wrap: wrap; gap: 0.25rem; justify-content: end; margin: -0.5rem -0.4rem -0.5rem 0; }
 footer button { color: var(--muted-foreground); }

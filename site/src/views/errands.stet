@@ -4,7 +4,7 @@ import ../rules/itinerary { Step, by_day }
 import ../rules/ways { Way }
 import ./paper_icon { PaperIcon }
 import ./visit_dialog { VisitDialog }
-import ./words { opening_days, short_day, validity, which_copy }
+import ./words { go_first, opening_days, short_day, validity, which_copy }
 
 pub view Errands(steps: List<Step>) {
   var finishing: Way? = none
@@ -63,6 +63,16 @@ view StepCard(step: Step, on.done) {
       <p class="note">
         <Icon name={icons.hourglass}/>
         "Don't go sooner, or it will expire before you show it on {short_day(last_use)}."
+      </p>
+    }
+    if step.comes_first_on(step.latest) {
+      <p class="order">
+        <Icon name={icons.list_ordered}/>
+        if step.latest == step.errand.day {
+          {go_first}
+        } else {
+          "If you wait until {short_day(step.latest)}, do this first, since you show it later that day."
+        }
       </p>
     }
     if not step.errand.finishes_file() { <StepButtons step={step} on.done={on.done()}/> }

@@ -97,6 +97,20 @@ test "a contract that she signs in the morning saves a visa that runs out that d
   ]
 }
 
+test "a card says when its errand has to come first, and so does its event if that's the plan" {
+  tab = begin(first_day: "2027-03-02")
+  answer_all(tab, [("a passport", "2031-03-01"), ("an entry visa", "2027-03-02")])
+  expect tab.texts(css(".step:has(.order) h4"))
+    == ["1. Sign the work contract", "2. Have photos taken"]
+  expect tab.texts(css(".order")) == [
+    "Do this first, since you show it later the same day.",
+    "If you wait until Thu, Mar 11, do this first, since you show it later that day.",
+  ]
+  expect descriptions(tab).filter(it => it.contains("first")) == [
+    `Bring: Passport (Identity)\nGet: Work contract\, handed over on the spot\nDo this first\, since you show it later the same day.`,
+  ]
+}
+
 test "photos that she says are on their way come when she says" {
   tab = example("Amara")
   rule_out(tab, "Have photos taken")

@@ -53,6 +53,8 @@ pub fn validity(way: Way, day: Day) -> Text {
   "{ready} and valid through {day_with_year(until)}"
 }
 
+pub const go_first = "Do this first, since you show it later the same day."
+
 // Tells one of her copies from another. It's none if she has no other, or if they don't expire.
 pub fn which_copy(it: Holding, held: [Holding]) -> Text? {
   if held.count(other => other.paper == it.paper) < 2 { return none }
