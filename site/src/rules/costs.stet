@@ -100,6 +100,13 @@ fn date_without(told: Answers, ways: [Way], today: Day, entry: DayOff) -> Day? {
   found
 }
 
+// Whether she'd be asked another question if she had no entries. If so, they may be why she's stuck
+// even though they aren't blamed, since that counts a paper that she wasn't asked about as not held.
+pub fn days_off_may_be_why(told: Answers, ways: [Way], today: Day) -> Bool {
+  not told.days_off.is_empty()
+    and advice_for(Answers { ..told, days_off: [] }, ways, today) is :ask(_)
+}
+
 // A workday can turn a circle into a dead end, and then looks to be all that stops her. So any
 // knots that she'd have with no entries come first, and then those of `hers` that aren't part of
 // one.

@@ -1,10 +1,11 @@
 import test_tabs { BrowserTab, css }
 import ../rules/answers { Dates, Reply }
+import ../rules/advice { advice_for }
 import ../rules/days_off { DayOff, Trip }
 import ../rules/examples { Example }
 import ../rules/rondavia { all_ways }
 import ../visitor {
-  add_trip, add_workday, answer_all, come_back, example, headline, in_days, starting_in_may,
+  add_trip, add_workday, answer_all, begin, come_back, example, headline, in_days, starting_in_may,
 }
 
 with test_tabs
@@ -115,6 +116,40 @@ test "a trip isn't blamed if she'd have no date without it" {
   add_trip(tab, "03-08", "03-12")
   expect tab.is_visible("No date can be promised") and tab.count(css(".cost")) == 0
   expect tab.has_text(css(".verdict"), "or an exception")
+}
+
+// She's stuck before she's asked about a visa, which she'd need with no workdays too.
+test "workdays that stop the questions early may be why, but none is named" {
+  tab = begin()
+  for day in ["Tuesday", "Thursday"] {
+    tab.click("Add a workday")
+    tab.type("Day of the week", day)
+    tab.click("Save")
+  }
+
+  answer_all(tab, [("a passport", "2031-03-01")])
+  expect tab.is_visible("No date can be promised") and tab.count(css(".cost")) == 0
+  expect tab.has_text(css(".verdict"), "Your days off may be why")
+  expect not tab.screen().contains("exception")
+  tab.click("Remove: Work on Tuesdays")
+  expect headline(tab).starts_with("Do you have")
+}
+
+test "it still takes an exception if she'd be stuck with no workdays too" {
+  tab = example("Dalia")
+  if each(false, true) { add_workday(tab, "Friday") }
+  expect tab.has_text(css(".verdict"), "it will take a paper from elsewhere, or an exception.")
+  expect not tab.screen().contains("may be why")
+}
+
+// With no workdays she'd be asked about a lease, but she'd have a date whatever she said.
+test "days off that are blamed aren't put in doubt by a question that's left" {
+  var told = Example.just_landed.answers(in_days(0))
+  told.replies.retain(reply => reply.paper != :lease)
+  expect advice_for(told, all_ways, in_days(0).day_number()) is :ask(_)
+  told.days_off = [:workday(:tuesday), :workday(:thursday)]
+  tab = come_back(told)
+  expect tab.is_visible("Your days off are why") and not tab.screen().contains("may be why")
 }
 
 test "a trip that puts the file over a year away is named too" {

@@ -29,8 +29,13 @@ pub view StuckPage(knots: List<Knot>) {
         }
       }
     >
-      "No order of errands can finish your file. Take this page to the onboarding desk, since it "
-      "will take a paper from elsewhere, or an exception."
+      if guide.may_be_days_off {
+        "No order of errands keeps to your days off and finishes your file. Your days off may be why: "
+        "without them, there would be more to ask you. You can change them in your folder."
+      } else {
+        "No order of errands can finish your file. Take this page to the onboarding desk, since it "
+        "will take a paper from elsewhere, or an exception."
+      }
     </NoDate>
     for i, knot in knots key i { <KnotSheet knot={knot} on.change={@changing = value}/> }
     if @changing is some(paper) { <ReplyDialog paper={paper} on.close={@changing = none}/> }
