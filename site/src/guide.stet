@@ -22,7 +22,10 @@ pub live told = @saved.value
 pub live situation = @told.situation(all_ways, @today)
 pub live advice = advice_for(@told, all_ways, @today)
 pub live cost = cost_of_days_off(@told, all_ways, @today)
-pub live may_be_days_off = @advice is :stuck(_, _) and @cost is none and days_off_may_be_why(@told, all_ways, @today)
+
+pub live may_be_days_off =
+  @advice is :stuck(_, _) and @cost is none and days_off_may_be_why(@told, all_ways, @today)
+
 pub live has_first_day_passed = @told.first_day is some(first) and first.day_number() < @today
 
 fn local_day() -> Day {

@@ -52,6 +52,16 @@ pub fn advice_for(told: Answers, ways: [Way], today: Day) -> Advice {
       and any errand in plan.errands { errand.way.gives == :file and errand.day == plan.finish }
   }
 
+  // She can run them in the order that they're listed, so none waits on itself or on a later one.
+  claim if result is :go(plan) {
+    every i, errand in plan.errands {
+      every paper in errand.brings {
+        told.vouch_for(ways, paper, errand.day)
+          or any earlier in plan.errands[..i] { provides(earlier, paper, errand.day) }
+      }
+    }
+  }
+
   claim if result is :go(plan) { plan.finish < told.start(today) + 365 }
 
   // It's the date that her days off are judged against.

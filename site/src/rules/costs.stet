@@ -3,8 +3,11 @@ import ./advice { advice_for, beats, date_for, day_off_never_helps, is_her_date 
 import ./answers { Answers }
 import ./days { Day }
 import ./days_off { DayOff }
+import ./errands { Situation }
+import ./interview { could_be }
 import ./knots { Knot }
 import ./papers { Paper }
+import ./survey { cannot_finish_before }
 import ./ways { Way }
 
 // Without just this entry, she'd finish on `date`.
@@ -101,8 +104,25 @@ fn date_without(told: Answers, ways: [Way], today: Day, entry: DayOff) -> Day? {
 }
 
 // Whether she'd be asked another question if she had no entries. If so, they may be why she's stuck
-// even though they aren't blamed, since that counts a paper that she wasn't asked about as not held.
+// even where they aren't blamed, since blame counts an unasked paper as not held.
 pub fn days_off_may_be_why(told: Answers, ways: [Way], today: Day) -> Bool {
+  spec free = Answers { ..told, days_off: [] }
+  claim if advice_for(free, ways, today) returns advice {
+    result == (not told.days_off.is_empty() and advice is :ask(_))
+  }
+
+  // They're only cleared if, with no entries, no paper that she wasn't asked about would get her a
+  // date that she doesn't have already.
+  claim if not result and not told.days_off.is_empty() and is_her_date(free, ways, today, none) {
+    if free.situation(ways, today) returns known {
+      every actual: Situation {
+        if could_be(actual, known, told.unasked()) {
+          cannot_finish_before(actual, known.start + 365)
+        }
+      }
+    }
+  }
+
   not told.days_off.is_empty()
     and advice_for(Answers { ..told, days_off: [] }, ways, today) is :ask(_)
 }

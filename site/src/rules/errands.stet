@@ -20,6 +20,12 @@ pub fn Errand.issue(self) -> Holding { @way.issue(@day) }
 
 pub fn Errand.finishes_file(self) -> Bool { @way.gives == :file }
 
+// Whether it's on an earlier day, or is instant where the other isn't.
+pub spec fn comes_before(errand: Errand, other: Errand) -> Bool {
+  errand.day < other.day
+    or (errand.day == other.day and errand.way.is_instant() and not other.way.is_instant())
+}
+
 // Whether the errand's paper has arrived by `day`, and hasn't expired.
 pub spec fn provides(errand: Errand, paper: Paper, day: Day) -> Bool {
   way = errand.way
@@ -82,7 +88,8 @@ pub proof fn nobody_is_turned_away(situation: Situation, errands: [Errand], erra
     })
       or (any earlier in errands {
         earlier.way.gives == paper
-          and earlier.day < earlier.day + earlier.way.wait <= errand.day
+          and earlier.day + earlier.way.wait <= errand.day
+          and (earlier.day < errand.day or (earlier.way.wait == 0 and errand.way.wait > 0))
           and (if earlier.way.lasts is some(lasts) {
             errand.day < earlier.day + earlier.way.wait + lasts
           })

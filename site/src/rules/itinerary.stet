@@ -27,6 +27,12 @@ pub fn steps_of(plan: Plan) -> List<Step> {
   claim every i, step in result { step.errand == plan.errands[i] and step.number == i + 1 }
   claim every step in result { shows_what_it_brings(plan, step.errand, step.proofs) }
   claim every step in result { has_its_uses(result, step) }
+  claim every step in result {
+    every it in step.proofs {
+      if it.from_step is some(number) { number < step.number }
+    }
+  }
+
   claim every step in result { step.is_held_back == has_earlier_day(plan, step.errand) }
   claim every step in result {
     is_last_safe_day(plan, step.errand, step.proofs, step.used_on, step.latest)
@@ -43,6 +49,19 @@ pub fn steps_of(plan: Plan) -> List<Step> {
     if is_put_off(plan, result, moved) {
       is_workable(plan.situation, moved)
         and any errand in moved { errand.finishes_file() and errand.day == plan.finish }
+    }
+  }
+
+  // If that has her get a paper on the day that she shows it, then its card says to do that first.
+  claim every moved: List<Errand> {
+    if is_put_off(plan, result, moved) {
+      every i, step in result {
+        every j, user in result {
+          if draws_on(user.proofs, step.number) and moved[j].day <= moved[i].day {
+            moved[j].day == moved[i].day == step.latest and step.comes_first_on(step.latest)
+          }
+        }
+      }
     }
   }
 

@@ -1,5 +1,5 @@
 import ./days { Day }
-import ./errands { Errand, Situation, is_workable }
+import ./errands { Errand, Situation, comes_before, is_workable }
 import ./papers { Paper }
 import ./reach { has_hope_on, is_stuck_since }
 import ./survey { can_never_finish, cannot_finish_before, days_searched, survey }
@@ -14,7 +14,13 @@ pub type Plan {
   claim is_workable(@situation, @errands)
   claim any errand in @errands { errand.finishes_file() and errand.day == @finish }
   claim cannot_finish_before(@situation, @finish)
-  claim every i in 1..@errands.size { @errands[i - 1].day <= @errands[i].day }
+  claim are_sorted(@errands)
+
+spec fn are_sorted(errands: [Errand]) -> Bool {
+  every i in 0..errands.size {
+    every j in 0..i { not comes_before(errands[i], errands[j]) }
+  }
+}
 
 // When she's stuck, `reachable` has the papers that she could still have from the day `since` on.
 pub type Outcome = planned(Plan) | stuck(since: Day, reachable: List<Paper>) | too_far
@@ -69,7 +75,7 @@ fn in_order(errands: [Errand]) -> List<Errand> {
   }
 
   claim every errand in errands { result.has(errand) }
-  claim every i in 1..result.size { result[i - 1].day <= result[i].day }
+  claim are_sorted(result)
 
   errands.sorted_by(errand => (errand.day, not errand.way.is_instant(), Int(errand.way.gives)))
 }

@@ -1,6 +1,6 @@
 // What could be had if there were all the time in the world, and nothing more expired.
 import ./days { Day }
-import ./errands { Errand, Situation, is_workable }
+import ./errands { Errand, Situation, comes_before, is_workable }
 import ./papers { Paper }
 import ./slots { can_fill, fills, is_drawn_from, is_fillable }
 import ./ways { Way }
@@ -104,10 +104,10 @@ pub proof fn stays_within(
   }
 
   claim papers.has(errand.way.gives)
-  decreases errand.day - from
+  decreases (errand.day - from, errand.way.wait)
 
   prove every earlier in errands {
-    if from <= earlier.day < errand.day { papers.has(earlier.way.gives) }
+    if from <= earlier.day and comes_before(earlier, errand) { papers.has(earlier.way.gives) }
   } by {
     stays_within(situation, errands, papers, from, earlier)
   }

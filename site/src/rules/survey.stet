@@ -100,8 +100,22 @@ fn run_round(
   edit leads: Leads,
   edit fresh: Leads,
 ) {
+  proved require day >= situation.start and is_in_order(situation, leads.errands)
+  proved require stand_in_for(fresh.errands, leads.errands, day)
+  proved require is_complete(situation, leads.errands, day)
+  proved require are_instant or has_round(situation, leads.errands, day, true)
+  claim is_in_order(situation, leads.errands) and stand_in_for(fresh.errands, leads.errands, day)
+  claim is_complete(situation, leads.errands, if are_instant { day } else { day + 1 })
+  claim has_round(situation, leads.errands, day, are_instant)
+  claim every errand in leads.errands {
+    (old leads.errands).has(errand)
+      or (errand.day == day and errand.way.is_instant() == are_instant)
+  }
+
+  proof stand_ins_will_do(situation, fresh.errands, leads.errands, day)
   least = least_efforts(situation, fresh.errands, fresh.efforts, day)
   found = errands_on(situation, day, are_instant, least)
+  proof completes_round(situation, leads.errands, found, day, are_instant, least.keys())
   leads.add(found, least)
   fresh.add(found, least)
 }
@@ -132,7 +146,7 @@ fn Leads.thinned(self, day: Day) -> Leads {
     invariant every it in @errands[..i] {
       lapses_before(it, day)
         or kept.errands.has(it)
-        or any at in coming { outdoes(@errands[at], it, day) }
+        or any at in coming { replaces(@errands[at], it, day) }
     }
 
     if errand.issue().has_expired(day) { continue }
@@ -149,6 +163,8 @@ fn Leads.thinned(self, day: Day) -> Leads {
 
 // Whether both papers have come by `day`, and the first is a newer copy of the second.
 fn outdoes(newer: Errand, older: Errand, day: Day) -> Bool {
+  claim result == replaces(newer, older, day)
+
   newer.way.gives == older.way.gives
     and newer.way.lasts == older.way.lasts
     and older.day + older.way.wait < newer.day + newer.way.wait <= day
@@ -164,10 +180,13 @@ fn errands_on(
 ) -> List<Errand> {
   proved require day >= situation.start
   claim every errand in result {
-    errand.day == day and situation.allows(errand) and is_drawn_from(errand.brings, least.keys())
+    errand.day == day
+      and errand.way.is_instant() == are_instant
+      and situation.allows(errand)
+      and is_drawn_from(errand.brings, least.keys())
   }
 
-  claim misses_no_way(situation, day, least.keys(), result)
+  claim misses_no_way(situation, day, are_instant, least.keys(), result)
 
   in_hand = least.keys()
   var found = List<Errand>()

@@ -18,8 +18,14 @@ spec fn stand_in_for(fresh: [Errand], errands: [Errand], day: Day) -> Bool {
   (every errand in fresh { errands.has(errand) }) and every errand in errands {
     lapses_before(errand, day)
       or fresh.has(errand)
-      or any newer in fresh { outdoes(newer, errand, day) }
+      or any newer in fresh { replaces(newer, errand, day) }
   }
+}
+
+spec fn replaces(newer: Errand, older: Errand, day: Day) -> Bool {
+  newer.way.gives == older.way.gives
+    and newer.way.lasts == older.way.lasts
+    and older.day + older.way.wait < newer.day + newer.way.wait <= day
 }
 
 proof fn stand_ins_will_do(situation: Situation, fresh: [Errand], errands: [Errand], day: Day) {
@@ -33,36 +39,67 @@ proof fn stand_ins_will_do(situation: Situation, fresh: [Errand], errands: [Erra
   }
 }
 
-spec fn misses_no_way(situation: Situation, day: Day, in_hand: [Paper], found: [Errand]) -> Bool {
+spec fn misses_no_way(
+  situation: Situation,
+  day: Day,
+  are_instant: Bool,
+  in_hand: [Paper],
+  found: [Errand],
+) -> Bool {
   every way in situation.ways {
-    if situation.can_visit(way.office, day) and is_fillable(way.slots, in_hand) {
+    if way.is_instant() == are_instant
+        and situation.can_visit(way.office, day)
+        and is_fillable(way.slots, in_hand) {
       goes(found, way, day)
     }
   }
 }
 
-// Whatever a rival brings on `day` was applied for earlier, so the survey has it in hand too.
-proof fn keeps_complete(
+// Whether `found` has the errands of this kind that any workable plan runs on `day`.
+spec fn has_round(situation: Situation, found: [Errand], day: Day, are_instant: Bool) -> Bool {
+  every rival: List<Errand> {
+    if is_workable(situation, rival) {
+      every errand in rival {
+        if errand.day == day and errand.way.is_instant() == are_instant {
+          goes(found, errand.way, day)
+        }
+      }
+    }
+  }
+}
+
+// Whatever a rival brings was applied for in an earlier round, so the survey has it in hand too.
+proof fn completes_round(
   situation: Situation,
   found: [Errand],
-  today: [Errand],
+  round: [Errand],
   day: Day,
+  are_instant: Bool,
   in_hand: [Paper],
 ) {
-  require is_complete(situation, found, day) and misses_no_way(situation, day, in_hand, today)
+  require is_complete(situation, found, day)
+    and (are_instant or has_round(situation, found, day, true))
+  require misses_no_way(situation, day, are_instant, in_hand, round)
   require every paper: Paper {
     in_hand.has(paper) == is_in_hand(situation, found, paper, day)
   }
 
-  claim is_complete(situation, found + today, day + 1)
+  claim has_round(situation, found + round, day, are_instant)
+  claim is_complete(situation, found + round, if are_instant { day } else { day + 1 })
 
   prove every rival: List<Errand> {
     if is_workable(situation, rival) {
-      every errand in rival { errand.day != day or goes(today, errand.way, day) }
+      every errand in rival {
+        if errand.day == day and errand.way.is_instant() == are_instant {
+          goes(round, errand.way, day)
+        }
+      }
     }
   } by {
     prove every errand in rival {
-      if errand.day == day { goes(today, errand.way, day) }
+      if errand.day == day and errand.way.is_instant() == are_instant {
+        goes(round, errand.way, day)
+      }
     } by {
       prove fills(errand.brings, errand.way.slots) and is_drawn_from(errand.brings, in_hand)
     }
