@@ -63,6 +63,7 @@ pub fn survey(situation: Situation) -> Survey {
     // The leads can all be run, and they include whatever any plan could have done by now.
     invariant is_in_order(situation, leads.errands) and is_complete(situation, leads.errands, day)
 
+    // From today on, the fresh leads give her all that the rest would.
     invariant stand_in_for(fresh.errands, leads.errands, day)
 
     // None of them finishes the file, so the first one that does is the earliest.
