@@ -88,7 +88,9 @@ examples. Any answer can be changed later, in the folder.
 ## What's proved
 
 These hold for any rule book and any answers, whenever the planner gives an answer. They run from her
-saved answers to the advice, steps and circles that the screens are handed.
+saved answers to the advice, steps and circles that the screens are handed. A rule book can hand over
+only photos or a contract on the spot, and only at an errand that takes neither, so that no two errands
+can vouch for each other. The type Way refuses any other.
 
 With a plan:
 
@@ -96,6 +98,8 @@ With a plan:
   that she typed, or comes from an errand that she has done or that's earlier in the plan. The office
   is open on that weekday and has no holiday, the day isn't before today or her first day, and she
   hasn't ruled the errand out.
+- **A day's errands work in the order that they're listed.** Those whose paper is handed over on the spot
+  come first, and a card only ever sends her to an errand with a lower number for a paper.
 - **No errand falls in a trip,** or on a workday unless its office is where she works.
 - **No paper fills two slots of an errand,** and every slot gets a paper that it accepts.
 - **The date is the earliest.** The plan finishes the file on that day, and no list of errands that
@@ -104,7 +108,8 @@ With a plan:
   that one when its office is open and she can go, and that day itself is always one. These rules still
   hold, and the file is finished on the same day. On any later day, the office is shut, she can't go, a
   copy on the card has expired, or the new paper comes too late for the day that's planned for an errand
-  that shows it.
+  that shows it. If she ends up getting a paper on the day that she shows it, that's the last day on its
+  card, and the step is marked as one to do first then.
 - **"Don't go sooner" is said just when she could,** on an earlier day when the office is open, she can
   go, and she has the papers.
 - **Each errand is grouped under its own day,** and each paper on its card is a valid copy that comes
@@ -148,6 +153,10 @@ Of her days off, counting a paper that she wasn't asked about as not held:
 - **An entry is named just when removing it alone would win back days, or her date,** and the date that's
   worked out for that is the earliest. Turning it into a count of days, and showing no date when she has
   none, are only tested.
+- **They're taken to be a possible cause just when she has some, and with none she'd be asked another
+  question.** If they're neither that nor blamed, and she has no date, then without them no paper that she
+  wasn't asked about would get her one within a year. Saying "may be why" only when she's stuck and they
+  aren't blamed is only tested.
 
 When she marks an errand as done:
 
@@ -170,6 +179,7 @@ costs.stet and doubts.stet.
 - That the forms start from the right copies and save what she types, that today is her local date, and
   that the page passes those and Rondavia's rule book to the planner.
 - That the rule book has the right holidays for each office, and that only the desk is at her work.
+- That it has the right wait and validity for each paper, with no wait for photos and the contract.
 - That answers which were saved before a paper could have two copies get the same advice, and open with
   no days off.
 - That a second copy doesn't leave her stuck where one alone would only have taken over a year.
@@ -191,12 +201,14 @@ costs.stet and doubts.stet.
 
 site/src/rules has the rules, with no state and no views, and Rondavia's requirements are in
 rondavia.stet. The planner pretends to run every errand on every day that it could be run (survey),
-keeps those that the finish depends on (trace), and then drops and advances what it can (tidy). The
+keeps those that the finish depends on (trace), and then drops and advances what it can (tidy). An errand
+whose paper is handed over on the spot is called instant, and the survey runs those first each day. The
 interview plans as if she held everything that she hasn't been asked about, and asks about whatever
 that plan leans on. site/src/guide.stet has the state, and site/src/views has the screens.
 
 To price her days off, the page plans again without each entry (costs). With thirty trips, a change took
-about 60 ms in Chromium for a short plan, and up to about 350 ms for one of eleven months.
+about 60 ms in Chromium for a short plan, and up to about 350 ms for one of eleven months. Instant errands
+have since added about 6% to that work, by the count of `stet eval --cost`.
 
 The page uses Stet's look, icons, tabs, dialog, menus, toasts, tooltips, shortcuts and data_table. It
 leaves out tree_view, since the branch behind a question is a single chain with nothing to open or
