@@ -87,10 +87,11 @@ examples. Any answer can be changed later, in the folder.
 
 ## What's proved
 
-These hold for any rule book and any answers, whenever the planner gives an answer. They run from her
-saved answers to the advice, steps and circles that the screens are handed. A rule book can hand over
-only photos or a contract on the spot, and only at an errand that takes neither, so that no two errands
-can vouch for each other. The type Way refuses any other.
+These hold for any rule book and any saved answers, whenever the planner gives an answer. The forms that
+save her answers, and the screens that show the advice, are only tested.
+
+They all take her at her word. A paper counts as in hand from the day that it's due, whether or not it has
+come. An errand that's marked as done counts, even if her other answers now rule it out.
 
 With a plan:
 
@@ -104,29 +105,30 @@ With a plan:
 - **No paper fills two slots of an errand,** and every slot gets a paper that it accepts.
 - **The date is the earliest.** The plan finishes the file on that day, and no list of errands that
   keeps these rules finishes it sooner.
-- **"Can wait until" is safe.** She can put off any of the errands together, each to any day up to
-  that one when its office is open and she can go, and that day itself is always one. These rules still
-  hold, and the file is finished on the same day. On any later day, the office is shut, she can't go, a
-  copy on the card has expired, or the new paper comes too late for the day that's planned for an errand
-  that shows it. If she ends up getting a paper on the day that she shows it, that's the last day on its
-  card, and the step is marked as one to do first then.
-- **"Don't go sooner" is said just when she could,** on an earlier day when the office is open, she can
-  go, and she has the papers.
+- **"Can wait until" is safe.** She can go on the day that it names, or on any day from the planned one
+  until then when the office is open and she's free. She can put off several errands at once. She still has
+  every paper that she needs, and finishes on the same day. If waiting has her get a paper on the day that
+  she shows it, that errand is marked to come first.
+- **It names the last such day,** if the other errands stay as planned and she brings the copies on the card.
+- **"Don't go sooner" only appears if she could go sooner,** with the office open and the papers in hand.
+  Its reason, that the new paper would expire, isn't proved and is sometimes wrong (see REVIEWS.md).
 - **Each errand is grouped under its own day,** and each paper on its card is a valid copy that comes
   from where the card says.
 
-Without one:
+With no date, the page blames papers in groups, called knots, and shows each as circles or a dead end. If she
+has days off, it may add the knots that she'd have without them, which are judged as if she had none. It's
+proved that this hides no paper that stops her. That it adds the right knots is only tested.
 
-- **A date is only withheld for good reason.** When the page shows a circle or a dead end, no list of
-  errands could ever finish the file. When it says that a year isn't enough, none could in 365 days,
-  and she isn't sure to be stuck by then.
+- **A date is only withheld for good reason.** When the page shows a knot, no errands that keep the rules
+  above could ever finish the file. When it says that a year isn't enough, none could in 365 days, and
+  she isn't yet stuck by the last of them.
 - **The papers that are blamed really are out of reach.** She has been asked about each one. From the
   day that she's stuck, she has no valid copy, whatever errands she runs before or after.
-- **Just enough is blamed,** leaving further expiry aside. The blamed papers come in knots. With every
-  paper outside a knot in hand, she still couldn't finish, but any one paper in it would open the way.
-  If someone with every paper could finish, then there's at least one knot, and undoing them all
-  brings the file within reach. Where knots that she'd have with no days off are shown too, this holds of
-  each set in its own case, and every paper that's blamed in hers is still shown.
+- **Each knot is enough to stop her, and has no paper to spare.** With every paper outside it in hand, she
+  still couldn't finish. With any one of its own as well, she could, if nothing expired.
+- **No knot is left out, among the papers that she was asked about.** If someone with every paper could
+  finish, she's shown at least one. Undoing them all would let her finish, if nothing more expired and she
+  held every paper that she wasn't asked about. So once she undoes one, further questions may turn up another.
 - **An unbreakable circle is named in full.** Every paper that lies on a circle in a knot is in a named
   circle. Each of those closes, and has no paper twice. Each link is a real requirement: a way to the
   one paper is shut to her, and has a slot that accepts the next.
@@ -143,7 +145,8 @@ Either way:
   of its copies counts on just the days that she gave for it. An answer leaves the other papers' answers
   and errands as they were.
 - **A second copy never costs her a date.** If either copy alone gets her one, then with both she's
-  given one that's no later, or is asked another question first.
+  given one that's no later, or is asked another question first. That's with all else unchanged. Saving the
+  form keeps just one copy in hand and one on its way, so it can drop a third.
 
 Of her days off, counting a paper that she wasn't asked about as not held:
 
@@ -153,12 +156,11 @@ Of her days off, counting a paper that she wasn't asked about as not held:
 - **An entry is named just when removing it alone would win back days, or her date,** and the date that's
   worked out for that is the earliest. Turning it into a count of days, and showing no date when she has
   none, are only tested.
-- **They're taken to be a possible cause just when she has some, and with none she'd be asked another
-  question.** If they're neither that nor blamed, and she has no date, then without them no paper that she
-  wasn't asked about would get her one within a year. Saying "may be why" only when she's stuck and they
-  aren't blamed is only tested.
+- **They "may be why" only if she'd be asked another question without them.** If she wouldn't be, and has
+  no date with them or without, then removing them couldn't get her one within a year, whatever else she
+  holds. That the page says this just when she's stuck and they aren't blamed is only tested.
 
-When she marks an errand as done:
+When she marks an errand as done, counting a paper that she has told the page nothing about as held:
 
 - **One that her answers rule out is only saved if she insists.** That's one that she said she can't do,
   that a trip or a workday kept her from, or for which she had no separate, valid paper for each proof on
@@ -195,7 +197,7 @@ costs.stet and doubts.stet.
 - That Undo doesn't erase another tab's work.
 - That no errand of a plan can be left out. Another plan with the same date may have fewer.
 - The reason given for "Don't go sooner", which errands can be marked as done, the circles that a plan
-  breaks, and the calendar file.
+  breaks, and the calendar file. REVIEWS.md has cases that the tests miss.
 
 ## The code
 
@@ -205,6 +207,9 @@ keeps those that the finish depends on (trace), and then drops and advances what
 whose paper is handed over on the spot is called instant, and the survey runs those first each day. The
 interview plans as if she held everything that she hasn't been asked about, and asks about whatever
 that plan leans on. site/src/guide.stet has the state, and site/src/views has the screens.
+
+A rule book can hand over only photos or a contract on the spot, and only at an errand that takes neither,
+so that no two errands can vouch for each other. The type Way refuses any other.
 
 To price her days off, the page plans again without each entry (costs). With thirty trips, a change took
 about 60 ms in Chromium for a short plan, and up to about 350 ms for one of eleven months. Instant errands
