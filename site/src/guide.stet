@@ -48,7 +48,11 @@ pub fn open_example(example: Example) {
   @saved.set(example.answers(first_day))
 }
 
-pub fn record(reply: Reply) { @saved.change(it => it.record(reply, all_ways)) }
+// Every form saves its reply through this.
+pub fn record(reply: Reply) {
+  if not reply.can_be_saved_on(@today) { panic("a copy on its way has to be due after today") }
+  @saved.change(it => it.record(reply, all_ways))
+}
 
 pub fn take_back_last_reply() {
   @saved.change(it => { _ = it.replies.pop() })

@@ -41,6 +41,19 @@ pub fn Reply.copies(self) -> List<Dates> {
   [@dates, @renewal].filter_map(dates => dates)
 }
 
+// A copy counts as in hand from the day that it's due, so one that's on its way has to be due after
+// `today`. Replies that were saved on an earlier day aren't held to this.
+pub fn Reply.can_be_saved_on(self, today: Day) -> Bool {
+  claim result == every dates in @copies() { (dates.arrives?.day_number() else (today + 1)) > today }
+
+  // She's never taken to have the paper today, unless she says that a copy is in her hand.
+  claim if result and @vouches_for(@paper, today) {
+    any dates in @copies() { dates.arrives is none and dates.include(today) }
+  }
+
+  not @copies().any(dates => dates.arrives is some(due) and due.day_number() <= today)
+}
+
 pub fn Answers.reply_about(self, paper: Paper) -> Reply? {
   claim (result is none) == every reply in @replies { reply.paper != paper }
   claim if result is some(reply) { reply.paper == paper and @replies.has(reply) }

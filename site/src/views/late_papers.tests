@@ -1,6 +1,10 @@
 // A paper that was due, and hasn't come.
-import test_tabs { BrowserTab, css, role, wait }
-import ../visitor { answer_all, begin, example, headline, mark_done }
+import json
+import test_tabs { BrowserTab, css, wait }
+import ../rules/answers { Answers, Dates, Reply, Visit }
+import ../rules/papers { Paper }
+import ../rules/rondavia { all_ways }
+import ../visitor { answer_all, begin, come_back, example, headline, in_days, mark_done }
 
 with test_tabs
 
@@ -67,14 +71,106 @@ test "an overdue tax number counts as in hand, until she gives it a day after to
   expect headline(tab) == "Monday, April 5, 2027"
 }
 
-// The page only looks at the clock once a minute, and it was opened half way through one.
+// The page only looks at the clock once a minute, and it's reloaded half way through one.
 test "a form that's open at midnight doesn't take the day that has just begun" {
-  wait(30s)
   tab = begin()
+  wait(30s)
+  tab.reload()
   tab.click("It's on its way")
   tab.type("Arrives on", "2027-03-02")
   tab.click("A month")
   wait(15h - 20s)
   tab.click("Save")
   expect tab.is_visible(too_early) and tab.count(css(".held")) == 0
+}
+
+// Days from today.
+type Near = Int where -2 <= it <= 2
+
+// What the page has been told of a paper so far.
+type Past = nothing | in_hand | due(Near) | in_hand_and_due(Near) | errand_due(Near)
+
+// The buttons that lead to "Arrives on".
+type Route = on_its_way | hasnt_come | second_copy
+
+fn with_a_past(paper: Paper, past: Past) -> Answers {
+  var told = Answers { first_day: in_days(0) }
+  held = Dates { expires: if paper.can_expire { in_days(9) } else { none } }
+  match past {
+    :nothing => {}
+    :in_hand => told.replies.push(Reply { paper, dates: held })
+    :due(days) =>
+      told.replies.push(Reply { paper, dates: Dates { ..held, arrives: in_days(days) } })
+    :in_hand_and_due(days) => told.replies.push(Reply {
+      paper,
+      dates: held,
+      renewal: if paper.can_expire {
+        Dates { arrives: in_days(days), expires: in_days(30) }
+      } else {
+        none
+      },
+    })
+    :errand_due(days) => if all_ways.first_where(way => way.gives == paper) is some(way) {
+      told.visits.push(Visit { way_id: way.id, date: in_days(min(0, days - way.wait)) })
+    }
+  }
+
+  told
+}
+
+// She uses the folder if it has the paper, and otherwise waits to be asked. Returns where the
+// choices are.
+fn open_choices(tab: BrowserTab, paper: Paper) -> Text {
+  change = css("[aria-label=\"Change {paper.noun()}\"], [aria-label^='Change: ']")
+  while tab.count(change) == 0 {
+    if headline(tab) == "Do you have {paper.with_article()}?" { return ".question" }
+    tab.click("No")
+  }
+
+  tab.click(change)
+  "dialog"
+}
+
+test "however she comes to say that a copy is on its way, it's saved just if it's due after today" (
+  paper: Paper,
+  past: Past,
+  route: Route,
+  typed: Near?,
+) {
+  set_time_limit(120s)
+  if paper == :file { return }
+  tab = come_back(with_a_past(paper, past))
+  place = open_choices(tab, paper)
+  if route == :hasnt_come and tab.is_visible("That one hasn't come yet") {
+    tab.click("That one hasn't come yet")
+  } else if route == :second_copy and paper.can_expire {
+    tab.click(css("{place} [aria-label=Yes]"))
+    if tab.is_visible("I also have one on its way") { tab.click("I also have one on its way") }
+    tab.click("In your hand: A week")
+  } else {
+    tab.click(css("{place} button", text: "It's on its way"))
+  }
+
+  offered = tab.value("Arrives on")
+  expect offered == "" or offered > "{in_days(0)}"
+  if typed is some(days) { tab.type("Arrives on", "{in_days(days)}") }
+  if paper.can_expire { tab.click("A month") }
+  arrives = tab.value("Arrives on")
+  expect tab.is_enabled("Save") == (arrives > "{in_days(0)}")
+  expect tab.is_visible(too_early) == (arrives != "" and arrives <= "{in_days(0)}")
+
+  before = tab.stored(:local, "answers")
+  tab.press_in("Arrives on", "enter")
+  after = tab.stored(:local, "answers") else panic("she has begun")
+  if arrives <= "{in_days(0)}" {
+    expect after == before
+    return
+  }
+
+  // All that the planner counts on today is a copy that she left in her hand.
+  told = json.decode<Answers>(after)
+  copies = told.reply_about(paper)?.copies() else []
+  expect copies.filter_map(it => "{try it.arrives}") == [arrives]
+  today = in_days(0).day_number()
+  expect told.situation(all_ways, today).will_have([], paper, today) == (copies.size == 2)
 }
