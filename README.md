@@ -33,6 +33,10 @@ examples. Any answer can be changed later, in the folder.
   marked as done, and the page says so first.
 - **That one hasn't come yet** moves a copy from her hand to on its way, as when it's overdue. "It's on
   its way" would keep it, and add a second.
+- **A copy can only be saved as on its way if it arrives after today.** The page can't know when a late
+  paper will come, so "Arrives on" starts empty if it was due today or earlier, and she has to give a day.
+- **The page doesn't ask whether a paper came.** One that she says nothing more about counts as in hand
+  from the day that it's due, and she may be sent out with it. It's up to her to say that it's late.
 - **Days off,** in the folder, are trips and workdays, which she can add, change and remove. On a trip,
   from its first day through its last, she runs no errand. On a workday, which holds every week, she can
   only go to the onboarding desk. The chart marks both, and holidays, and a printout lists her entries.
@@ -144,6 +148,8 @@ Either way:
 - **Her latest answer about a paper is all that counts,** until she marks another errand for it. Each
   of its copies counts on just the days that she gave for it. An answer leaves the other papers' answers
   and errands as they were.
+- **A copy that she saves as on its way isn't in hand that day,** so no errand of that day brings it. That
+  its day is after today is checked on every save, and the form's refusal of any other is only tested.
 - **A second copy never costs her a date.** If either copy alone gets her one, then with both she's
   given one that's no later, or is asked another question first. That's with all else unchanged. Saving the
   form keeps just one copy in hand and one on its way, so it can drop a third.

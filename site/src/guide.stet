@@ -33,11 +33,15 @@ fn local_day() -> Day {
   (locale.local_date(now) else time.date(now)).day_number()
 }
 
+pub fn check_the_date() {
+  if local_day() != @today { @today = local_day() }
+}
+
 // A tab that's left open overnight mustn't go on offering yesterday's errands.
 task follow_the_calendar {
   loop {
     await sleep(1m)
-    if local_day() != @today { @today = local_day() }
+    check_the_date()
   }
 }
 

@@ -19,7 +19,14 @@ fn as_date(day: Day?) -> Date? { Date.of(date_of(try day)) }
 pub view DatesForm(paper: Paper, given: Copies, is_coming: Bool, children: view(), on.save: Reply) {
   // "Yes" about her only copy, which was on its way, means that it has come.
   var held_until: Date? = as_date((given.in_hand else given.coming)?.until)
-  var arrives: Date? = as_date(given.coming?.from)
+
+  // The page can't know when a late paper will come, so she has to say.
+  var arrives: Date? = if given.coming is some(due) and due.from > guide.today {
+    as_date(due.from)
+  } else {
+    none
+  }
+
   var expires: Date? = as_date(given.coming?.until)
   var has_in_hand = not is_coming or given.in_hand is not none
   var has_coming = is_coming or (given.in_hand is not none and given.coming is not none)
@@ -28,7 +35,9 @@ pub view DatesForm(paper: Paper, given: Copies, is_coming: Bool, children: view(
   live has_both = @has_in_hand and @has_coming
   live is_backward =
     @has_coming and @arrives is some(first) and @expires is some(last) and last < first
+  live is_due_already = not reply().can_be_saved_on(guide.today)
   live can_save = not @is_backward
+    and not @is_due_already
     and (not @has_in_hand or @held_until is not none)
     and (not @has_coming
       or (@arrives is not none and (@expires is not none or not paper.can_expire)))
@@ -41,6 +50,12 @@ pub view DatesForm(paper: Paper, given: Copies, is_coming: Bool, children: view(
       dates: Dates { expires: @held_until },
       renewal: if @has_coming { coming } else { none },
     }
+  }
+
+  fn save() {
+    // Midnight may have passed since the page last looked.
+    guide.check_the_date()
+    if @can_save { on.save(reply()) }
   }
 
   fn add_other() {
@@ -59,7 +74,7 @@ pub view DatesForm(paper: Paper, given: Copies, is_coming: Bool, children: view(
 
   // Adding or removing a copy takes away the button that she pressed. The keys then draw the fields
   // afresh, so that one of them gets the focus.
-  <form on.submit={if @can_save { on.save(reply()) }}>
+  <form on.submit={save()}>
     if @has_in_hand {
       <div class="copy" key={@has_both} role="group" aria-label="In your hand">
         if @has_both {
@@ -88,6 +103,11 @@ pub view DatesForm(paper: Paper, given: Copies, is_coming: Bool, children: view(
       </div>
     } else if given.coming is some(due) {
       <p class="muted">"This replaces the one that's due on {day_with_year(due.from)}."</p>
+    }
+    if @is_due_already {
+      <p class="danger" role="alert">
+        "The day must be after today. A paper that has come counts as in your hand."
+      </p>
     }
     if @is_backward {
       <p class="danger" role="alert">"It can't expire before it arrives."</p>

@@ -15,8 +15,8 @@ fn descriptions(tab: BrowserTab) -> List<Text> {
   lines.filter_map(line => "{try line.strip_prefix("DESCRIPTION:")}")
 }
 
-// Someone who lacks only a contract, once she has her health card.
-fn all_but_the_contract(health_card_arrives: Str) -> BrowserTab {
+// Someone who lacks only a contract.
+fn all_but_the_contract() -> BrowserTab {
   tab = begin()
   answer_all(tab, [
     ("a passport", "2031-03-01"),
@@ -24,8 +24,8 @@ fn all_but_the_contract(health_card_arrives: Str) -> BrowserTab {
     ("a lease", "2028-03-01"),
     ("a bank account", ""),
     ("a tax number", ""),
+    ("a health card", "2028-03-01"),
   ])
-  say_it_arrives(tab, "health card", health_card_arrives, expires: "2028-03-01")
   tab
 }
 
@@ -66,7 +66,11 @@ test "photos that she has had taken were handed over on the spot, whenever she m
 }
 
 test "the contract is handed over on the spot" {
-  tab = all_but_the_contract(health_card_arrives: "2027-03-04")
+  tab = all_but_the_contract()
+  tab.click("Change health card")
+  tab.click("That one hasn't come yet")
+  tab.type("Arrives on", "2027-03-04")
+  tab.click("Save")
   expect headline(tab) == "Thursday, March 4, 2027"
   expect schedule(tab)
     == ["Mon, Mar 1", "1. Sign the work contract", "Thu, Mar 4", "2. Finish the file"]
@@ -78,7 +82,7 @@ test "the contract is handed over on the spot" {
 }
 
 test "the file can be finished on the day that she signs the contract, marked as done or not" {
-  tab = all_but_the_contract(health_card_arrives: "2027-03-01")
+  tab = all_but_the_contract()
   expect schedule(tab) == ["Mon, Mar 1", "1. Sign the work contract", "2. Finish the file"]
   mark_done(tab, "Sign the work contract", "2027-03-01")
   expect schedule(tab) == ["Mon, Mar 1", "1. Finish the file"]
@@ -125,7 +129,7 @@ test "photos that she says are on their way come when she says" {
 }
 
 test "so does a contract" {
-  tab = all_but_the_contract(health_card_arrives: "2027-03-01")
+  tab = all_but_the_contract()
   rule_out(tab, "Sign the work contract")
   say_it_arrives(tab, "work contract", "2027-03-03")
   expect schedule(tab) == ["Wed, Mar 3", "1. Finish the file"]

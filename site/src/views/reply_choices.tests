@@ -140,14 +140,14 @@ test "the form starts from the copies that last longest, whatever her first day 
 }
 
 test "a paper that can't expire has one copy, whose day she can correct" {
-  tab = come_back(Answers {
-    first_day: in_days(0),
-    visits: [Visit { way_id: "contract", date: in_days(0) }],
-  })
-
-  tab.click("Change: Sign the work contract, 2027-03-01")
+  (way_id, task, offered) = each(
+    ("contract", "Sign the work contract", ""),
+    ("tax-number", "Apply for a tax number", "2027-03-07"),
+  )
+  tab = come_back(Answers { first_day: in_days(0), visits: [Visit { way_id, date: in_days(0) }] })
+  tab.click("Change: {task}, 2027-03-01")
   tab.click(css("dialog button", text: "It's on its way"))
-  expect tab.value("Arrives on") == "2027-03-01" and not tab.is_visible("I also have one in hand")
+  expect tab.value("Arrives on") == offered and not tab.is_visible("I also have one in hand")
   tab.type("Arrives on", "2027-03-04")
   tab.click("Save")
   expect tab.texts(css(".held small")) == ["Arrives on Mar 4, 2027"]
