@@ -27,10 +27,19 @@ pub fn come_back(told: Answers) -> BrowserTab {
 }
 
 // Answers every question that comes. `held` pairs the words of a question, such as "a passport",
-// with the last valid day, which is empty for a paper that doesn't expire.
-pub fn answer_all(tab: BrowserTab, held: [(Str, Str)]) {
+// with the last valid day, which is empty for a paper that doesn't expire. `coming` has papers that
+// are on their way, with their first and last days.
+pub fn answer_all(tab: BrowserTab, held: [(Str, Str)], coming: [(Str, Str, Str)] = []) {
   while headline(tab).starts_with("Do you have") {
     asked = headline(tab)
+    if coming.first_where(it => asked == "Do you have {it.0}?") is some((_, first, last)) {
+      tab.click("It's on its way")
+      tab.type("Arrives on", first)
+      tab.type("Valid through", last)
+      tab.click("Save")
+      continue
+    }
+
     (_, expires) = held.first_where(((paper, _)) => asked == "Do you have {paper}?") else {
       tab.click("No")
       continue

@@ -46,6 +46,29 @@ test "each errand says what it gets, and how long it can wait" {
   ]
   expect tab.texts(css(".step .note"))
     == ["Don't go sooner, or it will expire before you show it on Wed, Mar 24."]
+  expect tab.texts(css(".step:has(.note) h4")) == ["7. Have a medical exam"]
+}
+
+// She's never asked about a driving license, since the tax number does as well.
+test "a bank account is opened as soon as she has its papers, with no warning that it will expire" {
+  tab = begin()
+  answer_all(
+    tab,
+    [("a work contract", ""), ("a passport", "2031-03-01"), ("a host's letter", "2027-03-30")],
+    coming: [
+      ("a residence card", "2027-03-10", "2028-03-08"),
+      ("a health card", "2027-03-15", "2028-03-13"),
+    ],
+  )
+  expect headline(tab) == "Monday, March 15, 2027"
+  expect tab.texts(css(".day h3, .step h4")) == [
+    "Mon, Mar 1", "1. Register an address",
+    "Wed, Mar 3", "2. Apply for a tax number",
+    "Tue, Mar 9", "3. Open a bank account",
+    "Mon, Mar 15", "4. Finish the file",
+  ]
+  expect tab.texts(css(".room"))[2] == "Can wait until Wed, Mar 10"
+  expect tab.texts(css(".step .note")) == []
 }
 
 test "the desk is shown a separate paper for each proof" {
