@@ -1,5 +1,6 @@
+import ./itinerary { steps_of }
 import ./rondavia { all_ways }
-import ./samples { Hire, Sample, held, monday, outline }
+import ./samples { Hire, Sample, held, monday, outline, way }
 
 data Interview { asked: List<Paper>, advice: Advice }
 
@@ -68,6 +69,60 @@ test "in any small country, the interview ends as well as asking everything woul
 
 test "in Rondavia, the interview ends as well as asking everything would" (hire: Hire) {
   expect_as_good_as_asking_everything(hire.situation())
+}
+
+// Tries each errand on each sooner day that she could run it.
+fn expect_no_needless_wait(actual: Situation) {
+  :go(plan) = interview(actual).advice else return
+  for i, step in steps_of(plan) {
+    var errands = copy plan.errands, could_go_sooner = false
+    for day in actual.start..step.errand.day {
+      errands[i].day = day
+      if not plan.situation.allows(errands[i]) { continue }
+      if not plan.situation.has_papers_for(errands[i], plan.errands) { continue }
+      could_go_sooner = true
+      expect step.used_on.last() is some(named) and errands[i].issue().has_expired(named)
+      expect not plan.situation.works(errands)
+    }
+
+    expect step.is_held_back == could_go_sooner
+  }
+}
+
+test "in any small country, an errand only waits if its paper would expire, and then says so" (
+  sample: Sample,
+) {
+  expect_no_needless_wait(sample.situation())
+}
+
+test "in Rondavia, an errand only waits if its paper would expire, and then says so" (hire: Hire) {
+  expect_no_needless_wait(hire.situation())
+}
+
+// The questions stop once her own papers will do, so an errand that has a choice may end up with
+// others than those that it was planned with, and they may come sooner.
+test "so it is when an errand can take papers that she fetches, awaits or wasn't asked about" (
+  waits: [u8; 4],
+  lasts: u8?,
+  are_reversed: (Bool, Bool),
+) {
+  [tax, lease, card, visa] = waits.map(days => Int(days % 6)) else panic("there are four")
+  var slots: List<List<Paper>> = [[:driving_license, :tax_number], [:lease, :residence_card]]
+  if are_reversed.0 { slots[0].reverse() }
+  if are_reversed.1 { slots[1].reverse() }
+  expect_no_needless_wait(Situation {
+    ways: [
+      way(:tax_number, [], wait: tax + 1),
+      way(:lease, [], wait: lease + 1),
+      way(:bank_account, slots, lasts: lasts.map(days => days % 9 + 1)),
+      way(:file, [[:tax_number], [:lease], [:residence_card], [:visa], [:bank_account]]),
+    ],
+    held: [
+      Holding { paper: :residence_card, from: monday + card * 2 },
+      Holding { paper: :visa, from: monday + visa * 3 },
+    ],
+    start: monday,
+  })
 }
 
 test "in Rondavia, whoever gets no date is shown a knot of papers that she was asked about" (

@@ -34,6 +34,13 @@ pub fn steps_of(plan: Plan) -> List<Step> {
   }
 
   claim every step in result { step.is_held_back == has_earlier_day(plan, step.errand) }
+
+  // She's only told not to go sooner if, on each sooner day that she could, the paper would run out
+  // before the day that the warning names.
+  claim every step in result {
+    if step.is_held_back { would_run_out(plan, step.errand, step.used_on) }
+  }
+
   claim every step in result {
     is_last_safe_day(plan, step.errand, step.proofs, step.used_on, step.latest)
   }
@@ -223,10 +230,21 @@ fn latest_day(plan: Plan, errand: Errand, proofs: [Proof], used_on: [Day]) -> Da
   latest
 }
 
+spec fn could_go_on(plan: Plan, errand: Errand, day: Day) -> Bool {
+  plan.situation.can_visit(errand.way.office, day)
+    and every paper in errand.brings { is_in_hand(plan.situation, plan.errands, paper, day) }
+}
+
 spec fn has_earlier_day(plan: Plan, errand: Errand) -> Bool {
-  any day in plan.situation.start..errand.day {
-    plan.situation.can_visit(errand.way.office, day)
-      and every paper in errand.brings { is_in_hand(plan.situation, plan.errands, paper, day) }
+  any day in plan.situation.start..errand.day { could_go_on(plan, errand, day) }
+}
+
+// Whether its paper would have run out by its last use, whichever sooner day she went on.
+spec fn would_run_out(plan: Plan, errand: Errand, used_on: [Day]) -> Bool {
+  lasts = errand.way.lasts else return false
+  last_use = used_on.last() else return false
+  every day in plan.situation.start..errand.day {
+    if could_go_on(plan, errand, day) { day + errand.way.wait + lasts <= last_use }
   }
 }
 
