@@ -114,8 +114,9 @@ With a plan:
   every paper that she needs, and finishes on the same day. If waiting has her get a paper on the day that
   she shows it, that errand is marked to come first.
 - **It names the last such day,** if the other errands stay as planned and she brings the copies on the card.
-- **"Don't go sooner" only appears if she could go sooner,** with the office open and the papers in hand.
-  Its reason, that the new paper would expire, isn't proved and is sometimes wrong (see REVIEWS.md).
+- **"Don't go sooner" only appears when it's true.** There's a sooner day when the office is open, she's
+  free and she has the papers on the card. On any such day, the new paper would run out before a day on which
+  she shows it. That the card names that day is only tested.
 - **Each errand is grouped under its own day,** and each paper on its card is a valid copy that comes
   from where the card says.
 
@@ -202,8 +203,9 @@ costs.stet and doubts.stet.
 - That a double click saves no more than a single one, and doesn't get past a warning.
 - That Undo doesn't erase another tab's work.
 - That no errand of a plan can be left out. Another plan with the same date may have fewer.
-- The reason given for "Don't go sooner", which errands can be marked as done, the circles that a plan
-  breaks, and the calendar file. REVIEWS.md has cases that the tests miss.
+- That each errand is on the first day that she has the papers on its card and can go, unless it says
+  "Don't go sooner".
+- Which errands can be marked as done, the circles that a plan breaks, and the calendar file.
 
 ## The code
 
@@ -212,7 +214,8 @@ rondavia.stet. The planner pretends to run every errand on every day that it cou
 keeps those that the finish depends on (trace), and then drops and advances what it can (tidy). An errand
 whose paper is handed over on the spot is called instant, and the survey runs those first each day. The
 interview plans as if she held everything that she hasn't been asked about, and asks about whatever
-that plan leans on. site/src/guide.stet has the state, and site/src/views has the screens.
+that plan leans on. Once her own papers will do, it swaps those in, and advances any errand that they
+let go sooner. site/src/guide.stet has the state, and site/src/views has the screens.
 
 A rule book can hand over only photos or a contract on the spot, and only at an errand that takes neither,
 so that no two errands can vouch for each other. The type Way refuses any other.

@@ -8,7 +8,7 @@ import ./plan { Plan, quickest }
 import ./reach { has_hope_on, is_confined_to, is_gone, outlasts }
 import ./slots { Slot, is_drawn_from }
 import ./survey { can_never_finish, cannot_finish_before, days_searched }
-import ./tidy { repack, tidy }
+import ./tidy { repack, tidy, tidy_again }
 import ./ways { Holding, Way }
 
 part proofs/interview
@@ -101,8 +101,10 @@ pub fn advise(known: Situation, unasked: [Paper]) -> Advice {
       var plan = found
       tidy(edit plan)
       errands = repack(known, plan.errands)
-      if plan.moved_to(known, errands) is some(hers) { return :go(hers) }
-      :ask(first_question(known, errands, unasked))
+      var hers =
+        plan.moved_to(known, errands) else return :ask(first_question(known, errands, unasked))
+      tidy_again(edit hers)
+      :go(hers)
     }
     :stuck(since, reachable) => {
       proof hope_keeps_most(known, unasked, hopeful, since, reachable)

@@ -18,7 +18,7 @@ pub data Step {
   latest: Day,
   // The days on which later steps show the paper that this one gets.
   used_on: List<Day>,
-  // Whether she could go sooner, but the paper would then expire before it's used.
+  // Whether she could go sooner, but the paper would then expire before the last of those days.
   is_held_back: Bool,
 }
 
@@ -33,12 +33,11 @@ pub fn steps_of(plan: Plan) -> List<Step> {
     }
   }
 
-  claim every step in result { step.is_held_back == has_earlier_day(plan, step.errand) }
-
-  // She's only told not to go sooner if, on each sooner day that she could, the paper would run out
-  // before the day that the warning names.
+  // She's told not to go sooner just if she could, and the paper would then run out before the day
+  // that the warning names.
   claim every step in result {
-    if step.is_held_back { would_run_out(plan, step.errand, step.used_on) }
+    step.is_held_back
+      == (has_earlier_day(plan, step.errand) and would_run_out(plan, step.errand, step.used_on))
   }
 
   claim every step in result {
@@ -81,9 +80,9 @@ pub fn steps_of(plan: Plan) -> List<Step> {
       number: i + 1,
       errand,
       latest: latest_day(plan, errand, proofs, used_on),
+      is_held_back: is_held_back(plan, errand, used_on),
       proofs,
       used_on,
-      is_held_back: could_go_sooner(plan, errand),
     }
   })
 
@@ -248,12 +247,16 @@ spec fn would_run_out(plan: Plan, errand: Errand, used_on: [Day]) -> Bool {
   }
 }
 
-fn could_go_sooner(plan: Plan, errand: Errand) -> Bool {
-  claim result == has_earlier_day(plan, errand)
+// Of the sooner days, it's enough to try the last, whose copy would last longest.
+fn is_held_back(plan: Plan, errand: Errand, used_on: [Day]) -> Bool {
+  claim result == (has_earlier_day(plan, errand) and would_run_out(plan, errand, used_on))
 
-  for day in plan.situation.start..errand.day {
+  last_use = used_on.last() else return false
+  for day in reverse plan.situation.start..errand.day {
     has_papers = errand.brings.all(paper => plan.situation.will_have(plan.errands, paper, day))
-    if has_papers and plan.situation.can_visit(errand.way.office, day) { return true }
+    if has_papers and plan.situation.can_visit(errand.way.office, day) {
+      return errand.way.issue(day).has_expired(last_use)
+    }
   }
 
   false

@@ -14,6 +14,14 @@ pub fn tidy(edit plan: Plan) {
   while drop_one(edit plan) or bypass_one(edit plan) or advance_all(edit plan) {}
 }
 
+// For a plan that was tidy until its errands were given other papers, which may come sooner. It's
+// left as it is unless one of them can now go earlier.
+pub fn tidy_again(edit plan: Plan) {
+  claim plan.situation == old plan.situation and plan.finish == old plan.finish
+
+  if advance_all(edit plan) { tidy(edit plan) }
+}
+
 fn drop_one(edit plan: Plan) -> Bool {
   for i in reverse 0..plan.errands.size {
     others = plan.errands[..i] + plan.errands[i + 1..]
