@@ -1,5 +1,5 @@
 import test_tabs { css }
-import ../visitor { answer_all, begin, newcomer, rule_out }
+import ../visitor { answer_all, begin, example, newcomer, rule_out }
 
 with test_tabs
 
@@ -25,6 +25,24 @@ test "extending a visa breaks a second circle" {
   expect tab.count(css(".way-out")) == 2
   expect tab.texts(css(".way-out"))[0]
     == "Extend the entry visa on Tue, Mar 2. That takes the one you hold and a work contract in place of a residence card."
+}
+
+test "a residence card that's only her identity is no part of the way out" {
+  tab = begin()
+  answer_all(tab, [("a work contract", ""), ("a residence card", "2028-01-01")], coming: [
+    ("a passport", "2027-03-15", "2037-01-01"),
+  ])
+  expect tab.texts(css(".way-out")) == [
+    "Rent a home on a guarantee on Wed, Mar 3. That takes an employer's guarantee in place of a payslip.",
+  ]
+}
+
+test "the examples are told what gets them out" {
+  (person, ending) = each(
+    ("Inês", "That takes an address certificate in place of a lease."),
+    ("Yuna", "That takes the one you hold and a work contract in place of a residence card."),
+  )
+  expect example(person).texts(css(".way-out"))[0].ends_with(ending)
 }
 
 test "someone who has a lease was never in the circle" {
