@@ -79,6 +79,8 @@ examples. Any answer can be changed later, in the folder.
 - An office that's open only on her workdays is a shut door, and the page says that's why.
 - If she'd be stuck with no entries too, the page first shows what would stop her then, so that a workday
   can't hide a circle. What else stops her comes after that.
+- The way out of a circle names the papers for proofs that the usual way doesn't ask for, or the one that
+  takes the missing paper's place. It leaves out any other proof that both ways ask for, such as Identity.
 - The chart's key names trips, workdays and holidays only when the chart has some.
 - The search looks 365 days ahead. If the file would take longer, the page says so and gives no date.
 - If she rules out the only way to a paper, that's shown as a dead end, and not as a circle.

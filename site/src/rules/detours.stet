@@ -37,9 +37,16 @@ fn usual_needs(plan: Plan, ways: [Way], errand: Errand) -> Needs {
   })
 }
 
+// A proof that the usual way asks for too has no part in it, whichever paper she shows for it,
+// unless it's the one that `avoided` is usually shown for.
 fn stand_ins(ways: [Way], errand: Errand, avoided: Paper) -> List<Paper> {
   usual = usual_way(ways, errand.way.gives) else panic("the errand's own way gives this paper")
-  papers = usual_papers(usual)
-  if usual == errand.way and papers.find(avoided) is some(at) { return [errand.brings[at]] }
-  errand.brings.filter(paper => not papers.has(paper))
+  var papers = List<Paper>()
+  for i, slot in errand.way.slots {
+    if not usual.slots.has(slot) or slot.accepts.first() == avoided {
+      papers.push(errand.brings[i])
+    }
+  }
+
+  papers
 }
