@@ -1,4 +1,4 @@
-import test_tabs { css, open_tab }
+import test_tabs { BrowserTab, css, open_tab }
 import ../visitor { headline, newcomer }
 
 with test_tabs
@@ -42,4 +42,33 @@ test "photos and the contract are handed over on the spot, and the guarantee isn
   rows = tab.texts(css("tbody tr")).filter(row => row.contains(task))
   expect rows.map(row => row.ends_with(wait_and_validity)) == [true]
   expect not tab.screen().contains("Nothing is issued on the spot")
+}
+
+fn search(words: Str) -> BrowserTab {
+  tab = open_tab("/")
+  tab.click("Rule book")
+  tab.type("Search the rules", words)
+  tab.press("enter")
+  tab
+}
+
+fn tasks(tab: BrowserTab) -> List<Text> { tab.texts(css(".paper small")) }
+
+test "the name of a proof finds just the errands that ask for it" {
+  searches: List<(Text, List<Text>)> = [
+    ("Sponsor", ["Open a postal bank account", "Rent a home on a guarantee"]),
+    ("Likeness", ["Apply for a new passport", "Apply for a residence card"]),
+    ("Lawful entry", ["Extend the entry visa", "Apply for a residence card"]),
+    ("Second identity", ["Open a bank account"]),
+  ]
+  (words, found) = each(searches)
+  expect tasks(search(words)) == found
+}
+
+test "the name of a paper finds the errands that get it or take it" {
+  expect tasks(search("guarantee")) == [
+    "Ask for an employer's guarantee",
+    "Open a postal bank account",
+    "Rent a home on a guarantee",
+  ]
 }
