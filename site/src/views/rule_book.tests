@@ -72,3 +72,30 @@ test "the name of a paper finds the errands that get it or take it" {
     "Rent a home on a guarantee",
   ]
 }
+
+test "whatever a row shows as its paper, its errand or a line under Bring, a search for it finds" {
+  set_time_limit(120s)
+  tab = search("")
+  rows = List.filled_by(all_ways.size, i => {
+    (tasks(tab)[i], tab.texts(css("tbody tr:nth-child({i + 1}) :is(.paper b, .paper small, li)")))
+  })
+
+  expect rows.all(((_, lines)) => lines.size >= 3)
+
+  var missed = List<Text>()
+  for words in Set.of(rows.flat_map(((_, lines)) => lines.flat_map(line => [
+    line,
+    "{line.cut(':').0}",
+  ]))) {
+    tab.type("Search the rules", words)
+    tab.press("enter")
+    found = tasks(tab)
+    if rows.any(
+      ((task, lines)) => lines.any(line => line.contains(words)) and not found.has(task)
+    ) {
+      missed.push(words)
+    }
+  }
+
+  expect missed == []
+}
