@@ -48,7 +48,8 @@ examples. Any answer can be changed later, in the folder.
 - **Add to calendar** and **Print** take the errands along. Neither follows later changes. The page with
   no date can be printed too.
 - **Start over** can be undone for ten seconds, unless another tab has saved an answer since.
-- **Rule book** lists every requirement, and the holidays.
+- **Rule book** lists every requirement, and the holidays. Its search finds the names of papers, errands
+  and offices, and anything under "Bring", such as the name of a proof. It leaves out days and waits.
 
 ## What the brief left open
 

@@ -19,13 +19,20 @@ pub data Entry {
 
 pub Entry is fields.Fields
 
+const no_papers = "No papers"
+
+// The search only sees these fields, so `bring` has all that its cell shows.
 fn entry(way: Way) -> Entry {
   Entry {
     id: way.id,
     paper: way.gives.title,
     task: way.task,
     office: way.office.name,
-    bring: way.slots.map(slot => choices(slot.accepts)).join("; "),
+    bring: if way.slots.is_empty() {
+      no_papers
+    } else {
+      way.slots.map(slot => "{slot.label}: {choices(slot.accepts)}").join("; ")
+    },
     wait: if way.gives == :file { 0 } else { way.wait },
     lasts: way.lasts,
   }
@@ -84,7 +91,7 @@ view Cell(way: Way, field: Str) {
     </div>
     "office" => <div>{way.office.name} <small>"Open {opening_days(way.office)}"</small></div>
     "bring" => <ul>
-      if way.slots.is_empty() { <li>"No papers"</li> }
+      if way.slots.is_empty() { <li>{no_papers}</li> }
       for i, slot in way.slots key i { <li><i>"{slot.label}: "</i> {choices(slot.accepts)}</li> }
     </ul>
     "wait" => { {wait_in_words(way)} }
