@@ -1,5 +1,6 @@
 #!/usr/bin/env python3
-"""With forced colors on, the chart's marks can be seen, and so can their samples in its key."""
+"""With forced colors on, every mark in the chart can be seen, told from the others, and found in its key."""
+import itertools
 import json
 import sys
 
@@ -55,9 +56,31 @@ def picture_without(tab, kind):
     return picture
 
 
-def faults(tab, kinds):
+def paints(tab, selector):
+    """Each distinct pair of classes and paint among the elements. Any with no text is a mark."""
+    return set(map(tuple, tab.run(f"""[...document.querySelectorAll("{selector}:empty")].map(it => {{
+        const {{ background, borderWidth, borderStyle, borderColor, boxShadow, opacity }} = getComputedStyle(it)
+        return [it.className, [background, borderWidth, borderStyle, borderColor, boxShadow, opacity].join()]
+    }})""")))
+
+
+def shape(sample, picture):
+    """The places in a sample that stand out from the page, whatever their hue."""
+    left, top = sample[0]
+    return {(x - left, y - top) for x, y in sample if stands_out(picture(x, y), picture(left - 4, top))}
+
+
+def faults(tab):
+    marks, samples = paints(tab, ".chart span"), paints(tab, ".legend i")
+    if len(marks) < 7:
+        yield f"the chart has only {len(marks)} kinds of mark"
+
+    for classes, _ in marks ^ samples:
+        yield f"{classes} differs between the chart and its key"
+
+    # A mark has to stand out from whatever it's drawn over, and not be hidden by another.
     drawn = tab.picture()
-    for kind in kinds:
+    for kind in sorted({kind for classes, _ in marks for kind in classes.split()}):
         bare = picture_without(tab, kind)
         for place in ["chart", "legend"]:
             inks = [sum(stands_out(drawn(*at), bare(*at)) for at in mark)
@@ -65,13 +88,21 @@ def faults(tab, kinds):
             if min(inks, default=0) < 16:
                 yield f"{kind} can't be seen in the {place}"
 
+    # A theme may have hardly any hues, so two samples have to differ in a tenth of their area.
+    names = tab.run("[...document.querySelectorAll('.legend li')].map(it => it.textContent.trim())")
+    for (name, sample), (other_name, other) in itertools.combinations(zip(names, pixels_of(tab, ".legend i")), 2):
+        if len(shape(sample, drawn) ^ shape(other, drawn)) < max(len(sample), len(other)) / 10:
+            yield f"{name} looks like {other_name}"
+
 
 found = []
 with open_tab(seconds=240) as tab:
-    open_amara(tab, "2027-03-01", trip=("2027-03-06", "2027-03-07"))
-    for theme in ["light", "dark"]:
-        force_colors(tab, theme, width=1200)
-        kinds = ["waiting", "valid", "shown", "expires", "finish", "trip", "workday"]
-        found += [f"{theme}: {fault}" for fault in faults(tab, kinds)]
+    # The second chart has a holiday, on June 14.
+    for today, trip, width in [("2027-03-01", ("2027-03-06", "2027-03-07"), 1200),
+                               ("2027-05-17", ("2027-05-22", "2027-05-23"), 500)]:
+        open_amara(tab, today, trip)
+        for theme in ["light", "dark"]:
+            force_colors(tab, theme, width)
+            found += [f"{today}, {theme}: {fault}" for fault in faults(tab)]
 
 sys.exit("\n".join(found) or None)
