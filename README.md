@@ -10,6 +10,7 @@ are experimental. It has only been tried in Chromium.
 
     stet run --watch    # serves it at http://127.0.0.1:8080, and needs Node 22.15 or later
     stet test           # runs the tests, some of them in Chromium
+    stet test --scripts # also runs the one in test/, which needs Python 3
     stet prove          # proves the claims
     stet release        # writes the site to site/dist
 
@@ -82,7 +83,8 @@ examples. Any answer can be changed later, in the folder.
   can't hide a circle. What else stops her comes after that.
 - The way out of a circle names the papers for proofs that the usual way doesn't ask for, or the one that
   takes the missing paper's place. It leaves out any other proof that both ways ask for, such as Identity.
-- The chart's key names trips, workdays and holidays only when the chart has some.
+- The chart's key names trips, workdays and holidays only when the chart has some. In high contrast, each
+  mark takes the theme's colors, and has an outline or a pattern of its own.
 - The search looks 365 days ahead. If the file would take longer, the page says so and gives no date.
 - If she rules out the only way to a paper, that's shown as a dead end, and not as a circle.
   So is a paper that could only be renewed with itself, since a circle has at least two papers.
@@ -196,7 +198,8 @@ costs.stet and doubts.stet.
   no days off.
 - That a second copy doesn't leave her stuck where one alone would only have taken over a year.
 - All that's drawn. Page tests read back the dates, the papers to bring, the circles, the shut doors
-  and the chart's bars and marks.
+  and the chart's bars and marks. test/high_contrast.py reads the chart's pixels under Chromium's emulation
+  of forced colors, light and dark. No real contrast theme has been tried.
 - That a named circle is the shortest, and that a way which lacks two proofs lists them separately.
 - That in Rondavia, with no errand ruled out and no office shut by her workdays, whatever stops her is a
   circle. That such an office is shown as a shut door, and hides no circle that she'd have anyway.

@@ -42,9 +42,25 @@
 .legend li { display: flex; gap: 0.4rem; align-items: center; }
 .legend i:not(.shown) { width: 1.2rem; height: 0.8rem; }
 
+/* Forced colors would drop every background. A theme may have few hues, so each mark has a shape of its own. */
+@media (forced-colors: active) {
+  :is(.calendar, .lane, .legend) :empty { forced-color-adjust: none; opacity: 1; color: CanvasText; }
+  .waiting { background: linear-gradient(135deg, CanvasText 12%, Canvas 0 50%, CanvasText 0 62%, Canvas 0) 0 0 / 8px 8px; }
+  .valid { border: 1px solid; background: Canvas; }
+  .expires { border-right-width: 5px; }
+  .shown { background: CanvasText; box-shadow: 0 0 0 1px Canvas; }
+  .finish { border: 3px solid Highlight; background: none; }
+  .trip { background: repeating-linear-gradient(90deg, LinkText 0 2px, #0000 0 5px); }
+  .workday { background: conic-gradient(#0000 75%, GrayText 0) 0 0 / 4px 4px; }
+  .holiday { background: repeating-linear-gradient(CanvasText 0 2px, #0000 0 5px); }
+}
+
 @media (max-width: 40rem) {
   .chart { --names: 6.8rem; }
   .name { font-size: 0.78rem; gap: 0.3rem; }
   .tick { padding-inline: 0.1rem; font: 0.65rem var(--font-sans); }
   .tick.late { color: transparent; }
 }
+
+/* Forced colors would show that label again, on top of the one before it. */
+@media (max-width: 40rem) and (forced-colors: active) { .tick.late { font-size: 0; } }
