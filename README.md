@@ -58,7 +58,8 @@ examples. Any answer can be changed later, in the folder.
 - A paper is valid on the day that it arrives, and on its last day.
 - Each copy counts on its own dates. Two may overlap, and in a gap between them she has none.
 - Where she has several copies of a paper, cards and the chart tell them apart by their last days. If
-  two are valid on an errand's day, its card names the one that lasts longer.
+  several are valid on an errand's day, its card names one that needs no planned errand before one that does,
+  even if it runs out sooner. After that, it names the one that lasts longest. "Can wait until" goes by that copy.
 - In the form, a copy is in hand from the day that it's due, even once it has run out, and is saved as
   that. "Yes" about her only copy, while it's on its way, means that it has come, unless she adds it back.
 - In the check of a finished errand, a copy that she said was in hand counts on any day through its

@@ -127,6 +127,24 @@ test "each card names the passport that she'll have, and none brings one in the 
     ]
 }
 
+// The new passport comes on the day of the exam. Naming it would let the exam wait four days more,
+// but then she couldn't put off applying for it.
+test "a card names the passport that she holds before one from an errand, though it runs out first" {
+  tab = begin()
+  answer_all(tab, [
+    ("a passport", "2027-03-27"), ("an entry visa", "2027-05-30"), ("a work contract", ""),
+  ])
+  rule_out(tab, "Open a bank account")
+  expect headline(tab) == "Monday, April 5, 2027"
+  expect tab.texts(css(".room"))[number_of(tab, "Apply for a new passport") - 1]
+    == "Can wait until Mon, Mar 15"
+  expect tab.texts(css(".outcome")).any(it => it.starts_with("Passport, ready on Mon, Mar 22"))
+
+  at = tab.texts(css(".day h3")).find("Mon, Mar 22") else panic("she has an errand that day")
+  expect tab.texts(css(".day:nth-of-type({at + 1}) :is(h4, .room, .proofs span)"))
+    == ["9. Have a medical exam", "Can wait until Thu, Mar 25", "Passport"]
+}
+
 // The Migration Bureau opens on Tuesday, and she may have gone last Thursday with the old one.
 test "an errand can be marked from its card though the copy on it is still on its way" {
   tab = renewing("2027-03-07", "2027-03-10", arrives: "2027-03-02")
