@@ -106,7 +106,7 @@ pub view DatesForm(paper: Paper, given: Copies, is_coming: Bool, children: view(
     }
     if @is_due_already {
       <p class="danger" role="alert">
-        "The day must be after today. A paper that has come counts as in your hand."
+        "The day that it arrives must be after today. A paper that has come counts as in your hand."
       </p>
     }
     if @is_backward {

@@ -8,7 +8,8 @@ import ../visitor { answer_all, begin, come_back, example, headline, in_days, ma
 
 with test_tabs
 
-const too_early = "The day must be after today. A paper that has come counts as in your hand."
+const too_early =
+  "The day that it arrives must be after today. A paper that has come counts as in your hand."
 
 // It's Thursday, March 4, and Amara's guarantee was due yesterday.
 fn late_guarantee() -> BrowserTab {
