@@ -175,3 +175,17 @@ test "however she comes to say that a copy is on its way, it's saved just if it'
   today = in_days(0).day_number()
   expect told.situation(all_ways, today).will_have([], paper, today) == (copies.size == 2)
 }
+
+test "a copy that she said was in hand is given no day on which it was due" {
+  tab = example("Amara")
+  for target in [
+    "Change entry visa",
+    "That one hasn't come yet",
+    "I also have one in hand",
+    "Remove the one on its way",
+  ] {
+    tab.click(target)
+  }
+
+  expect tab.is_visible("Valid through") and not tab.has_text(css("dialog"), "due on")
+}
