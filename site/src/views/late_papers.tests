@@ -189,3 +189,29 @@ test "a copy that she said was in hand is given no day on which it was due" {
 
   expect tab.is_visible("Valid through") and not tab.has_text(css("dialog"), "due on")
 }
+
+test "whichever buttons she presses, the form names no day but the one that a copy was due" (
+  past: Past,
+  presses: [u8; 4],
+) {
+  set_time_limit(120s)
+  due = match past {
+    :due(days) | :in_hand_and_due(days) | :errand_due(days) =>
+      ["Feb 27", "Feb 28", "Mar 1", "Mar 2", "Mar 3"][days + 2]
+    :nothing | :in_hand => "no day"
+  }
+
+  tab = come_back(with_a_past(:passport, past))
+  place = open_choices(tab, :passport)
+  tab.click(css("{place} button", text: "It's on its way"))
+  for press in presses {
+    buttons = [
+      "That one hasn't come yet", "I also have one in hand", "I also have one on its way",
+      "Remove the one on its way", "Remove the one in your hand",
+    ].filter(label => tab.is_visible(label))
+    tab.click(buttons[press % buttons.size])
+    for line in tab.texts(css("{place} p")).filter(line => line.contains("due on")) {
+      expect line.contains("due on {due}, 2027")
+    }
+  }
+}
