@@ -1,7 +1,7 @@
 // The dates on a paper that she holds, or has applied for, or both.
 import icons { Icon }
 import ../guide
-import ../rules/answers { Date, Dates, Reply }
+import ../rules/answers { Date, Dates, Reply, long_ago }
 import ../rules/copies { Copies }
 import ../rules/days { Day, date_of }
 import ../rules/papers { Paper }
@@ -101,7 +101,7 @@ pub view DatesForm(paper: Paper, given: Copies, is_coming: Bool, children: view(
           <LastDay date={edit @expires} from={@arrives?.day_number() else guide.today}/>
         }
       </div>
-    } else if given.coming is some(due) {
+    } else if given.coming is some(due) and due.from != long_ago {
       <p class="muted">"This replaces the one that's due on {day_with_year(due.from)}."</p>
     }
     if @is_due_already {
