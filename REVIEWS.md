@@ -1,5 +1,8 @@
 # Reviews
 
+Each review describes the page as it was then. Bugs 1 to 4 and 6 have since been fixed. For bug 5 the owner
+kept the page as it was, and README.md was corrected. On the twelve questions, the page stays as it is.
+
 ## January 9, 2027, at 9087e41
 
 Three bugs, all in what the page says. None gives a wrong finishing date.
