@@ -44,7 +44,8 @@ pub fn Reply.copies(self) -> List<Dates> {
 // A copy counts as in hand from the day that it's due, so one that's on its way has to be due after
 // `today`. Replies that were saved on an earlier day aren't held to this.
 pub fn Reply.can_be_saved_on(self, today: Day) -> Bool {
-  claim result == every dates in @copies() { (dates.arrives?.day_number() else (today + 1)) > today }
+  claim result
+    == every dates in @copies() { (dates.arrives?.day_number() else (today + 1)) > today }
 
   // She's never taken to have the paper today, unless she says that a copy is in her hand.
   claim if result and @vouches_for(@paper, today) {
