@@ -66,6 +66,30 @@ test "each entry is given its own days, and not those of all of them" {
   ]
 }
 
+test "a file that she could finish on the day she starts is put off by a trip, but not a workday" {
+  tab = begin()
+  answer_all(tab, [
+    ("a work contract", ""),
+    ("a bank account", ""),
+    ("a tax number", ""),
+    ("a passport", "2031-03-01"),
+    ("a residence card", "2028-01-01"),
+    ("a lease", "2028-01-01"),
+    ("a health card", "2028-01-01"),
+  ])
+  for is_working in [false, true] {
+    if is_working { add_workday(tab, "Monday") }
+    expect headline(tab) == "Monday, March 1, 2027"
+    expect tab.texts(css(".summary")) == ["1 errand, on the day you start."]
+    expect tab.count(css(".timeline")) == 0 and tab.count(css(".cost")) == 0
+  }
+
+  add_trip(tab, "03-01", "03-01")
+  expect headline(tab) == "Tuesday, March 2, 2027"
+    and tab.is_visible("Your days off cost you 1 day")
+  expect tab.texts(css(".culprit b")) == ["Trip on Mar 1, 2027"]
+}
+
 test "a holiday isn't a cost of her days off" {
   tab = starting_in_may()
   expect tab.count(css(".cost")) == 0
@@ -162,6 +186,23 @@ test "a trip that puts the file over a year away is named too" {
   expect headline(tab) == "Your file can't be finished within a year."
   expect culprits(tab)
     == ["Trip from Mar 29, 2027 to Mar 1, 2028: removing this alone would get you a date."]
+}
+
+test "days off aren't blamed if the file would be over a year away without them" {
+  tab = begin()
+  answer_all(tab, [("a residence card", "2035-01-01")], coming: [
+    ("a passport", "2029-01-01", "2039-01-01"),
+  ])
+  if each(false, true) {
+    add_trip(tab, "03-08", "03-12")
+    add_workday(tab, "Monday")
+  }
+
+  expect headline(tab) == "Your file can't be finished within a year."
+  expect tab.is_visible(
+    "This guide looks no further than that. Check the dates on the papers that are on their way."
+  )
+  expect tab.count(css(".cost")) == 0 and not tab.has_text(css(".verdict"), "days off")
 }
 
 // This is about the most work that thirty trips can make. Her health card comes on Monday, January

@@ -1,5 +1,5 @@
 import test_tabs { css }
-import ../visitor { answer_all, begin, headline, in_days }
+import ../visitor { answer_all, begin, example, headline, in_days }
 
 with test_tabs
 
@@ -26,4 +26,37 @@ test "the time left on a paper runs from today or from its arrival, whatever her
     tab.click(label)
     expect tab.value("Valid through") == "{in_days(Int(arrives else 0) + days)}"
   }
+}
+
+test "a last day that she types for the copy in her hand is kept when she adds the one on its way" {
+  tab = begin()
+  answer_all(tab, [("a work contract", ""), ("an entry visa", "2027-05-30")], coming: [
+    ("a passport", "2027-03-15", "2037-03-01"),
+  ])
+  expect headline(tab) == "Monday, April 12, 2027"
+  tab.click("Change passport")
+  tab.click("Yes")
+  expect tab.value("Valid through") == "2037-03-01"
+  tab.type("Valid through", "2027-03-20")
+  tab.click("I also have one on its way")
+  expect ["In your hand: Valid through", "Arrives on", "Valid through"].map(
+    field => tab.value(field)
+  ) == ["2027-03-20", "2027-03-15", "2037-03-01"]
+  expect tab.is_focused("Arrives on")
+  tab.click("Save")
+  answer_all(tab, [])
+  expect headline(tab) == "Monday, March 29, 2027"
+}
+
+test "a contract in her hand can't be called late, and one on its way only has a day of arrival" {
+  tab = example("Amara")
+  tab.click("Change work contract")
+  expect not tab.is_visible("That one hasn't come yet")
+  tab.click("It's on its way")
+  expect tab.texts(css("dialog label")) == ["Arrives on"] and tab.value("Arrives on") == ""
+  tab.type("Arrives on", "2027-03-05")
+  tab.click("Save")
+  answer_all(tab, [])
+  expect headline(tab) == "Monday, March 29, 2027" and tab.count(css(".step")) == 11
+  expect tab.texts(css(".day h3, .step h4"))[..2] == ["Mon, Mar 1", "1. Sign the work contract"]
 }

@@ -1,15 +1,24 @@
 // A paper that was due, and hasn't come.
 import json
-import test_tabs { BrowserTab, css, wait }
+import test_tabs { BrowserTab, css, open_tab, wait }
 import ../rules/answers { Answers, Dates, Reply, Visit }
 import ../rules/papers { Paper }
 import ../rules/rondavia { all_ways }
-import ../visitor { answer_all, begin, come_back, example, headline, in_days, mark_done }
+import ../visitor { answer_all, begin, come_back, example, headline, in_days, mark_done, renewing }
 
 with test_tabs
 
 const too_early =
   "The day that it arrives must be after today. A paper that has come counts as in your hand."
+
+// An open page would look at the clock every minute, which makes a long wait slow.
+fn reopen_after(closed: BrowserTab, days: Int) -> BrowserTab {
+  closed.close()
+  wait(24h * days)
+  tab = open_tab("/")
+  answer_all(tab, [])
+  tab
+}
 
 // It's Thursday, March 4, and Amara's guarantee was due yesterday.
 fn late_guarantee() -> BrowserTab {
@@ -70,6 +79,33 @@ test "an overdue tax number counts as in hand, until she gives it a day after to
   tab.click("Save")
   answer_all(tab, [])
   expect headline(tab) == "Monday, April 5, 2027"
+}
+
+test "a second passport can be called late once it's due, and she keeps the first" {
+  before = renewing("2027-05-30", "2027-03-20", arrives: "2027-03-15")
+  before.click("Change passport")
+  expect not before.is_visible("That one hasn't come yet")
+  tab = reopen_after(before, days: 15)
+  tab.click("Change passport")
+  expect tab.has_text(css("dialog"), "One was due on Mar 15, 2027, so it counts as in your hand.")
+  tab.click("That one hasn't come yet")
+  expect ["In your hand: Valid through", "Arrives on", "Valid through"].map(
+    field => tab.value(field)
+  ) == ["2027-03-20", "", "2037-03-01"]
+  tab.type("Arrives on", "2027-03-25")
+  tab.click("Save")
+  expect tab.texts(css("[aria-label='Change passport'] small"))
+    == ["Valid through Mar 20, 2027", "New one: Arrives on Mar 25, 2027"]
+}
+
+test "a visa that she said was in hand can be called late through its last day, and not after" {
+  day = each(1, 7, 8)
+  tab = reopen_after(example("Yuna"), days: day - 1)
+  tab.click("Change entry visa")
+  expect tab.has_text(css("dialog"), "You said that you have one in hand.") == (day <= 7)
+  expect tab.is_visible("That one hasn't come yet") == (day <= 7)
+  tab.click("It's on its way")
+  expect tab.value("In your hand: Valid through") == "2027-03-07" and tab.value("Arrives on") == ""
 }
 
 // The page only looks at the clock once a minute, and it's reloaded half way through one.

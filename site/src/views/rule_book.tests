@@ -99,3 +99,25 @@ test "whatever a row shows as its paper, its errand or a line under Bring, a sea
 
   expect missed == []
 }
+
+test "finishing the file has no wait, and the guesthouse is open every day" {
+  expect search("Finish the file").texts(css("tbody tr"))[0].ends_with("None No limit")
+  expect search("Station Guesthouse").is_visible("Open every day")
+}
+
+test "sorted by wait, finishing the file comes with the errands that have none" {
+  tab = search("")
+  tab.click(css("th button", text: "Wait"))
+  expect tasks(tab)[..4] == [
+    "Sign the work contract",
+    "Have photos taken",
+    "Finish the file",
+    "Ask for an employer's guarantee",
+  ]
+  expect tasks(tab).last() == "Apply for a new passport"
+}
+
+test "a search that finds nothing says so" {
+  tab = search("marriage")
+  expect tasks(tab) == [] and tab.is_visible("No results")
+}
