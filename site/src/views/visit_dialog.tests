@@ -210,6 +210,37 @@ test "an errand is judged by what she has answered in another tab since she open
   expect warnings(first) == ["Identity: you didn't have a passport or a residence card."]
 }
 
+test "a warning follows what she answers in another tab while it's shown" {
+  first = amara()
+  mark_done(first, "Apply for a residence card", "2027-02-25")
+  expect warnings(first).size == 3
+  second = open_tab("/")
+  second.click("Change photo strip")
+  second.click("Yes")
+  second.click("A month")
+  second.click("Save")
+  expect warnings(first) == [
+    "Health: you didn't have a medical certificate.",
+    "Address: you didn't have a lease or an address certificate.",
+  ]
+}
+
+test "an errand that she has marked in spite of a warning gets no second one, and is kept once" {
+  tab = come_back(Example.no_way_in.answers(in_days(0)))
+  mark_done(tab, "Check in at the guesthouse", "2027-03-01")
+  tab.click("Mark it anyway")
+  answer_all(tab, [])
+  mark_done(tab, "Check in at the guesthouse", "2027-03-01")
+  expect tab.count(css("dialog")) == 0 and tab.count(css(".visit")) == 1
+}
+
+test "an errand is marked for now even if the browser has no room to save it" {
+  tab = amara()
+  tab.set_storage_full(true)
+  mark_done(tab, "Have photos taken", "2027-03-01")
+  expect tab.count(css("dialog")) == 0 and tab.count(css(".visit")) == 1
+}
+
 test "an errand can't be marked on a holiday, unless it's at the guesthouse" {
   tab = amara()
   open_from_folder(tab, "Have photos taken")
