@@ -1,6 +1,7 @@
 // All that she has told the page, in the form that's saved.
 import json { Json }
 import time
+import ./copies { KnownCopy }
 import ./days { Day }
 import ./days_off { DayOff, is_open_only_on_workdays }
 import ./errands { Situation }
@@ -191,19 +192,28 @@ pub fn Answers.holdings(self, ways: [Way], start: Day) -> List<Holding> {
     + @visits.filter_map(visit => visit.holding(ways))
 }
 
-// A day before any that she can type.
-pub const long_ago: Day = 0
-
-// A copy that she said was in hand has been since `long_ago`, however far off her first day is.
-pub fn Answers.copies_of(self, paper: Paper, ways: [Way]) -> List<Holding> {
-  claim every it in result { it.paper == paper }
+// The copies of one paper that she has typed in, and then those from errands that she has run.
+pub fn Answers.copies_of(self, paper: Paper, ways: [Way]) -> List<KnownCopy> {
   claim every day: Day {
-    if day >= long_ago {
-      (any it in result { it.covers(paper, day) }) == @vouch_for(ways, paper, day)
-    }
+    (any it in result { it.counts_on(day) }) == @vouch_for(ways, paper, day)
   }
 
-  @holdings(ways, long_ago).filter(it => it.paper == paper)
+  @replies.flat_map(reply => reply.copies_of(paper))
+    + @visits.filter_map(visit => visit.copy_of(paper, ways))
+}
+
+fn Reply.copies_of(self, paper: Paper) -> List<KnownCopy> {
+  claim every day: Day {
+    (any it in result { it.counts_on(day) }) == @vouches_for(paper, day)
+  }
+
+  if @paper != paper { return [] }
+  @copies().map(it => KnownCopy { due: it.arrives?.day_number(), until: it.expires?.day_number() })
+}
+
+fn Visit.copy_of(self, paper: Paper, ways: [Way]) -> KnownCopy? {
+  issued = try @holding(ways)
+  if issued.paper == paper { KnownCopy { due: issued.from, until: issued.until } } else { none }
 }
 
 fn Reply.holdings(self, start: Day) -> List<Holding> {

@@ -1,4 +1,4 @@
-fn visa(from: Day, until: Day?) -> Holding { Holding { paper: :visa, from, until } }
+fn visa(due: Day?, until: Day?) -> KnownCopy { KnownCopy { due, until } }
 
 test "of several copies in hand, or on their way, the one that lasts longest is picked" {
   held = [visa(1, 20), visa(2, 30), visa(10, 25), visa(11, 40), visa(14, 50), visa(15, 45)]
@@ -23,6 +23,6 @@ test "the copy that's late is the one that was due last, and she keeps the best 
 }
 
 test "a copy in hand that never expires lasts longer than any that does" {
-  expect copies_on(3, [visa(0, 9), visa(0, 5)]).in_hand == visa(0, 9)
-  expect copies_on(3, [visa(0, 5), visa(0, none)]).in_hand == visa(0, none)
+  expect copies_on(3, [visa(none, 9), visa(none, 5)]).in_hand == visa(none, 9)
+  expect copies_on(3, [visa(none, 5), visa(none, none)]).in_hand == visa(none, none)
 }

@@ -1,7 +1,7 @@
 // The dates on a paper that she holds, or has applied for, or both.
 import icons { Icon }
 import ../guide
-import ../rules/answers { Date, Dates, Reply, long_ago }
+import ../rules/answers { Date, Dates, Reply }
 import ../rules/copies { Copies }
 import ../rules/days { Day, date_of }
 import ../rules/papers { Paper }
@@ -21,8 +21,8 @@ pub view DatesForm(paper: Paper, given: Copies, is_coming: Bool, children: view(
   var held_until: Date? = as_date((given.in_hand else given.coming)?.until)
 
   // The page can't know when a late paper will come, so she has to say.
-  var arrives: Date? = if given.coming is some(due) and due.from > guide.today {
-    as_date(due.from)
+  var arrives: Date? = if given.coming?.due is some(due) and due > guide.today {
+    as_date(due)
   } else {
     none
   }
@@ -101,8 +101,8 @@ pub view DatesForm(paper: Paper, given: Copies, is_coming: Bool, children: view(
           <LastDay date={edit @expires} from={@arrives?.day_number() else guide.today}/>
         }
       </div>
-    } else if given.coming is some(due) and due.from != long_ago {
-      <p class="muted">"This replaces the one that's due on {day_with_year(due.from)}."</p>
+    } else if given.coming?.due is some(due) {
+      <p class="muted">"This replaces the one that's due on {day_with_year(due)}."</p>
     }
     if @is_due_already {
       <p class="danger" role="alert">

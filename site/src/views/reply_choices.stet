@@ -1,12 +1,11 @@
 import icons { Icon }
 import widgets/shortcuts
 import ../guide
-import ../rules/answers { Dates, Reply, long_ago }
-import ../rules/copies { Copies, copies_if_late, copies_on }
+import ../rules/answers { Dates, Reply }
+import ../rules/copies { Copies, KnownCopy, copies_if_late, copies_on }
 import ../rules/days { Day }
 import ../rules/papers { Paper }
 import ../rules/rondavia { all_ways }
-import ../rules/ways { Holding }
 import ./dates_form { DatesForm }
 import ./words { day_with_year, listed, short_day }
 
@@ -76,20 +75,20 @@ pub view ReplyChoices(paper: Paper, children: view(), on.reply: Reply) {
 }
 
 // A paper that can't expire has just one copy, and its form only asks when that arrives.
-fn starting_copies(paper: Paper, held: [Holding], today: Day) -> Copies {
+fn starting_copies(paper: Paper, held: [KnownCopy], today: Day) -> Copies {
   if paper.can_expire { return copies_on(today, held) }
-  Copies { coming: held.filter(it => it.from != long_ago).min_by(it => it.from) }
+  Copies { coming: held.filter(it => it.due is not none).min_by(it => it.order()) }
 }
 
 // "It's on its way" adds a copy to the one in her hand, so this is how she takes that one back.
-view MayBeLate(it: Holding?, on.late) {
+view MayBeLate(it: KnownCopy?, on.late) {
   held = it else return
 
   <p class="muted">
-    if held.from == long_ago {
-      "You said that you have one in hand. "
+    if held.due is some(due) {
+      "One was due on {day_with_year(due)}, so it counts as in your hand. "
     } else {
-      "One was due on {day_with_year(held.from)}, so it counts as in your hand. "
+      "You said that you have one in hand. "
     }
     <button class="link" on.click={on.late()}>"That one hasn't come yet"</button>
   </p>

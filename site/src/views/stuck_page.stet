@@ -2,13 +2,13 @@
 import browser
 import icons { Icon }
 import ../guide
-import ../rules/copies { copies_on }
+import ../rules/copies { KnownCopy, copies_on }
 import ../rules/days { Day }
 import ../rules/days_off { is_open_only_on_workdays }
 import ../rules/knots { Knot }
 import ../rules/papers { Paper }
 import ../rules/rondavia { all_ways }
-import ../rules/ways { Holding, Way }
+import ../rules/ways { Way }
 import ./costs { LostDate }
 import ./paper_icon { PaperIcon }
 import ./reply_dialog { ReplyDialog }
@@ -129,14 +129,18 @@ view Blocked(knot: Knot, paper: Paper, on.change) {
 }
 
 // Says of the copy in her hand, and of the one on its way, that it doesn't last.
-fn lapses(held: [Holding], today: Day) -> List<Text> {
+fn lapses(held: [KnownCopy], today: Day) -> List<Text> {
   copies = copies_on(today, held)
   [copies.in_hand, copies.coming].filter_map(picked => {
     it = try picked
     last_day = day_with_year(try it.until)
     if it.has_expired(today) { return "Yours ran out on {last_day}." }
-    is_second = it.from > today and copies.in_hand is not none
-    subject = if is_second { "The one that arrives on {day_with_year(it.from)}" } else { "Yours" }
+    subject = if it.due is some(due) and due > today and copies.in_hand is not none {
+      "The one that arrives on {day_with_year(due)}"
+    } else {
+      "Yours"
+    }
+
     "{subject} is only valid through {last_day}, which isn't long enough."
   })
 }
