@@ -1,4 +1,4 @@
-// Picks the two copies of a paper that an answer has room for, out of all that the page counts on.
+// The copies of one paper that the page counts on, and the two of them that it speaks of.
 import ./days { Day }
 
 // `due` is none for a copy that she said was in her hand, and `until` for one that never expires.
@@ -38,15 +38,7 @@ pub fn copies_on(today: Day, held: [KnownCopy]) -> Copies {
   }
 }
 
-// The copies as they stand if the last one that's taken to have come by `today` hasn't. This is
-// none if there's no such copy that's still valid, or if another is on its way already.
-pub fn copies_if_late(today: Day, held: [KnownCopy]) -> Copies? {
-  if not held.all(it => it.has_come(today)) { return none }
-  late = try held.filter(it => not it.has_expired(today)).max_by(it => it.order())
-  Copies { in_hand: longest(held.filter(it => it != late)), coming: late }
-}
-
 // Of those that last as long, it's the one that comes first.
-fn longest(held: [KnownCopy]) -> KnownCopy? {
+pub fn longest(held: [KnownCopy]) -> KnownCopy? {
   held.sorted_by(it => it.order()).max_by(it => (it.until is none, it.until else 0))
 }

@@ -16,12 +16,6 @@ test "of two copies that never expire, the one that comes first is picked" {
   expect copies_on(10, each(held, held.reversed())).coming == visa(12, none)
 }
 
-test "the copy that's late is the one that was due last, and she keeps the best of the others" {
-  held = [visa(1, 5), visa(2, 90), visa(8, 30)]
-  expect copies_if_late(10, held) == Copies { in_hand: visa(2, 90), coming: visa(8, 30) }
-  expect copies_if_late(7, held) is none and copies_if_late(91, held) is none
-}
-
 test "a copy in hand that never expires lasts longer than any that does" {
   expect copies_on(3, [visa(none, 9), visa(none, 5)]).in_hand == visa(none, 9)
   expect copies_on(3, [visa(none, 5), visa(none, none)]).in_hand == visa(none, none)

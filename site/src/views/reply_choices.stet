@@ -2,22 +2,22 @@ import icons { Icon }
 import widgets/shortcuts
 import ../guide
 import ../rules/answers { Dates, Reply }
-import ../rules/copies { Copies, KnownCopy, copies_if_late, copies_on }
-import ../rules/days { Day }
+import ../rules/copies { KnownCopy }
+import ../rules/copies_form { Opener, may_be_late }
 import ../rules/papers { Paper }
 import ../rules/rondavia { all_ways }
 import ./dates_form { DatesForm }
 import ./words { day_with_year, listed, short_day }
 
-type Choice = yes | no | coming | late
+type Choice = yes | no
 
 // Takes her answer about one paper. `children` are the question's words, which hear the keys too.
 pub view ReplyChoices(paper: Paper, children: view(), on.reply: Reply) {
-  // A choice that's waiting for its dates.
-  var pending: Choice? = none
+  // This is none unless the form for its dates is open.
+  var opened_by: Opener? = none
   var listener = shortcuts.Listener()
   live held = guide.told.copies_of(paper, all_ways)
-  live if_late = if paper.can_expire { copies_if_late(guide.today, @held) } else { none }
+  live late = may_be_late(paper, @held, guide.today)
   live commands = [
     shortcuts.Command { id: Choice.yes, label: "Yes", keys: "y" },
     shortcuts.Command { id: Choice.no, label: "No", keys: "n" },
@@ -27,37 +27,25 @@ pub view ReplyChoices(paper: Paper, children: view(), on.reply: Reply) {
     match choice {
       :no => on.reply(Reply { paper })
       :yes if not paper.can_expire => on.reply(Reply { paper, dates: Dates {} })
-      :yes | :coming | :late => @pending = choice
+      :yes => @opened_by = :yes
     }
   }
 
   <div
     class="reply"
     on.keydown={
-      if @pending is not none or event.repeat { return }
+      if @opened_by is not none or event.repeat { return }
       if @listener.press(event, @commands) is some(choice) { choose(choice) }
     }
   >
     children()
     <ReplacedVisits paper={paper}/>
-    if @pending is some(choice) {
-      if choice == :coming {
-        <MayBeLate it={@if_late?.coming} on.late={choose(:late)}/>
+    if @opened_by is some(opener) {
+      if opener == :on_its_way {
+        <MayBeLate it={@late} on.late={@opened_by = :late}/>
       }
-      <DatesForm
-        key={choice}
-        paper={paper}
-        given={
-          if choice == :late and @if_late is some(copies) {
-            copies
-          } else {
-            starting_copies(paper, @held, guide.today)
-          }
-        }
-        is_coming={choice != :yes}
-        on.save={on.reply(value)}
-      >
-        <button type="button" class="ghost" on.click={@pending = none}>"Back"</button>
+      <DatesForm key={opener} paper={paper} opener={opener} held={@held} on.save={on.reply(value)}>
+        <button type="button" class="ghost" on.click={@opened_by = none}>"Back"</button>
       </DatesForm>
     } else {
       <div class="choices">
@@ -67,17 +55,13 @@ pub view ReplyChoices(paper: Paper, children: view(), on.reply: Reply) {
         <button aria-label="No" aria-keyshortcuts="n" on.click={choose(:no)}>
           <Icon name={icons.x}/> "No" <kbd>"N"</kbd>
         </button>
-        <button on.click={choose(:coming)}><Icon name={icons.hourglass}/> "It's on its way"</button>
+        <button on.click={@opened_by = :on_its_way}>
+          <Icon name={icons.hourglass}/> "It's on its way"
+        </button>
       </div>
-      <MayBeLate it={@if_late?.coming} on.late={choose(:late)}/>
+      <MayBeLate it={@late} on.late={@opened_by = :late}/>
     }
   </div>
-}
-
-// A paper that can't expire has just one copy, and its form only asks when that arrives.
-fn starting_copies(paper: Paper, held: [KnownCopy], today: Day) -> Copies {
-  if paper.can_expire { return copies_on(today, held) }
-  Copies { coming: held.filter(it => it.due is not none).min_by(it => it.order()) }
 }
 
 // "It's on its way" adds a copy to the one in her hand, so this is how she takes that one back.
