@@ -3,8 +3,6 @@ import widgets/tabs
 import widgets/toasts
 import widgets/tooltips
 import ./guide
-import ./rules/costs { knots_to_show }
-import ./rules/rondavia { all_ways }
 import ./views/folder { Folder, PrintedDaysOff }
 import ./views/plan_page { PlanPage }
 import ./views/question { QuestionCard }
@@ -63,10 +61,10 @@ view Page() {
 }
 
 view Advice() {
-  match guide.advice {
+  match guide.verdict {
     :ask(question) => <QuestionCard key={question.paper} question={question}/>
-    :go(plan) => <PlanPage plan={plan}/>
-    :stuck(_, knots) => <StuckPage knots={knots_to_show(guide.told, all_ways, guide.today, knots)}/>
-    :too_far => <TooFarPage/>
+    :go(plan, cost) => <PlanPage plan={plan} cost={cost}/>
+    :stuck(reason, knots) => <StuckPage reason={reason} knots={knots}/>
+    :too_far(reason) => <TooFarPage reason={reason}/>
   }
 }

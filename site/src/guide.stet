@@ -3,14 +3,13 @@ import locale
 import storage
 import time
 import widgets/toasts
-import ./rules/advice { advice_for }
 import ./rules/answers { Answers, Date, Reply, Visit }
-import ./rules/costs { cost_of_days_off, days_off_may_be_why }
 import ./rules/days { Day, date_of }
 import ./rules/days_off { DayOff }
 import ./rules/doubts { mark_done }
 import ./rules/examples { Example }
 import ./rules/rondavia { all_ways }
+import ./rules/verdict { verdict_for }
 import ./rules/ways { Way }
 
 // Once another tab has saved something, undoing a fresh start here would erase it.
@@ -20,12 +19,7 @@ pub var today = local_day()
 
 pub live told = @saved.value
 pub live situation = @told.situation(all_ways, @today)
-pub live advice = advice_for(@told, all_ways, @today)
-pub live cost = cost_of_days_off(@told, all_ways, @today)
-
-pub live may_be_days_off =
-  @advice is :stuck(_, _) and @cost is none and days_off_may_be_why(@told, all_ways, @today)
-
+pub live verdict = verdict_for(@told, all_ways, @today)
 pub live has_first_day_passed = @told.first_day is some(first) and first.day_number() < @today
 
 fn local_day() -> Day {

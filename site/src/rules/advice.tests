@@ -2,13 +2,13 @@ import time
 import ../visitor { in_days }
 import ./examples { Example }
 import ./answers { Date, Dates, Reply, Visit }
-import ./costs { cost_of_days_off, knots_to_show }
 import ./days { Weekday }
 import ./days_off { Trip }
 import ./detours { find_detours }
 import ./itinerary { steps_of }
 import ./lanes { bands_of, lanes_of }
 import ./rondavia { all_ways, holidays }
+import ./verdict { verdict_for }
 
 // The claims say nothing about a call that panics or never ends, so this runs all that the page
 // would. Each date is some days from today, and may be in the past or after the paper's last day.
@@ -73,9 +73,8 @@ test "whatever she types, the questions end in a plan or a knot that can be draw
     told.replies.push(Reply { paper: question.paper })
   }
 
-  cost = cost_of_days_off(told, all_ways, today)
-  match advice_for(told, all_ways, today) {
-    :go(plan) => {
+  match verdict_for(told, all_ways, today) {
+    :go(plan, cost) => {
       if cost is some(it) { expect it.date < plan.finish }
       for band in bands_of(told.days_off, holidays, told.start(today), plan.finish) {
         during = plan.errands.filter(errand => band.first <= errand.day <= band.last)
@@ -92,8 +91,9 @@ test "whatever she types, the questions end in a plan or a knot that can be draw
       expect plan.errands.all(errand => not told.unasked().has(errand.way.gives))
     }
     other => {
-      :stuck(_, knots) = other else panic("nothing that she typed is a year away")
-      expect not knots.is_empty() and not knots_to_show(told, all_ways, today, knots).is_empty()
+      :stuck(_, shown) = other else panic("nothing that she typed is a year away")
+      :stuck(_, knots) = advice_for(told, all_ways, today) else panic("the advice agrees")
+      expect not knots.is_empty() and not shown.is_empty()
       expect told.situation(all_ways, today).ways != all_ways
         or knots.all(knot => not knot.circles().is_empty())
     }

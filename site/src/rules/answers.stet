@@ -106,6 +106,8 @@ pub fn Answers.remove_day_off(edit self, entry: DayOff) {
   @days_off.retain(other => other != entry)
 }
 
+pub fn Answers.without_days_off(self) -> Answers { Answers { ..self, days_off: [] } }
+
 pub fn Answers.unasked(self) -> List<Paper> {
   claim every paper: Paper {
     result.has(paper) == (paper != :file and every reply in @replies { reply.paper != paper })

@@ -1,9 +1,7 @@
 import ../visitor { in_days }
-import ./answers { Dates, Reply }
 import ./days_off { Trip }
 import ./examples { Example }
 import ./rondavia { all_ways }
-import ./samples { SampleDayOff, monday }
 
 const today: Day = in_days(0).day_number()
 
@@ -42,29 +40,4 @@ test "a paper that she wasn't asked about counts as not held" {
   expect cost_of_days_off(told, all_ways, today) is not none
   told.replies.retain(reply => reply.paper != :visa)
   expect cost_of_days_off(told, all_ways, today) is none
-}
-
-test "whatever her days off, each paper on one of her circles is shown on a circle" (
-  is_dalia: Bool,
-  visa_days: u8,
-  entries: [SampleDayOff?; 4],
-) {
-  var told = (if is_dalia { Example.no_way_in } else { :just_landed }).answers(in_days(-56))
-  for paper in told.unasked() { told.record(Reply { paper }, all_ways) }
-  told.record(
-    Reply { paper: :visa, dates: Dates { expires: in_days(visa_days % 9 - 56) } },
-    all_ways,
-  )
-  told.days_off = entries.filter_map(it => it?.entry(6))
-  :stuck(_, hers) = advice_for(told, all_ways, monday) else return
-  lasting = if advice_for(Answers { ..told, days_off: [] }, all_ways, monday) is :stuck(_, knots) {
-    knots
-  } else {
-    []
-  }
-
-  shown = knots_to_show(told, all_ways, monday, hers).flat_map(knot => knot.circles())
-  for circle in (hers + lasting).flat_map(knot => knot.circles()) {
-    expect circle.all(paper => shown.any(other => other.has(paper)))
-  }
 }

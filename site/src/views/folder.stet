@@ -49,10 +49,10 @@ pub view Folder() {
     </section>
     <DaysOff/>
     <Visits on.change={@changing = value}/>
-    if guide.advice is not :ask(_) and guide.situation.start == guide.today { <AnotherVisit/> }
+    if guide.verdict is not :ask(_) and guide.situation.start == guide.today { <AnotherVisit/> }
     <RuledOut/>
     <Tags title="You don't have" papers={@missing} on.pick={@changing = value}/>
-    if guide.advice is not :ask(_) {
+    if guide.verdict is not :ask(_) {
       <Tags title="No need to ask" papers={@unasked} on.pick={@changing = value}/>
     }
     if @changing is some(paper) { <ReplyDialog paper={paper} on.close={@changing = none}/> }

@@ -1,6 +1,6 @@
 import browser
 import icons { Icon }
-import ../guide
+import ../rules/costs as cost_rules { Cost }
 import ../rules/detours { find_detours }
 import ../rules/itinerary { steps_of }
 import ../rules/plan { Plan }
@@ -12,7 +12,7 @@ import ./errands { Errands }
 import ./timeline { Timeline }
 import ./words { full_day, month_and_day, short_day }
 
-pub view PlanPage(plan: Plan) {
+pub view PlanPage(plan: Plan, cost: Cost?) {
   live steps = steps_of(plan)
 
   <div class="chapters">
@@ -55,7 +55,7 @@ pub view PlanPage(plan: Plan) {
         "Ready by" <b>{month_and_day(plan.finish)}</b>
       </p>
     </section>
-    if guide.cost is some(cost) { <LostDays cost={cost} finish={plan.finish}/> }
+    if cost is some(it) { <LostDays cost={it} finish={plan.finish}/> }
     <Timeline plan={plan} steps={@steps}/>
     <BrokenCircles found={find_detours(plan, all_ways)}/>
     <Errands steps={@steps}/>

@@ -8,6 +8,7 @@ import ../rules/days_off { is_open_only_on_workdays }
 import ../rules/knots { Knot }
 import ../rules/papers { Paper }
 import ../rules/rondavia { all_ways }
+import ../rules/verdict { Reason }
 import ../rules/ways { Way }
 import ./costs { LostDate }
 import ./paper_icon { PaperIcon }
@@ -15,7 +16,7 @@ import ./reply_dialog { ReplyDialog }
 import ./ring { Ring }
 import ./words { any_of, circle_in_words, day_with_year, opening_days }
 
-pub view StuckPage(knots: List<Knot>) {
+pub view StuckPage(reason: Reason, knots: List<Knot>) {
   var changing: Paper? = none
   live has_circle = knots.any(knot => not knot.circles().is_empty())
 
@@ -28,41 +29,32 @@ pub view StuckPage(knots: List<Knot>) {
           "A paper that you need is out of reach."
         }
       }
-    >
-      if guide.may_be_days_off {
-        "No order of errands keeps to your days off and finishes your file. Your days off may be why: "
-        "without them, there would be more to ask you. You can change them in your folder."
-      } else {
-        "No order of errands can finish your file. Take this page to the onboarding desk, since it "
-        "will take a paper from elsewhere, or an exception."
-      }
-    </NoDate>
+      reason={reason}
+    />
     for i, knot in knots key i { <KnotSheet knot={knot} on.change={@changing = value}/> }
     if @changing is some(paper) { <ReplyDialog paper={paper} on.close={@changing = none}/> }
   </div>
 }
 
-pub view TooFarPage() {
+pub view TooFarPage(reason: Reason) {
   <div class="chapters stuck">
-    <NoDate headline="Your file can't be finished within a year.">
-      "This guide looks no further than that. Check the dates on the papers that are on their way."
-    </NoDate>
+    <NoDate headline="Your file can't be finished within a year." reason={reason}/>
   </div>
 }
 
-// `children` explain it, unless her days off are why.
-view NoDate(headline: Str, children: view()) {
+table explanation(reason: Reason) -> Str {
+  :days_off(_)    => "This guide finds no order of errands that keeps to your days off and finishes your file."
+  :long_wait      => "This guide looks no further than that. Check the dates on the papers that are on their way."
+  :maybe_days_off => "No order of errands keeps to your days off and finishes your file. Your days off may be why: without them, there would be more to ask you. You can change them in your folder."
+  :papers         => "No order of errands can finish your file. Take this page to the onboarding desk, since it will take a paper from elsewhere, or an exception."
+}
+
+view NoDate(headline: Str, reason: Reason) {
   <section class="sheet verdict">
     <div>
       <p class="eyebrow">"No date can be promised"</p>
       <h1 id="headline" tabindex="-1">{headline}</h1>
-      if guide.cost is none {
-        <p>children()</p>
-      } else {
-        <p>
-          "This guide finds no order of errands that keeps to your days off and finishes your file."
-        </p>
-      }
+      <p>{explanation(reason)}</p>
       if guide.has_first_day_passed {
         <p class="screen-only">
           "If you've run an errand that isn't in your folder, mark it there first."
@@ -74,7 +66,7 @@ view NoDate(headline: Str, children: view()) {
     </div>
     <p class="stamp" aria-hidden="true">"File" <b>"On hold"</b></p>
   </section>
-  if guide.cost is some(cost) { <LostDate culprits={cost.culprits}/> }
+  if reason is :days_off(culprits) { <LostDate culprits={culprits}/> }
 }
 
 view KnotSheet(knot: Knot, on.change: Paper) {
