@@ -98,11 +98,20 @@ pub fn advise(known: Situation, unasked: [Paper]) -> Advice {
   proof hope_is_never_slower(known, unasked, hopeful)
   match quickest(hopeful) {
     :planned(found) => {
+      // A needless errand may bring a supposed paper, so tidying first saves needless questions.
       var plan = found
       tidy(edit plan)
+
+      // Wherever a paper that she's known to have would do as well, it takes a supposed one's
+      // place.
       errands = repack(known, plan.errands)
+
+      // If the errands now work for her, no answer could beat them. If not, they still bring a
+      // supposed paper, and that's the one to ask about.
       var hers =
         plan.moved_to(known, errands) else return :ask(first_question(known, errands, unasked))
+
+      // The papers that were swapped in may let an errand go sooner than it was planned to.
       tidy_again(edit hers)
       :go(hers)
     }

@@ -23,6 +23,12 @@ pub type Survey =
   | stuck(since: Day, reachable: List<Paper>)
   | too_far
 
+// Each day has two rounds. The instant errands come first, so that the rest can bring what those
+// get.
+type Round = instant | rest
+
+fn Round.includes(self, way: Way) -> Bool { way.is_instant() == (self == :instant) }
+
 pub spec fn is_in_order(situation: Situation, errands: [Errand]) -> Bool {
   every i in 0..errands.size { can_run(situation, errands[i], errands[..i]) }
 }
@@ -81,10 +87,12 @@ pub fn survey(situation: Situation) -> Survey {
       return :stuck(day, reachable)
     }
 
-    // The instant errands come first, so that the others can bring what those get.
-    run_round(situation, day, true, edit leads, edit fresh)
+    run_round(situation, day, :instant, edit leads, edit fresh)
+
+    // A copy only displaces older ones on the day that it comes, and an instant errand's has only
+    // just come. So thinning before that round would let photos and contracts pile up.
     fresh = fresh.thinned(day)
-    run_round(situation, day, false, edit leads, edit fresh)
+    run_round(situation, day, :rest, edit leads, edit fresh)
     if leads.errands.find_where(errand => errand.finishes_file()) is some(last) {
       return :finishes(leads, last)
     }
@@ -93,30 +101,23 @@ pub fn survey(situation: Situation) -> Survey {
   :too_far
 }
 
-// Adds the errands of `day` that are instant, or else those that aren't.
-fn run_round(
-  situation: Situation,
-  day: Day,
-  are_instant: Bool,
-  edit leads: Leads,
-  edit fresh: Leads,
-) {
+// Adds the errands of one round of `day`.
+fn run_round(situation: Situation, day: Day, round: Round, edit leads: Leads, edit fresh: Leads) {
   proved require day >= situation.start and is_in_order(situation, leads.errands)
   proved require stand_in_for(fresh.errands, leads.errands, day)
   proved require is_complete(situation, leads.errands, day)
-  proved require are_instant or has_round(situation, leads.errands, day, true)
+  proved require round == :instant or has_round(situation, leads.errands, day, :instant)
   claim is_in_order(situation, leads.errands) and stand_in_for(fresh.errands, leads.errands, day)
-  claim is_complete(situation, leads.errands, if are_instant { day } else { day + 1 })
-  claim has_round(situation, leads.errands, day, are_instant)
+  claim is_complete(situation, leads.errands, if round == :instant { day } else { day + 1 })
+  claim has_round(situation, leads.errands, day, round)
   claim every errand in leads.errands {
-    (old leads.errands).has(errand)
-      or (errand.day == day and errand.way.is_instant() == are_instant)
+    (old leads.errands).has(errand) or (errand.day == day and round.includes(errand.way))
   }
 
   proof stand_ins_will_do(situation, fresh.errands, leads.errands, day)
   least = least_efforts(situation, fresh.errands, fresh.efforts, day)
-  found = errands_on(situation, day, are_instant, least)
-  proof completes_round(situation, leads.errands, found, day, are_instant, least.keys())
+  found = errands_on(situation, day, round, least)
+  proof completes_round(situation, leads.errands, found, day, round, least.keys())
   leads.add(found, least)
   fresh.add(found, least)
 }
@@ -171,28 +172,28 @@ fn outdoes(newer: Errand, older: Errand, day: Day) -> Bool {
     and older.day + older.way.wait < newer.day + newer.way.wait <= day
 }
 
-// One errand for each way of this kind that can be taken on `day`, bringing the papers of least
+// One errand for each way of this round that can be taken on `day`, bringing the papers of least
 // effort.
 fn errands_on(
   situation: Situation,
   day: Day,
-  are_instant: Bool,
+  round: Round,
   least: Map<Paper, Int>,
 ) -> List<Errand> {
   proved require day >= situation.start
   claim every errand in result {
     errand.day == day
-      and errand.way.is_instant() == are_instant
+      and round.includes(errand.way)
       and situation.allows(errand)
       and is_drawn_from(errand.brings, least.keys())
   }
 
-  claim misses_no_way(situation, day, are_instant, least.keys(), result)
+  claim misses_no_way(situation, day, round, least.keys(), result)
 
   in_hand = least.keys()
   var found = List<Errand>()
   for way in situation.ways {
-    if way.is_instant() != are_instant or not situation.can_visit(way.office, day) { continue }
+    if not round.includes(way) or not situation.can_visit(way.office, day) { continue }
     brings = fillings(way.slots, in_hand).min_by(papers => effort_of(papers, least)) else continue
     found.push(Errand { way, day, brings })
   }

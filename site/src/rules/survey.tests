@@ -58,9 +58,9 @@ test "thinning the leads changes no errand's papers or effort" (hire: Hire) {
   :finishes(leads, last) = survey(situation) else return
   var all = Leads { errands: [], efforts: [] }
   for day in situation.start..=leads.errands[last].day {
-    for are_instant in [true, false] {
+    for round in Round.all {
       least = least_efforts(situation, all.errands, all.efforts, day)
-      all.add(errands_on(situation, day, are_instant, least), least)
+      all.add(errands_on(situation, day, round, least), least)
     }
   }
 

@@ -42,12 +42,12 @@ proof fn stand_ins_will_do(situation: Situation, fresh: [Errand], errands: [Erra
 spec fn misses_no_way(
   situation: Situation,
   day: Day,
-  are_instant: Bool,
+  round: Round,
   in_hand: [Paper],
   found: [Errand],
 ) -> Bool {
   every way in situation.ways {
-    if way.is_instant() == are_instant
+    if round.includes(way)
         and situation.can_visit(way.office, day)
         and is_fillable(way.slots, in_hand) {
       goes(found, way, day)
@@ -55,14 +55,12 @@ spec fn misses_no_way(
   }
 }
 
-// Whether `found` has the errands of this kind that any workable plan runs on `day`.
-spec fn has_round(situation: Situation, found: [Errand], day: Day, are_instant: Bool) -> Bool {
+// Whether `found` has the errands of this round that any workable plan runs on `day`.
+spec fn has_round(situation: Situation, found: [Errand], day: Day, round: Round) -> Bool {
   every rival: List<Errand> {
     if is_workable(situation, rival) {
       every errand in rival {
-        if errand.day == day and errand.way.is_instant() == are_instant {
-          goes(found, errand.way, day)
-        }
+        if errand.day == day and round.includes(errand.way) { goes(found, errand.way, day) }
       }
     }
   }
@@ -72,34 +70,30 @@ spec fn has_round(situation: Situation, found: [Errand], day: Day, are_instant: 
 proof fn completes_round(
   situation: Situation,
   found: [Errand],
-  round: [Errand],
+  added: [Errand],
   day: Day,
-  are_instant: Bool,
+  round: Round,
   in_hand: [Paper],
 ) {
   require is_complete(situation, found, day)
-    and (are_instant or has_round(situation, found, day, true))
-  require misses_no_way(situation, day, are_instant, in_hand, round)
+    and (round == :instant or has_round(situation, found, day, :instant))
+  require misses_no_way(situation, day, round, in_hand, added)
   require every paper: Paper {
     in_hand.has(paper) == is_in_hand(situation, found, paper, day)
   }
 
-  claim has_round(situation, found + round, day, are_instant)
-  claim is_complete(situation, found + round, if are_instant { day } else { day + 1 })
+  claim has_round(situation, found + added, day, round)
+  claim is_complete(situation, found + added, if round == :instant { day } else { day + 1 })
 
   prove every rival: List<Errand> {
     if is_workable(situation, rival) {
       every errand in rival {
-        if errand.day == day and errand.way.is_instant() == are_instant {
-          goes(round, errand.way, day)
-        }
+        if errand.day == day and round.includes(errand.way) { goes(added, errand.way, day) }
       }
     }
   } by {
     prove every errand in rival {
-      if errand.day == day and errand.way.is_instant() == are_instant {
-        goes(round, errand.way, day)
-      }
+      if errand.day == day and round.includes(errand.way) { goes(added, errand.way, day) }
     } by {
       prove fills(errand.brings, errand.way.slots) and is_drawn_from(errand.brings, in_hand)
     }
