@@ -12,33 +12,33 @@ const errand_effort = 100
 // double the count every day. Those that reach this are taken to be equally hard.
 const most_effort = 1_000_000_000
 
-// The least effort that puts each paper in her hand on `day`. `efforts` has one for each errand.
-pub fn least_efforts(
-  situation: Situation,
-  errands: [Errand],
-  efforts: [Int],
-  day: Day,
-) -> Map<Paper, Int> {
+// An errand that could be run, and the effort behind it.
+pub data Lead { errand: Errand, effort: Int }
+
+pub spec fn errands_of(leads: [Lead]) -> [Errand] { leads.map(lead => lead.errand) }
+
+// The least effort that puts each paper in her hand on `day`.
+pub fn least_efforts(situation: Situation, leads: [Lead], day: Day) -> Map<Paper, Int> {
   claim every paper: Paper {
-    result.has(paper) == is_in_hand(situation, errands, paper, day)
+    result.has(paper) == is_in_hand(situation, errands_of(leads), paper, day)
   }
 
   var least = Map<Paper, Int>()
-  for i, errand in errands {
+  for i, lead in leads {
     invariant every paper: Paper {
-      least.has(paper) == errands[..i].any(done => provides(done, paper, day))
+      least.has(paper) == leads[..i].any(done => provides(done.errand, paper, day))
     }
 
-    paper = errand.way.gives
-    if errand.covers(paper, day) {
-      least[paper] = min(efforts[i], least.get(paper) else efforts[i])
+    paper = lead.errand.way.gives
+    if lead.errand.covers(paper, day) {
+      least[paper] = min(lead.effort, least.get(paper) else lead.effort)
     }
   }
 
   for i, holding in situation.held {
     invariant every paper: Paper {
       least.has(paper)
-        == (errands.any(done => provides(done, paper, day))
+        == (leads.any(done => provides(done.errand, paper, day))
           or situation.held[..i].any(held => held.covers(paper, day)))
     }
 

@@ -39,7 +39,7 @@ pub fn quickest(situation: Situation) -> Outcome {
     :finishes(leads, last) => :planned(Plan {
       situation,
       errands: in_order(trace_back(situation, leads, last)),
-      finish: leads.errands[last].day,
+      finish: leads[last].errand.day,
     })
     :stuck(since, reachable) => :stuck(since, reachable)
     :too_far => :too_far

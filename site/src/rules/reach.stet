@@ -1,5 +1,6 @@
 // What could be had if there were all the time in the world, and nothing more expired.
 import ./days { Day }
+import ./efforts { Lead, errands_of }
 import ./errands { Errand, Situation, comes_before, is_workable }
 import ./papers { Paper }
 import ./slots { can_fill, fills, is_drawn_from, is_fillable }
@@ -77,14 +78,17 @@ pub spec fn is_stuck_since(situation: Situation, since: Day, reachable: [Paper])
 }
 
 // The papers that are valid on `day` or are still on their way.
-pub fn unexpired(situation: Situation, errands: [Errand], day: Day) -> List<Paper> {
+pub fn unexpired(situation: Situation, leads: [Lead], day: Day) -> List<Paper> {
   claim every holding in situation.held { holding.has_expired(day) or result.has(holding.paper) }
-  claim every errand in errands { lapses_before(errand, day) or result.has(errand.way.gives) }
-  claim every paper in result { outlasts(situation, errands, paper, day) }
+  claim every errand in errands_of(leads) {
+    lapses_before(errand, day) or result.has(errand.way.gives)
+  }
+
+  claim every paper in result { outlasts(situation, errands_of(leads), paper, day) }
 
   Paper.all.filter(paper => {
     situation.held.any(holding => holding.paper == paper and not holding.has_expired(day))
-      or errands.any(errand => errand.way.gives == paper and not errand.issue().has_expired(day))
+      or leads.any(it => it.errand.way.gives == paper and not it.errand.issue().has_expired(day))
   })
 }
 

@@ -24,8 +24,9 @@ test "a paper that's on its way counts as unexpired, and one past its last day d
     start: monday,
   }
 
-  errands = [Errand { way: way(:photos, [], lasts: 1), day: monday, brings: [] }]
-  expect unexpired(situation, errands, monday) == [:visa, :photos, :lease]
-  expect unexpired(situation, errands, monday + 1) == [:photos, :lease]
-  expect unexpired(situation, errands, monday + 2) == [:lease]
+  errand = Errand { way: way(:photos, [], lasts: 1), day: monday, brings: [] }
+  leads = [Lead { errand, effort: 100 }]
+  expect unexpired(situation, leads, monday) == [:visa, :photos, :lease]
+  expect unexpired(situation, leads, monday + 1) == [:photos, :lease]
+  expect unexpired(situation, leads, monday + 2) == [:lease]
 }

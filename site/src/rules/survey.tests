@@ -4,7 +4,7 @@ import ./ways { Holding, Way }
 fn finishing_day(ways: [Way], holdings: [Holding]) -> Day? {
   :finishes(leads, last) =
     survey(Situation { ways, held: holdings, start: monday }) else return none
-  leads.errands[last].day
+  leads[last].errand.day
 }
 
 test "waits add up, and a closed office adds more" {
@@ -56,11 +56,11 @@ test "the search covers a year, and no more" {
 test "thinning the leads changes no errand's papers or effort" (hire: Hire) {
   situation = hire.situation()
   :finishes(leads, last) = survey(situation) else return
-  var all = Leads { errands: [], efforts: [] }
-  for day in situation.start..=leads.errands[last].day {
+  var all = List<Lead>()
+  for day in situation.start..=leads[last].errand.day {
     for round in Round.all {
-      least = least_efforts(situation, all.errands, all.efforts, day)
-      all.add(errands_on(situation, day, round, least), least)
+      least = least_efforts(situation, all, day)
+      all += leads_on(situation, day, round, least)
     }
   }
 
