@@ -235,6 +235,8 @@ pub const all_ways: List<Way> = [
     office: desk,
     slots: [identity, right_to_work, employment, account, address, tax, insurance],
     gives: :file,
+    // She never waits for this, since her date is the day that she goes. But with 0 it would be an
+    // instant errand, and those can't bring a contract that's signed the same day.
     wait: 1,
   },
 ]

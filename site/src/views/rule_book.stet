@@ -33,7 +33,7 @@ fn entry(way: Way) -> Entry {
     } else {
       way.slots.map(slot => "{slot.label}: {choices(slot.accepts)}").join("; ")
     },
-    wait: if way.gives == :file { 0 } else { way.wait },
+    wait: way.stated_wait() else 0,
     lasts: way.lasts,
   }
 }
@@ -41,8 +41,8 @@ fn entry(way: Way) -> Entry {
 fn choices(papers: [Paper]) -> Text { listed(papers.map(paper => paper.noun()), "or") }
 
 fn wait_in_words(way: Way) -> Text {
-  if way.gives == :file { return "None" }
-  if way.is_instant() { "On the spot" } else { way.wait.with_noun("day", "days") }
+  days = way.stated_wait() else return "None"
+  if way.is_instant() { "On the spot" } else { days.with_noun("day", "days") }
 }
 
 pub view RuleBook() {
