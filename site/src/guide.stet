@@ -64,7 +64,8 @@ pub fn rule_out(way_id: Text) {
 
 pub fn allow(way_id: Text) { @saved.change(it => it.ruled_out.retain(id => id != way_id)) }
 
-pub fn add_visit(way: Way, date: Date, is_warned: Bool) {
+// Returns false if her answers rule the errand out, and she has to be warned first.
+pub fn add_visit(way: Way, date: Date, is_warned: Bool) -> Bool {
   @saved.change(it => mark_done(edit it, all_ways, way, date, is_warned))
 }
 

@@ -32,8 +32,8 @@ spec fn could_have_run(told: Answers, ways: [Way], way: Way, day: Day) -> Bool {
 }
 
 // An errand that her answers rule out is only saved once she has been warned. Her word is final
-// then.
-pub fn mark_done(edit told: Answers, ways: [Way], way: Way, date: Date, is_warned: Bool) {
+// then. Returns false if it's refused, which one that's marked already never is.
+pub fn mark_done(edit told: Answers, ways: [Way], way: Way, date: Date, is_warned: Bool) -> Bool {
   spec visit = Visit { way_id: way.id, date }
   spec is_taken = is_warned or could_have_run(old told, ways, way, date.day_number())
   claim every kept: Visit {
@@ -41,10 +41,13 @@ pub fn mark_done(edit told: Answers, ways: [Way], way: Way, date: Date, is_warne
   }
 
   claim told == Answers { ..old told, visits: told.visits }
+  claim result == told.visits.has(visit)
 
-  if not is_warned and doubt_about(told, ways, way, date.day_number()) is not none { return }
   marked = Visit { way_id: way.id, date }
-  if not told.visits.has(marked) { told.visits.push(marked) }
+  if told.visits.has(marked) { return true }
+  if not is_warned and doubt_about(told, ways, way, date.day_number()) is not none { return false }
+  told.visits.push(marked)
+  true
 }
 
 pub fn doubt_about(told: Answers, ways: [Way], way: Way, day: Day) -> Doubt? {

@@ -1,6 +1,6 @@
 import widgets/dialog
 import ../guide
-import ../rules/answers { Date, Visit }
+import ../rules/answers { Date }
 import ../rules/days { Day, date_of }
 import ../rules/days_off { DayOff }
 import ../rules/doubts { Doubt, doubt_about }
@@ -19,6 +19,8 @@ pub view VisitDialog(way: Way, on.close) {
 
   // Changing the day clears this, so that each day gets a warning of its own.
   var was_refused = false
+
+  // This isn't kept from the refusal, since another tab may change her answers while it's shown.
   live doubt = if @was_refused and @date is some(went) {
     doubt_about(guide.told, all_ways, way, went.day_number())
   } else {
@@ -28,12 +30,7 @@ pub view VisitDialog(way: Way, on.close) {
   fn save(is_warned: Bool) {
     went = @date else return
     if @problem is not none { return }
-    guide.add_visit(way, went, is_warned)
-    if guide.told.visits.has(Visit { way_id: way.id, date: went }) {
-      on.close()
-    } else {
-      @was_refused = true
-    }
+    if guide.add_visit(way, went, is_warned) { on.close() } else { @was_refused = true }
   }
 
   <dialog.Dialog aria-label={way.task} on.close={on.close()}>

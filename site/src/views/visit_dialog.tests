@@ -1,7 +1,7 @@
 import test_tabs { BrowserTab, css, open_tab, role, wait }
 import time
 import ../rules/advice { advice_for }
-import ../rules/answers { Answers, Dates, Reply }
+import ../rules/answers { Answers, Dates, Reply, Visit }
 import ../rules/papers { Paper }
 import ../rules/examples { Example }
 import ../rules/rondavia { all_ways }
