@@ -3,7 +3,7 @@ import test_tabs { BrowserTab, css, open_blank_tab, open_tab, role }
 import ./rules/answers { Visit }
 import ./rules/days_off { Trip }
 import ./rules/examples { Example }
-import ./visitor { answer_all, begin, come_back, entries, headline, in_days, newcomer }
+import ./visitor { begin, come_back, entries, headline, in_days, newcomer }
 
 with test_tabs
 

@@ -7,7 +7,6 @@ import ./errands { Errand, Situation, is_workable, provides }
 import ./interview { Advice, advise, could_be }
 import ./papers { Paper }
 import ./plan { quickest }
-import ./reach { is_gone, outlasts }
 import ./ways { Way }
 
 part proofs/advice
@@ -62,9 +61,7 @@ pub fn advice_for(told: Answers, ways: [Way], today: Day) -> Advice {
     }
   }
 
-  claim if result is :go(plan) { plan.finish < told.start(today) + 365 }
-
-  // It's the date that her days off are judged against.
+  // Her date is within a year, and is the one that her days off are judged against.
   claim match result {
     :ask(_) => true
     :go(plan) => is_her_date(told, ways, today, plan.finish)

@@ -5,7 +5,7 @@ import ./errands { Errand, Situation, is_workable }
 import ./knots { Knot, find_knots, has_a_desk, undoes_all }
 import ./papers { Paper }
 import ./plan { Plan, quickest }
-import ./reach { has_hope_on, is_confined_to, is_gone, outlasts }
+import ./reach { has_hope_on, is_confined_to, is_gone }
 import ./slots { Slot, is_drawn_from }
 import ./survey { can_never_finish, cannot_finish_before, days_searched }
 import ./tidy { repack, tidy, tidy_again }

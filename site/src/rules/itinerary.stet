@@ -1,6 +1,6 @@
 // A plan as she reads it: where each paper comes from, and how much room each errand has.
 import ./days { Day }
-import ./errands { Errand, Situation, can_run, is_in_hand, is_workable, provides }
+import ./errands { Errand, Situation, can_run, is_in_hand, is_workable }
 import ./papers { Paper }
 import ./plan { Plan }
 import ./ways { Holding }

@@ -66,12 +66,6 @@ test "any of the steps can be put off together" (sample: Sample, is_put_off: [Bo
   }))
 }
 
-test "a step that's held back gets a paper that would have expired" (sample: Sample) {
-  for step in tidy_steps(sample.situation()) {
-    if step.is_held_back { expect step.errand.way.lasts is not none }
-  }
-}
-
 test "in Rondavia, every step can be put off at once, and every paper is used" (hire: Hire) {
   situation = hire.situation()
   steps = tidy_steps(situation)

@@ -1,11 +1,10 @@
 // Explains why a file can't be finished. One missing paper puts many others out of reach, so this
 // cuts the list down to the papers that are really to blame.
 import ./circles {
-  Needs, are_distinct, circles_among, is_circle, is_on_no_circle, next_in, waits_for,
-  waits_for_no_other,
+  Needs, are_distinct, circles_among, is_circle, next_in, waits_for, waits_for_no_other,
 }
 import ./papers { Paper }
-import ./reach { is_closed, lead_to, within_reach }
+import ./reach { is_closed, within_reach }
 import ./slots { Slot, can_fill, fills, is_drawn_from, is_fillable }
 import ./ways { Way }
 

@@ -3,7 +3,7 @@ import ./days { Day }
 import ./efforts { Lead, errands_of }
 import ./errands { Errand, Situation, comes_before, is_workable }
 import ./papers { Paper }
-import ./slots { can_fill, fills, is_drawn_from, is_fillable }
+import ./slots { can_fill, is_drawn_from, is_fillable }
 import ./ways { Way }
 
 // Whether no way leads from these papers to another.

@@ -40,7 +40,9 @@ pub fn may_be_instant(gives: Paper, slots: [Slot]) -> Bool {
 pub fn Way.is_instant(self) -> Bool { @wait == 0 }
 
 // The wait that she's told of. The finished file has none, whatever its way says for the planner.
-pub fn Way.stated_wait(self) -> Wait? { if @gives == :file { none } else { @wait } }
+pub fn Way.stated_wait(self) -> Wait? {
+  if @gives == :file { none } else { @wait }
+}
 
 // One copy of a paper, and the days on which it can be shown, including both ends.
 // A supposed one stands for a paper that she hasn't been asked about yet.

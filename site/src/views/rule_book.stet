@@ -73,7 +73,7 @@ pub view RuleBook() {
     </header>
     <div class="sheet stack">
       <data_table.Search table={@table} label="Search the rules"/>
-      <data_table.Table table={@table} label="Rules" empty="No rule mentions that.">
+      <data_table.Table table={@table} label="Rules">
         view cell(it, field) {
           way = all_ways.first_where(way => way.id == it.id) else return
           <Cell way={way} field={field}/>

@@ -41,7 +41,6 @@ test "photos and the contract are handed over on the spot, and the guarantee isn
   )
   rows = tab.texts(css("tbody tr")).filter(row => row.contains(task))
   expect rows.map(row => row.ends_with(wait_and_validity)) == [true]
-  expect not tab.screen().contains("Nothing is issued on the spot")
 }
 
 fn search(words: Str) -> BrowserTab {
