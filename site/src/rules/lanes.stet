@@ -41,18 +41,18 @@ fn is_held_copy(it: Proof, holding: Holding) -> Bool {
   it.from_step is none and it.holding == holding
 }
 
-pub table Break | title: Str {
-  trip          | "Trip"
-  workday       | "Workday"
-  holiday       | "Holiday"
+pub table BandKind | title: Str {
+  trip             | "Trip"
+  workday          | "Workday"
+  holiday          | "Holiday"
 }
 
 // Days in a row of one kind, including both ends. Bands of different kinds may overlap.
-pub data Band { kind: Break, first: Day, last: Day }
+pub data Band { kind: BandKind, first: Day, last: Day }
 
 pub fn bands_of(days_off: [DayOff], holidays: [Holiday], start: Day, finish: Day) -> List<Band> {
   var bands = List<Band>()
-  for kind in Break.all {
+  for kind in BandKind.all {
     for day in start..=finish {
       is_marked = match kind {
         :trip => days_off.any(entry => entry is :trip(_) and entry.falls_on(day))

@@ -4,7 +4,7 @@ import ../guide
 import ../rules/costs { Cost, Culprit }
 import ../rules/days { Day }
 import ../rules/days_off { DayOff }
-import ./day_off_dialog { ChangeDialog }
+import ./day_off_dialog { ChangeDayOffDialog }
 import ./words { day_off_name, full_day }
 
 // `finish` is her real date.
@@ -74,7 +74,7 @@ view Culprits(culprits: List<Culprit>, finish: Day?) {
     </ul>
   }
   if @changing is some(entry) {
-    <ChangeDialog
+    <ChangeDayOffDialog
       entry={entry}
       on.close={
         @changing = none

@@ -4,7 +4,7 @@ import ../rules/answers { Date }
 import ../rules/days { Weekday }
 import ../rules/days_off { DayOff, Trip }
 
-pub view ChangeDialog(entry: DayOff, on.close) {
+pub view ChangeDayOffDialog(entry: DayOff, on.close) {
   match entry {
     :trip(trip) => <TripDialog given={trip} on.close={on.close()}/>
     :workday(day) => <WorkdayDialog given={day} on.close={on.close()}/>
@@ -17,7 +17,7 @@ pub view TripDialog(given: Trip?, on.close) {
   var last: Date? = given?.last
   live is_backward = @first is some(from) and @last is some(until) and until < from
 
-  <EntryDialog
+  <DayOffDialog
     title={if given is none { "Add a trip" } else { "Change this trip" }}
     entry={trip_between(@first, @last)}
     replacing={given.map(trip => DayOff.trip(trip))}
@@ -29,7 +29,7 @@ pub view TripDialog(given: Trip?, on.close) {
     if @is_backward {
       <p class="danger" role="alert">"A trip can't end before it begins."</p>
     }
-  </EntryDialog>
+  </DayOffDialog>
 }
 
 fn trip_between(from: Date?, until: Date?) -> DayOff? {
@@ -41,7 +41,7 @@ fn trip_between(from: Date?, until: Date?) -> DayOff? {
 pub view WorkdayDialog(given: Weekday?, on.close) {
   var day: Weekday = given else first_free_weekday(guide.told.days_off)
 
-  <EntryDialog
+  <DayOffDialog
     title={if given is none { "Add a workday" } else { "Change this workday" }}
     entry={DayOff.workday(@day)}
     replacing={given.map(worked => DayOff.workday(worked))}
@@ -54,7 +54,7 @@ pub view WorkdayDialog(given: Weekday?, on.close) {
         for choice in Weekday.all { <option value={choice.name}>{choice.title}</option> }
       </select>
     </label>
-  </EntryDialog>
+  </DayOffDialog>
 }
 
 fn first_free_weekday(days_off: [DayOff]) -> Weekday {
@@ -62,7 +62,7 @@ fn first_free_weekday(days_off: [DayOff]) -> Weekday {
 }
 
 // `entry` is none until the fields, which are the `children`, make one.
-view EntryDialog(title: Str, entry: DayOff?, replacing: DayOff?, children: view(), on.close) {
+view DayOffDialog(title: Str, entry: DayOff?, replacing: DayOff?, children: view(), on.close) {
   fn save() {
     guide.save_day_off(entry else return, replacing)
     on.close()

@@ -8,7 +8,7 @@ import ../rules/days_off { DayOff }
 import ../rules/papers { Paper }
 import ../rules/rondavia { all_ways }
 import ../rules/ways { Way }
-import ./day_off_dialog { ChangeDialog, TripDialog, WorkdayDialog }
+import ./day_off_dialog { ChangeDayOffDialog, TripDialog, WorkdayDialog }
 import ./paper_icon { PaperIcon }
 import ./reply_dialog { ReplyDialog }
 import ./visit_dialog { VisitDialog }
@@ -114,7 +114,7 @@ view DaysOff() {
   match @opened {
     some(:add_trip) => <TripDialog given={none} on.close={@opened = none}/>
     some(:add_workday) => <WorkdayDialog given={none} on.close={@opened = none}/>
-    some(:change(entry)) => <ChangeDialog entry={entry} on.close={@opened = none}/>
+    some(:change(entry)) => <ChangeDayOffDialog entry={entry} on.close={@opened = none}/>
     none => {}
   }
 }

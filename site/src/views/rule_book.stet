@@ -7,7 +7,7 @@ import ./paper_icon { PaperIcon }
 import ./words { holiday_name, listed, opening_days }
 
 // A way, in the plain fields that the table searches and sorts by.
-pub data Entry {
+pub data Rule {
   id: Text,
   paper: Text,
   task: Text,
@@ -17,13 +17,13 @@ pub data Entry {
   lasts: Int?,
 }
 
-pub Entry is fields.Fields
+pub Rule is fields.Fields
 
 const no_papers = "No papers"
 
 // The search only sees these fields, so `bring` has all that its cell shows.
-fn entry(way: Way) -> Entry {
-  Entry {
+fn rule_for(way: Way) -> Rule {
+  Rule {
     id: way.id,
     paper: way.gives.title,
     task: way.task,
@@ -53,7 +53,7 @@ pub view RuleBook() {
     data_table.column("wait", "Wait", numeric: true, searchable: false),
     data_table.column("lasts", "Valid for", numeric: true, searchable: false),
   ]
-  live table = data_table.table(all_ways.map(entry), it => it.id, @columns)
+  live table = data_table.table(all_ways.map(rule_for), it => it.id, @columns)
 
   <div class="chapters">
     <header class="stack">

@@ -1,6 +1,6 @@
 import ../rules/days { Day }
 import ../rules/itinerary { Step }
-import ../rules/lanes { Band, Break, Lane, bands_of, lanes_of, marked_mondays }
+import ../rules/lanes { Band, BandKind, Lane, bands_of, lanes_of, marked_mondays }
 import ../rules/plan { Plan }
 import ../rules/rondavia { holidays }
 import ../rules/ways { Holding }
@@ -105,7 +105,7 @@ view Legend(bands: List<Band>) {
     <li><i class="shown"></i> "Shown at an office"</li>
     <li><i class="valid expires"></i> "Expires"</li>
     <li><i class="finish"></i> "File finished"</li>
-    for kind in Break.all {
+    for kind in BandKind.all {
       marked = bands.filter(band => band.kind == kind)
       if marked.is_empty() { continue }
       <li><i class="{kind.name}" role="img" aria-label={days_of(marked)}></i> {kind.title}</li>
