@@ -9,6 +9,8 @@ pub fn in_days(days: Int) -> Date {
   Date.of(time.Date.from_day_number(today.day_number() + days)) else panic("it's too far off")
 }
 
+pub fn march(day: Int) -> Date { in_days(day - 1) }
+
 pub fn headline(tab: BrowserTab) -> Text { tab.texts(css("h1")).join(" | ") }
 
 pub fn begin(first_day: Str = "2027-03-01") -> BrowserTab {

@@ -1,9 +1,6 @@
+import ../visitor { march }
 import ./plan { quickest }
 import ./rondavia { all_ways }
-
-fn march(day: Int) -> Date {
-  time.Date.of(2027, 3, day) else panic("March has no such day")
-}
 
 test "her answers become holdings with the same dates" {
   answers = Answers {

@@ -1,13 +1,9 @@
-import ./plan { quickest }
 import ./rondavia { all_ways }
-import ./samples { Hire, held }
+import ./samples { Hire, held, tidy_plan }
 import ./slots { fillings }
-import ./tidy { tidy }
 
 test "a detour brings something else in place of the paper that it avoids" (hire: Hire) {
-  :planned(found) = quickest(hire.situation()) else return
-  var plan = found
-  tidy(edit plan)
+  plan = tidy_plan(hire.situation()) else return
   for detour in find_detours(plan, all_ways) {
     expect not detour.errand.brings.has(detour.circle[1])
     expect not detour.instead.is_empty()
@@ -44,9 +40,7 @@ test "whatever else an errand brings, just the proofs that get her out are named
 test "every circle that a plan breaks is broken in one of those ways" (hire: Hire, has_card: Bool) {
   var situation = hire.situation()
   if has_card { situation.held.push(held(:residence_card)) }
-  :planned(found) = quickest(situation) else return
-  var plan = found
-  tidy(edit plan)
+  plan = tidy_plan(situation) else return
   for detour in find_detours(plan, all_ways) {
     (_, avoided, labels) = ways_out.first_where(it => it.0 == detour.errand.way.id)
       else panic("{detour.errand.way.id} breaks a circle too")

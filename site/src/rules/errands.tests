@@ -4,7 +4,7 @@ const clinic = way(:medical, [[:passport]], wait: 2, lasts: 3)
 const desk = way(:file, [[:medical], [:passport, :medical]])
 const situation = Situation { ways: [clinic, desk], held: [held(:passport)], start: monday }
 
-fn trip(desk_day: Day) -> List<Errand> {
+fn clinic_then_desk(desk_day: Day) -> List<Errand> {
   [
     Errand { way: clinic, day: monday, brings: [:passport] },
     Errand { way: desk, day: desk_day, brings: [:medical, :passport] },
@@ -13,21 +13,21 @@ fn trip(desk_day: Day) -> List<Errand> {
 
 test "a paper can be shown from the day it arrives to its last valid day" {
   after = each(0..8)
-  expect situation.works(trip(monday + after)) == (after is 2 | 3 | 4)
+  expect situation.works(clinic_then_desk(monday + after)) == (after is 2 | 3 | 4)
 }
 
 test "a held paper counts on its last day, and not the day after" {
   expect Situation { ..situation, held: [held(:passport, until: monday + 2)] }.works(
-    trip(monday + 2)
+    clinic_then_desk(monday + 2)
   )
   expect not Situation { ..situation, held: [held(:passport, until: monday + 1)] }.works(
-    trip(monday + 2)
+    clinic_then_desk(monday + 2)
   )
 }
 
 test "no errand comes before the start, or takes a way that isn't open to her" {
-  expect not Situation { ..situation, start: monday + 1 }.works(trip(monday + 2))
-  expect not Situation { ..situation, ways: [desk] }.works(trip(monday + 2))
+  expect not Situation { ..situation, start: monday + 1 }.works(clinic_then_desk(monday + 2))
+  expect not Situation { ..situation, ways: [desk] }.works(clinic_then_desk(monday + 2))
 }
 
 test "an office is only visited on the days that it opens" {
@@ -39,5 +39,5 @@ test "an office is only visited on the days that it opens" {
 
 test "a paper that's in hand still can't be shown twice" {
   twice = Errand { way: desk, day: monday + 2, brings: [:medical, :medical] }
-  expect not situation.works(trip(monday + 2) + [twice])
+  expect not situation.works(clinic_then_desk(monday + 2) + [twice])
 }

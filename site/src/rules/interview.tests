@@ -101,7 +101,7 @@ test "in Rondavia, an errand only waits if its paper would expire, and then says
 
 // The questions stop once her own papers will do, so an errand that has a choice may end up with
 // others than those that it was planned with, and they may come sooner.
-test "so it is when an errand can take papers that she fetches, awaits or wasn't asked about" (
+test "an errand with a choice of papers only waits if its own would expire, and then says so" (
   waits: [u8; 4],
   lasts: u8?,
   are_reversed: (Bool, Bool),

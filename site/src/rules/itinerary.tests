@@ -1,14 +1,8 @@
 import ./errands { Situation }
 import ./plan { quickest }
-import ./samples { Hire, Sample, held, monday, way }
-import ./tidy { tidy }
+import ./samples { Hire, Sample, held, monday, tidy_plan, way }
 
-fn tidy_steps(situation: Situation) -> List<Step> {
-  :planned(found) = quickest(situation) else return []
-  var plan = found
-  tidy(edit plan)
-  steps_of(plan)
-}
+fn tidy_steps(situation: Situation) -> List<Step> { steps_of(tidy_plan(situation) else return []) }
 
 test "a step can wait until its paper would come late, or one that it brings expires" {
   steps = tidy_steps(Situation {

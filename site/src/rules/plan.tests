@@ -2,14 +2,14 @@ import ./days { date_of, weekday }
 import ./samples { Sample, held, monday, outline, way }
 import ./ways { Holding, Way }
 
-fn plan_for(ways: [Way], holdings: [Holding] = []) -> Plan {
+fn untidied_plan(ways: [Way], holdings: [Holding] = []) -> Plan {
   :planned(plan) =
     quickest(Situation { ways, held: holdings, start: monday }) else panic("there's no plan")
   plan
 }
 
 test "the way with fewer errands is taken when both are in time" {
-  plan = plan_for([
+  plan = untidied_plan([
     way(:guarantee, []),
     way(:lease, [[:guarantee]]),
     way(:lease, [], wait: 5),
@@ -20,7 +20,7 @@ test "the way with fewer errands is taken when both are in time" {
 }
 
 test "a paper is fetched twice if one copy can't last for both errands" {
-  plan = plan_for([
+  plan = untidied_plan([
     way(:medical, [], lasts: 2),
     way(:visa, [[:medical]], wait: 5),
     way(:file, [[:visa], [:medical]]),
@@ -30,7 +30,7 @@ test "a paper is fetched twice if one copy can't last for both errands" {
 }
 
 test "an instant errand is listed before those of its day that bring its paper" {
-  plan = plan_for([
+  plan = untidied_plan([
     way(:passport, [[:photos]]),
     way(:visa, [[:contract]]),
     way(:photos, [], wait: 0),
@@ -54,7 +54,7 @@ test "each errand of a plan can be run on just those that are listed before it" 
 }
 
 test "a paper that she's known to hold is preferred to a supposed one" {
-  plan = plan_for(
+  plan = untidied_plan(
     [way(:file, [[:lease, :visa]])],
     [Holding { ..held(:lease), is_supposed: true }, held(:visa)],
   )
@@ -62,7 +62,7 @@ test "a paper that she's known to hold is preferred to a supposed one" {
 }
 
 test "a plan won't adopt errands that don't work, or that finish later" {
-  var plan = plan_for([way(:visa, []), way(:file, [[:visa]])])
+  var plan = untidied_plan([way(:visa, []), way(:file, [[:visa]])])
   [visa, file] = copy plan.errands else panic("there are two errands")
   expect not plan.adopt([file]) and not plan.adopt([visa])
   expect not plan.adopt([visa, Errand { ..file, day: file.day + 1 }])

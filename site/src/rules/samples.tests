@@ -5,8 +5,10 @@ import ./days { Day, Holiday, Weekday }
 import ./days_off { DayOff, Trip }
 import ./errands { Errand, Situation }
 import ./papers { Paper }
+import ./plan { Plan, quickest }
 import ./rondavia { all_ways }
 import ./slots { Slot }
+import ./tidy { tidy }
 import ./ways { Days, Holding, Office, Wait, Way, may_be_instant }
 
 // January 4, 2027, so that `monday + 4` reads as a Friday.
@@ -112,6 +114,13 @@ pub fn Sample.situation(self) -> Situation {
     start: monday,
     days_off: @days_off.filter_map(it => it?.entry(14)),
   }
+}
+
+pub fn tidy_plan(situation: Situation) -> Plan? {
+  :planned(found) = quickest(situation) else return none
+  var plan = found
+  tidy(edit plan)
+  plan
 }
 
 // Each errand as "days after the start: paper it gives <- papers it brings".

@@ -1,13 +1,5 @@
-import ./plan { quickest }
-import ./samples { Sample, monday, outline, way }
+import ./samples { Sample, monday, outline, tidy_plan, way }
 import ./ways { Way }
-
-fn tidy_plan(situation: Situation) -> Plan? {
-  :planned(found) = quickest(situation) else return none
-  var plan = found
-  tidy(edit plan)
-  plan
-}
 
 fn tidy_outline(ways: [Way]) -> List<Text> {
   outline(

@@ -43,7 +43,7 @@ test "of two workdays, the one that costs her a day is named" {
     == ["Work on Wednesdays: removing this alone would bring your date forward by 1 day."]
 }
 
-test "if no single entry would win a day back, it says so" {
+test "if no single entry would win a day back, the page says so" {
   tab = example("Amara")
   add_trip(tab, "03-15", "03-19")
   add_trip(tab, "03-13", "03-21")
@@ -127,7 +127,7 @@ test "two workdays that shut an office are both named, and removing either gets 
   expect headline(tab) == "Monday, March 29, 2027"
 }
 
-test "if no single entry would get her a date, it says so" {
+test "if no single entry would get her a date, the page says so" {
   tab = example("Yuna")
   add_trip(tab, "03-02", "03-04")
   add_trip(tab, "03-01", "03-05")
@@ -159,7 +159,7 @@ test "workdays that stop the questions early may be why, but none is named" {
   expect headline(tab).starts_with("Do you have")
 }
 
-test "it still takes an exception if she'd be stuck with no workdays too" {
+test "she's told to ask for an exception if she'd be stuck with no workdays too" {
   tab = example("Dalia")
   if each(false, true) { add_workday(tab, "Friday") }
   expect tab.has_text(css(".verdict"), "it will take a paper from elsewhere, or an exception.")

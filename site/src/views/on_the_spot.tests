@@ -128,14 +128,14 @@ test "photos that she says are on their way come when she says" {
   ) == 1
 }
 
-test "so does a contract" {
+test "a contract that she says is on its way comes when she says" {
   tab = all_but_the_contract()
   rule_out(tab, "Sign the work contract")
   say_it_arrives(tab, "work contract", "2027-03-03")
   expect schedule(tab) == ["Wed, Mar 3", "1. Finish the file"]
 }
 
-test "the other examples end as they did" {
+test "Inês and Yuna each get a date, and Dalia is shown her three circles" {
   (person, ending, circles) = each(
     ("Inês", "Thursday, March 18, 2027", 0),
     ("Yuna", "Monday, March 29, 2027", 0),
