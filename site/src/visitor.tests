@@ -55,14 +55,23 @@ pub fn answer_all(tab: BrowserTab, held: [(Str, Str)], coming: [(Str, Str, Str)]
 }
 
 // Someone who has just landed, with no more than she needed to get on the plane.
-pub fn newcomer(visa_expires: Str = "2027-05-30") -> BrowserTab {
-  tab = begin()
+pub fn newcomer(
+  first_day: Str = "2027-03-01",
+  passport_expires: Str = "2031-01-01",
+  visa_expires: Str = "2027-05-30",
+) -> BrowserTab {
+  tab = begin(first_day: first_day)
   answer_all(tab, [
-    ("a passport", "2031-01-01"),
+    ("a passport", passport_expires),
     ("an entry visa", visa_expires),
     ("a work contract", ""),
   ])
   tab
+}
+
+// Without June 14, a Monday, she'd finish on that day.
+pub fn newcomer_in_may() -> BrowserTab {
+  newcomer(first_day: "2027-05-17", visa_expires: "2027-08-15")
 }
 
 // Someone with a contract, a visa and a passport, who has a new passport on its way.
@@ -104,17 +113,6 @@ pub fn mark_done(tab: BrowserTab, task: Str, date: Str) {
   tab.click("Mark as done")
 }
 
-// Without June 14, a Monday, she'd finish on that day.
-pub fn starting_in_may() -> BrowserTab {
-  tab = begin(first_day: "2027-05-17")
-  answer_all(tab, [
-    ("a passport", "2031-03-01"),
-    ("an entry visa", "2027-08-15"),
-    ("a work contract", ""),
-  ])
-  tab
-}
-
 pub fn example(person: Str) -> BrowserTab {
   tab = open_tab("/")
   tab.click(css("b", text: person))
@@ -138,3 +136,11 @@ pub fn add_workday(tab: BrowserTab, day: Str) {
 }
 
 pub fn entries(tab: BrowserTab) -> List<Text> { tab.texts(css(".days-off .entry span")) }
+
+// Downloads the calendar file, and joins up the lines that were too long for it.
+pub fn calendar_lines(tab: BrowserTab) -> List<Text> {
+  tab.click("Add to calendar")
+  [file] = tab.downloads() else panic("one file is downloaded")
+  expect file.name == "errands.ics"
+  file.text().replace("\r\n ", "").split_text("\r\n").list().map(line => "{line}")
+}

@@ -5,7 +5,7 @@ import ../rules/days_off { DayOff, Trip }
 import ../rules/examples { Example }
 import ../rules/rondavia { all_ways }
 import ../visitor {
-  add_trip, add_workday, answer_all, begin, come_back, example, headline, in_days, starting_in_may,
+  add_trip, add_workday, answer_all, begin, come_back, example, headline, in_days, newcomer_in_may,
 }
 
 with test_tabs
@@ -91,7 +91,7 @@ test "a file that she could finish on the day she starts is put off by a trip, b
 }
 
 test "a holiday isn't a cost of her days off" {
-  tab = starting_in_may()
+  tab = newcomer_in_may()
   expect tab.count(css(".cost")) == 0
   add_trip(tab, "06-14", "06-14")
   expect headline(tab) == "Tuesday, June 15, 2027" and tab.count(css(".cost")) == 0

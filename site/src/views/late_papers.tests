@@ -4,7 +4,9 @@ import test_tabs { BrowserTab, css, open_tab, wait }
 import ../rules/answers { Answers, Dates, Reply, Visit }
 import ../rules/papers { Paper }
 import ../rules/rondavia { all_ways }
-import ../visitor { answer_all, begin, come_back, example, headline, in_days, mark_done, renewing }
+import ../visitor {
+  answer_all, begin, come_back, example, headline, in_days, mark_done, newcomer, renewing,
+}
 
 with test_tabs
 
@@ -58,9 +60,8 @@ test "she rents a home once the late guarantee has come" {
 }
 
 test "an overdue tax number counts as in hand, until she gives it a day after today" {
-  tab = begin()
-  held = [("a passport", "2031-03-01"), ("an entry visa", "2027-05-30"), ("a work contract", "")]
-  answer_all(tab, held)
+  set_time_limit(120s)
+  tab = newcomer()
   tab.click("Change tax number")
   tab.click("It's on its way")
   tab.type("Arrives on", "2027-03-03")

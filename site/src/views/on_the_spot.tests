@@ -2,7 +2,9 @@
 import test_tabs { BrowserTab, css }
 import ../rules/answers { Visit }
 import ../rules/examples { Example }
-import ../visitor { answer_all, begin, come_back, example, headline, in_days, mark_done, rule_out }
+import ../visitor {
+  answer_all, begin, calendar_lines, come_back, example, headline, in_days, mark_done, rule_out,
+}
 
 with test_tabs
 
@@ -10,9 +12,7 @@ fn schedule(tab: BrowserTab) -> List<Text> { tab.texts(css(".day h3, .step h4"))
 
 // What each event of the calendar file says, in the order of the errands.
 fn descriptions(tab: BrowserTab) -> List<Text> {
-  tab.click("Add to calendar")
-  lines = tab.downloads()[0].text().replace("\r\n ", "").split_text("\r\n").list()
-  lines.filter_map(line => "{try line.strip_prefix("DESCRIPTION:")}")
+  calendar_lines(tab).filter_map(line => "{try line.strip_prefix("DESCRIPTION:")}")
 }
 
 // Someone who lacks only a contract.

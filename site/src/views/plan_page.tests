@@ -1,7 +1,7 @@
 import test_tabs { css }
 import ../visitor {
-  add_trip, add_workday, answer_all, begin, headline, newcomer, number_of, renewing, rule_out,
-  starting_in_may,
+  add_trip, add_workday, answer_all, begin, calendar_lines, headline, newcomer, number_of, renewing,
+  rule_out, newcomer_in_may,
 }
 
 with test_tabs
@@ -91,13 +91,11 @@ test "a card and its calendar event name the paper that she'll have, and not the
   tab = newcomer()
   expect tab.texts(css(".day:nth-of-type(4) .step:last-child .proofs span"))
     == ["Passport", "Tax number (errand 5)", "Lease (errand 4)"]
-  tab.click("Add to calendar")
-  expect tab.downloads()[0]
-    .text()
-    .replace("\r\n ", "")
-    .contains(
+  expect calendar_lines(tab).any(
+    line => line.starts_with(
       `DESCRIPTION:Bring: Passport (Identity)\nBring: Tax number (Second identity)\nBring: Lease (Address)\nGet: Bank account`
     )
+  )
 }
 
 // The Migration Bureau opens on Tuesday the 9th and Thursday the 11th.
@@ -130,10 +128,7 @@ test "each card names the passport that she'll have, and none brings one in the 
 // The new passport comes on the day of the exam. Naming it would let the exam wait four days more,
 // but then she couldn't put off applying for it.
 test "a card names the passport that she holds before one from an errand, though it runs out first" {
-  tab = begin()
-  answer_all(tab, [
-    ("a passport", "2027-03-27"), ("an entry visa", "2027-05-30"), ("a work contract", ""),
-  ])
+  tab = newcomer(passport_expires: "2027-03-27")
   rule_out(tab, "Open a bank account")
   expect headline(tab) == "Monday, April 5, 2027"
   expect tab.texts(css(".room"))[number_of(tab, "Apply for a new passport") - 1]
@@ -180,7 +175,7 @@ test "with everything in hand, she waits only for the desk to open" {
 }
 
 test "the file isn't finished on a holiday" {
-  expect headline(starting_in_may()) == "Tuesday, June 15, 2027"
+  expect headline(newcomer_in_may()) == "Tuesday, June 15, 2027"
 }
 
 // The guesthouse slip comes on March 4, and the provisional address on Sunday the 14th. The
@@ -217,11 +212,8 @@ test "a double click doesn't rule out the errand that replaces the first" {
 }
 
 test "the calendar file has an event on the day of each errand" {
-  tab = newcomer()
-  tab.click("Add to calendar")
-  [file] = tab.downloads() else panic("one file is downloaded")
-  lines = file.text().replace("\r\n ", "").split_text("\r\n").list()
-  expect file.name == "errands.ics" and lines.has("DTSTAMP:20270301T090000Z")
+  lines = calendar_lines(newcomer())
+  expect lines.has("DTSTAMP:20270301T090000Z")
   expect lines.filter_map(line => line.strip_prefix("DTSTART;VALUE=DATE:202703"))
     == ["01", "01", "01", "03", "09", "09", "15", "15", "24", "29"]
   expect lines.last_where(line => line.starts_with("DTEND")) == "DTEND;VALUE=DATE:20270330"

@@ -2,16 +2,9 @@ import json
 import test_tabs { BrowserTab, css, wait }
 import ../rules/answers { Answers, Dates, Reply, Visit }
 import ../rules/rondavia { all_ways }
-import ../visitor { answer_all, begin, come_back, headline, in_days, mark_done, renewing }
+import ../visitor { answer_all, begin, come_back, headline, in_days, mark_done, newcomer, renewing }
 
 with test_tabs
-
-// Someone with a contract, whose passport and visa are valid through these days.
-fn holding(passport: Str, visa: Str) -> BrowserTab {
-  tab = begin()
-  answer_all(tab, [("a passport", passport), ("an entry visa", visa), ("a work contract", "")])
-  tab
-}
 
 fn say_on_its_way(tab: BrowserTab, arrives: Str, expires: Str) {
   tab.click("It's on its way")
@@ -21,7 +14,7 @@ fn say_on_its_way(tab: BrowserTab, arrives: Str, expires: Str) {
 }
 
 test "a new passport on its way doesn't take the place of the one in her hand" {
-  tab = holding(passport: "2027-03-10", visa: "2027-03-07")
+  tab = newcomer(passport_expires: "2027-03-10", visa_expires: "2027-03-07")
   expect headline(tab) == "Monday, April 5, 2027" and tab.has_text(css(".errands"), "new passport")
   tab.click("Change passport")
   say_on_its_way(tab, "2027-03-15", "2037-03-01")
@@ -31,7 +24,7 @@ test "a new passport on its way doesn't take the place of the one in her hand" {
 }
 
 test "saying that an extension is late keeps the visa in her hand" {
-  tab = holding(passport: "2031-03-01", visa: "2027-03-18")
+  tab = newcomer(visa_expires: "2027-03-18")
   mark_done(tab, "Extend the entry visa", "2027-02-25")
   expect tab.count(css("dialog")) == 0
   tab.click("Change: Extend the entry visa, 2027-02-25")
@@ -209,7 +202,7 @@ test "however the page came to count on her only copy, she types just one date t
 }
 
 test "an extension that's overdue isn't kept as the visa in her hand" {
-  tab = holding(passport: "2031-03-01", visa: "2027-03-18")
+  tab = newcomer(visa_expires: "2027-03-18")
   mark_done(tab, "Extend the entry visa", "2027-02-25")
   wait(48h)
   tab.click("Change: Extend the entry visa, 2027-02-25")

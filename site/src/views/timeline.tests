@@ -1,5 +1,5 @@
 import test_tabs { BrowserTab, css }
-import ../visitor { add_trip, add_workday, example, newcomer, renewing, starting_in_may }
+import ../visitor { add_trip, add_workday, example, newcomer, renewing, newcomer_in_may }
 
 with test_tabs
 
@@ -87,7 +87,7 @@ test "trips and workdays are marked as far as the chart goes, and its key names 
 
 // This chart has 30 days, from May 17 through June 15.
 test "a holiday is marked" {
-  tab = starting_in_may()
+  tab = newcomer_in_may()
   expect key_to_days(tab) == ["Holiday"] and tab.name_of(css(".legend .holiday")) == "Jun 14"
   (holiday, finish) =
     (tab.bounding_box(css(".calendar .holiday")), tab.bounding_box(css(".calendar .finish")))

@@ -6,8 +6,8 @@ import ../rules/papers { Paper }
 import ../rules/examples { Example }
 import ../rules/rondavia { all_ways }
 import ../visitor {
-  add_trip, add_workday, answer_all, begin, come_back, headline, in_days, mark_done, newcomer,
-  number_of,
+  add_trip, add_workday, answer_all, begin, come_back, example, headline, in_days, mark_done,
+  newcomer, number_of,
 }
 
 with test_tabs
@@ -102,12 +102,10 @@ test "whenever she comes back, she can mark all that she did, and keeps her date
   expect headline(tab).ends_with(", March {plan.finish - today + 1}, 2027")
 }
 
-fn amara() -> BrowserTab { come_back(Example.just_landed.answers(in_days(0))) }
-
 fn warnings(tab: BrowserTab) -> List<Text> { tab.texts(css("[role=alert] li")) }
 
 test "an errand that she lacked the papers for earns no date until she has been warned" {
-  tab = amara()
+  tab = example("Amara")
   before = tab.stored(:local, "answers")
   mark_done(tab, "Apply for a residence card", "2027-02-25")
   expect headline(tab) == "Monday, March 29, 2027"
@@ -126,7 +124,7 @@ test "an errand that she lacked the papers for earns no date until she has been 
 }
 
 test "a paper from another errand counts from its arrival, and a better day ends the warning" {
-  tab = amara()
+  tab = example("Amara")
   mark_done(tab, "Ask for an employer's guarantee", "2027-02-24")
   expect tab.count(css("dialog")) == 0
   answer_all(tab, [])
@@ -167,7 +165,7 @@ test "one paper isn't taken for two proofs, but one that she hasn't spoken of co
 }
 
 test "an errand that she said she can't do gets a warning too" {
-  tab = come_back(Example.no_way_in.answers(in_days(0)))
+  tab = example("Dalia")
   mark_done(tab, "Check in at the guesthouse", "2027-03-01")
   expect warnings(tab) == ["You said that you can't do this errand."]
   expect tab.is_visible("No date can be promised")
@@ -179,7 +177,7 @@ fn open_from_folder(tab: BrowserTab, task: Str) {
 }
 
 test "a double click doesn't get past the warning, or close it" {
-  tab = amara()
+  tab = example("Amara")
   tab.resize(each(1280, 340), each(800, 500))
   open_from_folder(tab, "Apply for a residence card")
   tab.double_click("Mark as done")
@@ -188,7 +186,7 @@ test "a double click doesn't get past the warning, or close it" {
 }
 
 test "a second Enter doesn't get past the warning, and another day gets one of its own" {
-  tab = amara()
+  tab = example("Amara")
   open_from_folder(tab, "Apply for a residence card")
   tab.press_in(each("When did you go?", "Mark as done"), "enter")
   tab.press("enter")
@@ -201,7 +199,7 @@ test "a second Enter doesn't get past the warning, and another day gets one of i
 }
 
 test "an errand is judged by what she has answered in another tab since she opened it" {
-  first = amara()
+  first = example("Amara")
   open_from_folder(first, "Have a medical exam")
   second = open_tab("/")
   second.click("Change passport")
@@ -211,7 +209,7 @@ test "an errand is judged by what she has answered in another tab since she open
 }
 
 test "a warning follows what she answers in another tab while it's shown" {
-  first = amara()
+  first = example("Amara")
   mark_done(first, "Apply for a residence card", "2027-02-25")
   expect warnings(first).size == 3
   second = open_tab("/")
@@ -226,7 +224,7 @@ test "a warning follows what she answers in another tab while it's shown" {
 }
 
 test "an errand that she has marked in spite of a warning gets no second one, and is kept once" {
-  tab = come_back(Example.no_way_in.answers(in_days(0)))
+  tab = example("Dalia")
   mark_done(tab, "Check in at the guesthouse", "2027-03-01")
   tab.click("Mark it anyway")
   answer_all(tab, [])
@@ -235,14 +233,14 @@ test "an errand that she has marked in spite of a warning gets no second one, an
 }
 
 test "an errand is marked for now even if the browser has no room to save it" {
-  tab = amara()
+  tab = example("Amara")
   tab.set_storage_full(true)
   mark_done(tab, "Have photos taken", "2027-03-01")
   expect tab.count(css("dialog")) == 0 and tab.count(css(".visit")) == 1
 }
 
 test "an errand can't be marked on a holiday, unless it's at the guesthouse" {
-  tab = amara()
+  tab = example("Amara")
   open_from_folder(tab, "Have photos taken")
   tab.type("When did you go?", "2027-01-01")
   expect tab.is_visible("It's shut on January 1, which is a holiday.")
@@ -270,7 +268,7 @@ test "an errand that was marked on a holiday, before there were any, still count
 }
 
 fn amara_with_days_off() -> BrowserTab {
-  tab = amara()
+  tab = example("Amara")
   add_trip(tab, "02-24", "02-25")
   add_workday(tab, "Friday")
   tab
@@ -305,7 +303,7 @@ test "a warning names every entry that was in the way" {
 }
 
 test "an errand that's marked still counts when she adds a trip on its day" {
-  tab = amara()
+  tab = example("Amara")
   mark_done(tab, "Have photos taken", "2027-02-25")
   add_trip(tab, "02-24", "02-25")
   expect tab.count(css(".step")) == 9 and not tab.has_text(css(".errands"), "Have photos taken")
