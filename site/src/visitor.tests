@@ -28,6 +28,20 @@ pub fn come_back(told: Answers) -> BrowserTab {
   tab
 }
 
+// Fills in the dates of a copy that's on its way, and saves. An empty `expires` isn't typed.
+pub fn save_arrival(tab: BrowserTab, arrives: Str, expires: Str = "") {
+  tab.type("Arrives on", arrives)
+  if not expires.is_empty() { tab.type("Valid through", expires) }
+  tab.click("Save")
+}
+
+// It's her answer in the dialog if one is open, and otherwise to the question.
+pub fn say_on_its_way(tab: BrowserTab, arrives: Str, expires: Str = "") {
+  place = if tab.count(css("dialog")) > 0 { "dialog" } else { ".question" }
+  tab.click(css("{place} button", text: "It's on its way"))
+  save_arrival(tab, arrives, expires)
+}
+
 // Answers every question that comes. `held` pairs the words of a question, such as "a passport",
 // with the last valid day, which is empty for a paper that doesn't expire. `coming` has papers that
 // are on their way, with their first and last days.
@@ -35,10 +49,7 @@ pub fn answer_all(tab: BrowserTab, held: [(Str, Str)], coming: [(Str, Str, Str)]
   while headline(tab).starts_with("Do you have") {
     asked = headline(tab)
     if coming.first_where(it => asked == "Do you have {it.0}?") is some((_, first, last)) {
-      tab.click("It's on its way")
-      tab.type("Arrives on", first)
-      tab.type("Valid through", last)
-      tab.click("Save")
+      say_on_its_way(tab, first, last)
       continue
     }
 
@@ -80,9 +91,7 @@ pub fn renewing(visa_expires: Str, passport_expires: Str, arrives: Str) -> Brows
   tab.click("Yes")
   tab.type("Valid through", passport_expires)
   tab.click("I also have one on its way")
-  tab.type("Arrives on", arrives)
-  tab.type("Valid through", "2037-03-01")
-  tab.click("Save")
+  save_arrival(tab, arrives, "2037-03-01")
   answer_all(tab, [("an entry visa", visa_expires), ("a work contract", "")])
   tab
 }

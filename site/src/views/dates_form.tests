@@ -1,5 +1,5 @@
 import test_tabs { css }
-import ../visitor { answer_all, begin, example, headline, in_days }
+import ../visitor { answer_all, begin, example, headline, in_days, save_arrival }
 
 with test_tabs
 
@@ -54,8 +54,7 @@ test "a contract in her hand can't be called late, and one on its way only has a
   expect not tab.is_visible("That one hasn't come yet")
   tab.click("It's on its way")
   expect tab.texts(css("dialog label")) == ["Arrives on"] and tab.value("Arrives on") == ""
-  tab.type("Arrives on", "2027-03-05")
-  tab.click("Save")
+  save_arrival(tab, "2027-03-05")
   answer_all(tab, [])
   expect headline(tab) == "Monday, March 29, 2027" and tab.count(css(".step")) == 11
   expect tab.texts(css(".day h3, .step h4"))[..2] == ["Mon, Mar 1", "1. Sign the work contract"]

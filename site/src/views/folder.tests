@@ -1,6 +1,6 @@
 import test_tabs { css, open_tab, role, wait }
 import ../rules/answers { Answers, Reply }
-import ../visitor { begin, come_back, headline, in_days, mark_done, newcomer }
+import ../visitor { begin, come_back, headline, in_days, mark_done, newcomer, say_on_its_way }
 
 with test_tabs
 
@@ -51,10 +51,7 @@ test "a change that's canceled half way is forgotten" {
 test "a paper that's on its way isn't used before it arrives" {
   tab = newcomer()
   tab.click("Change health card")
-  tab.click("It's on its way")
-  tab.type("Arrives on", "2027-03-26")
-  tab.click("A year or more")
-  tab.click("Save")
+  say_on_its_way(tab, "2027-03-26", "2028-03-25")
   expect tab.is_visible("Arrives on Mar 26, 2027") and headline(tab) == "Friday, March 26, 2027"
 }
 
@@ -115,10 +112,7 @@ test "the answer that's taken back is the one that she changed last" {
 test "a paper that comes early can be changed from on its way to in hand" {
   tab = newcomer()
   tab.click("Change lease")
-  tab.click("It's on its way")
-  tab.type("Arrives on", "2027-03-08")
-  tab.click("A year or more")
-  tab.click("Save")
+  say_on_its_way(tab, "2027-03-08", "2028-03-07")
   expect tab.is_visible("Arrives on Mar 8, 2027") and tab.texts(css(".name"))[0].ends_with("Lease")
   tab.click("Change lease")
   tab.click("Yes")
@@ -143,10 +137,7 @@ test "a visa that she says is late isn't counted on because its extension was ma
   mark_done(tab, "Extend the entry visa", "2027-03-02")
   expect headline(tab) == "Monday, March 29, 2027"
   tab.click("Change entry visa")
-  tab.click("It's on its way")
-  tab.type("Arrives on", "2027-03-15")
-  tab.type("Valid through", "2027-04-13")
-  tab.click("Save")
+  say_on_its_way(tab, "2027-03-15", "2027-04-13")
 
   // She still has the old visa, so she can ask for another extension today.
   expect tab.is_visible("New one: Arrives on Mar 15, 2027") and tab.count(css(".visit")) == 1
@@ -165,10 +156,7 @@ test "she can say that a paper is late, after she has marked its errand as done"
   expect tab.is_visible(
     "Your answer will replace what you marked as done: Ask for an employer's guarantee on Mon, Mar 1."
   )
-  tab.click("It's on its way")
-  tab.type("Arrives on", "2027-03-05")
-  tab.click("A month")
-  tab.click("Save")
+  say_on_its_way(tab, "2027-03-05", "2027-04-04")
   expect tab.count(css(".visit")) == 0
   expect tab.texts(css(".way-out"))[0].starts_with("Rent a home on a guarantee on Fri, Mar 5.")
 }

@@ -6,6 +6,7 @@ import ../rules/papers { Paper }
 import ../rules/rondavia { all_ways }
 import ../visitor {
   answer_all, begin, come_back, example, headline, in_days, mark_done, newcomer, renewing,
+  save_arrival, say_on_its_way,
 }
 
 with test_tabs
@@ -52,8 +53,7 @@ test "she rents a home once the late guarantee has come" {
   (arrives, rents_on, date) =
     each((8, "Tue, Mar 9", "Monday, April 5, 2027"), (5, "Fri, Mar 5", "Monday, March 29, 2027"))
   tab = late_guarantee()
-  tab.type("Arrives on", "2027-03-0{arrives}")
-  tab.click("Save")
+  save_arrival(tab, "2027-03-0{arrives}")
   expect tab.is_visible("Arrives on Mar {arrives}, 2027") and headline(tab) == date
   renting = tab.texts(css(".day")).filter(day => day.contains("Rent a home"))
   expect renting.map(day => day.starts_with(rents_on)) == [true]
@@ -63,9 +63,7 @@ test "an overdue tax number counts as in hand, until she gives it a day after to
   set_time_limit(120s)
   tab = newcomer()
   tab.click("Change tax number")
-  tab.click("It's on its way")
-  tab.type("Arrives on", "2027-03-03")
-  tab.click("Save")
+  say_on_its_way(tab, "2027-03-03")
   wait(168h)
   answer_all(tab, [])
   expect headline(tab) == "Tuesday, March 30, 2027"
@@ -76,8 +74,7 @@ test "an overdue tax number counts as in hand, until she gives it a day after to
   expect tab.value("Arrives on") == ""
   tab.type("Arrives on", "2027-03-08")
   expect tab.is_disabled("Save") and tab.is_visible(too_early)
-  tab.type("Arrives on", "2027-03-22")
-  tab.click("Save")
+  save_arrival(tab, "2027-03-22")
   answer_all(tab, [])
   expect headline(tab) == "Monday, April 5, 2027"
 }
@@ -93,8 +90,7 @@ test "a second passport can be called late once it's due, and she keeps the firs
   expect ["In your hand: Valid through", "Arrives on", "Valid through"].map(
     field => tab.value(field)
   ) == ["2027-03-20", "", "2037-03-01"]
-  tab.type("Arrives on", "2027-03-25")
-  tab.click("Save")
+  save_arrival(tab, "2027-03-25")
   expect tab.texts(css("[aria-label='Change passport'] small"))
     == ["Valid through Mar 20, 2027", "New one: Arrives on Mar 25, 2027"]
 }

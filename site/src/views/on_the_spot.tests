@@ -4,6 +4,7 @@ import ../rules/answers { Visit }
 import ../rules/examples { Example }
 import ../visitor {
   answer_all, begin, calendar_lines, come_back, example, headline, in_days, mark_done, rule_out,
+  save_arrival, say_on_its_way,
 }
 
 with test_tabs
@@ -27,15 +28,6 @@ fn all_but_the_contract() -> BrowserTab {
     ("a health card", "2028-03-01"),
   ])
   tab
-}
-
-fn say_it_arrives(tab: BrowserTab, paper: Str, arrives: Str, expires: Str = "") {
-  tab.click("Change {paper}")
-  tab.click(css("dialog button", text: "It's on its way"))
-  tab.type("Arrives on", arrives)
-  if not expires.is_empty() { tab.type("Valid through", expires) }
-  tab.click("Save")
-  answer_all(tab, [])
 }
 
 test "photos are handed over on the spot, and their 180 days begin then" {
@@ -69,8 +61,7 @@ test "the contract is handed over on the spot" {
   tab = all_but_the_contract()
   tab.click("Change health card")
   tab.click("That one hasn't come yet")
-  tab.type("Arrives on", "2027-03-04")
-  tab.click("Save")
+  save_arrival(tab, "2027-03-04")
   expect headline(tab) == "Thursday, March 4, 2027"
   expect schedule(tab)
     == ["Mon, Mar 1", "1. Sign the work contract", "Thu, Mar 4", "2. Finish the file"]
@@ -118,7 +109,9 @@ test "a card says when its errand has to come first, and so does its event if th
 test "photos that she says are on their way come when she says" {
   tab = example("Amara")
   rule_out(tab, "Have photos taken")
-  say_it_arrives(tab, "photo strip", "2027-03-15", expires: "2027-09-01")
+  tab.click("Change photo strip")
+  say_on_its_way(tab, "2027-03-15", "2027-09-01")
+  answer_all(tab, [])
   expect headline(tab) == "Tuesday, March 30, 2027"
   applied = tab.texts(css(".day")).filter(day => day.contains("Apply for a residence card"))
   expect applied.map(day => day.starts_with("Tue, Mar 16")) == [true]
@@ -131,7 +124,9 @@ test "photos that she says are on their way come when she says" {
 test "a contract that she says is on its way comes when she says" {
   tab = all_but_the_contract()
   rule_out(tab, "Sign the work contract")
-  say_it_arrives(tab, "work contract", "2027-03-03")
+  tab.click("Change work contract")
+  say_on_its_way(tab, "2027-03-03")
+  answer_all(tab, [])
   expect schedule(tab) == ["Wed, Mar 3", "1. Finish the file"]
 }
 

@@ -2,16 +2,12 @@ import json
 import test_tabs { BrowserTab, css, wait }
 import ../rules/answers { Answers, Dates, Reply, Visit }
 import ../rules/rondavia { all_ways }
-import ../visitor { answer_all, begin, come_back, headline, in_days, mark_done, newcomer, renewing }
+import ../visitor {
+  answer_all, begin, come_back, headline, in_days, mark_done, newcomer, renewing, save_arrival,
+  say_on_its_way,
+}
 
 with test_tabs
-
-fn say_on_its_way(tab: BrowserTab, arrives: Str, expires: Str) {
-  tab.click("It's on its way")
-  tab.type("Arrives on", arrives)
-  tab.type("Valid through", expires)
-  tab.click("Save")
-}
 
 test "a new passport on its way doesn't take the place of the one in her hand" {
   tab = newcomer(passport_expires: "2027-03-10", visa_expires: "2027-03-07")
@@ -141,8 +137,7 @@ test "a paper that can't expire has one copy, whose day she can correct" {
   tab.click("Change: {task}, 2027-03-01")
   tab.click(css("dialog button", text: "It's on its way"))
   expect tab.value("Arrives on") == offered and not tab.is_visible("I also have one in hand")
-  tab.type("Arrives on", "2027-03-04")
-  tab.click("Save")
+  save_arrival(tab, "2027-03-04")
   expect tab.texts(css(".held small")) == ["Arrives on Mar 4, 2027"]
 }
 
@@ -196,8 +191,7 @@ test "however the page came to count on her only copy, she types just one date t
   change_visa(tab)
   expect tab.is_focused(css("dialog [aria-label=Yes]"))
   tab.click("That one hasn't come yet")
-  tab.type("Arrives on", "2027-03-06")
-  tab.click("Save")
+  save_arrival(tab, "2027-03-06")
   expect days_with_a_visa(tab) == List.filled_by(days_left - 4, day => day + 5)
 }
 
@@ -210,7 +204,6 @@ test "an extension that's overdue isn't kept as the visa in her hand" {
   expect tab.has_text(css("dialog"), "One was due on Mar 2, 2027, so it counts as in your hand.")
   expect tab.value("In your hand: Valid through") == "2027-03-31"
   tab.click("That one hasn't come yet")
-  tab.type("Arrives on", "2027-03-29")
-  tab.click("Save")
+  save_arrival(tab, "2027-03-29")
   expect days_with_a_visa(tab) == List.filled_by(18, day => day) + [28, 29, 30]
 }

@@ -2,7 +2,7 @@ import test_tabs { css, wait }
 import ../rules/knots { find_knots }
 import ../rules/samples { way }
 import ../visitor {
-  add_trip, add_workday, answer_all, begin, example, headline, newcomer, rule_out,
+  add_trip, add_workday, answer_all, begin, example, headline, newcomer, rule_out, say_on_its_way,
 }
 
 with test_tabs
@@ -27,10 +27,7 @@ test "a visa that runs out before it can be extended closes a circle, and no dat
 test "with two copies that don't last, each is given its own last day" {
   tab = newcomer(visa_expires: "2027-03-01")
   tab.click("Change my answer about an entry visa")
-  tab.click("It's on its way")
-  tab.type("Arrives on", "2027-03-05")
-  tab.type("Valid through", "2027-03-08")
-  tab.click("Save")
+  say_on_its_way(tab, "2027-03-05", "2027-03-08")
   answer_all(tab, [])
   second = "The one that arrives on Mar 5, 2027 is only valid through Mar 8, 2027, which isn't long enough."
   expect tab.texts(css(".lapsed"))
@@ -61,10 +58,7 @@ test "with no passport and no birth certificate, their circle is named" {
 
 test "a paper that won't come for over a year gives no date either" {
   tab = begin()
-  tab.click("It's on its way")
-  tab.type("Arrives on", "2029-01-01")
-  tab.click("A year or more")
-  tab.click("Save")
+  say_on_its_way(tab, "2029-01-01", "2030-01-01")
   answer_all(tab, [("a residence card", "2035-01-01")])
   expect headline(tab) == "Your file can't be finished within a year." and tab.is_visible("Print")
 }
