@@ -42,9 +42,9 @@ pub fn say_on_its_way(tab: BrowserTab, arrives: Str, expires: Str = "") {
   save_arrival(tab, arrives, expires)
 }
 
-// Answers every question that comes. `held` pairs the words of a question, such as "a passport",
-// with the last valid day, which is empty for a paper that doesn't expire. `coming` has papers that
-// are on their way, with their first and last days.
+// Answers every question that comes, with "No" unless the paper is listed. `held` pairs the words
+// of a question, such as "a passport", with the last valid day, which is empty for a paper that
+// doesn't expire. `coming` has papers that are on their way, with their first and last days.
 pub fn answer_all(tab: BrowserTab, held: [(Str, Str)], coming: [(Str, Str, Str)] = []) {
   while headline(tab).starts_with("Do you have") {
     asked = headline(tab)
@@ -105,7 +105,6 @@ pub fn number_of(tab: BrowserTab, task: Str) -> Int {
 
 pub fn rule_out(tab: BrowserTab, task: Str) {
   tab.click("I can't do this: errand {number_of(tab, task)}")
-  answer_all(tab, [])
 }
 
 // She uses the errand's card if she can, and otherwise the folder.
@@ -134,14 +133,12 @@ pub fn add_trip(tab: BrowserTab, first: Str, last: Str) {
   tab.type("First day away", "2027-{first}")
   tab.type("Last day away", "2027-{last}")
   tab.click("Save")
-  answer_all(tab, [])
 }
 
 pub fn add_workday(tab: BrowserTab, day: Str) {
   tab.click("Add a workday")
   tab.type("Day of the week", day)
   tab.click("Save")
-  answer_all(tab, [])
 }
 
 pub fn entries(tab: BrowserTab) -> List<Text> { tab.texts(css(".days-off .entry span")) }

@@ -145,12 +145,8 @@ test "a trip isn't blamed if she'd have no date without it" {
 // She's stuck before she's asked about a visa, which she'd need with no workdays too.
 test "workdays that stop the questions early may be why, but none is named" {
   tab = begin()
-  for day in ["Tuesday", "Thursday"] {
-    tab.click("Add a workday")
-    tab.type("Day of the week", day)
-    tab.click("Save")
-  }
-
+  add_workday(tab, "Tuesday")
+  add_workday(tab, "Thursday")
   answer_all(tab, [("a passport", "2031-03-01")])
   expect tab.is_visible("No date can be promised") and tab.count(css(".cost")) == 0
   expect tab.has_text(css(".verdict"), "Your days off may be why")
