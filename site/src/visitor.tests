@@ -150,3 +150,13 @@ pub fn calendar_lines(tab: BrowserTab) -> List<Text> {
   expect file.name == "errands.ics"
   file.text().replace("\r\n ", "").split_text("\r\n").list().map(line => "{line}")
 }
+
+// What the folder says of each copy of her passport.
+pub fn passports(tab: BrowserTab) -> List<Text> {
+  tab.texts(css("[aria-label='Change passport'] small"))
+}
+
+// What the form's three fields hold, while it has both copies.
+pub fn dates_in_form(tab: BrowserTab) -> List<Text> {
+  ["In your hand: Valid through", "Arrives on", "Valid through"].map(field => tab.value(field))
+}

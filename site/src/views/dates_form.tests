@@ -1,5 +1,5 @@
 import test_tabs { css }
-import ../visitor { answer_all, begin, example, headline, in_days, save_arrival }
+import ../visitor { answer_all, begin, dates_in_form, example, headline, in_days, save_arrival }
 
 with test_tabs
 
@@ -39,9 +39,7 @@ test "a last day that she types for the copy in her hand is kept when she adds t
   expect tab.value("Valid through") == "2037-03-01"
   tab.type("Valid through", "2027-03-20")
   tab.click("I also have one on its way")
-  expect ["In your hand: Valid through", "Arrives on", "Valid through"].map(
-    field => tab.value(field)
-  ) == ["2027-03-20", "2027-03-15", "2037-03-01"]
+  expect dates_in_form(tab) == ["2027-03-20", "2027-03-15", "2037-03-01"]
   expect tab.is_focused("Arrives on")
   tab.click("Save")
   answer_all(tab, [])

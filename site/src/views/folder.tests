@@ -128,39 +128,6 @@ test "a paper is valid through its last day, and has run out the day after" {
   expect tab.texts(css(".lapsed")) == ["Yours ran out on Mar 1, 2027."]
 }
 
-// The extension was due on March 7, in time for the Migration Bureau on the 9th. With the late one
-// alone, she can only go on Tuesday the 16th, and the residence card takes 14 days.
-test "a visa that she says is late isn't counted on because its extension was marked as done" {
-  tab = newcomer(visa_expires: "2027-03-07")
-  wait(24h)
-  mark_done(tab, "Ask for an employer's guarantee", "2027-03-01")
-  mark_done(tab, "Extend the entry visa", "2027-03-02")
-  expect headline(tab) == "Monday, March 29, 2027"
-  tab.click("Change entry visa")
-  say_on_its_way(tab, "2027-03-15", "2027-04-13")
-
-  // She still has the old visa, so she can ask for another extension today.
-  expect tab.is_visible("New one: Arrives on Mar 15, 2027") and tab.count(css(".visit")) == 1
-  expect headline(tab) == "Monday, March 29, 2027" and tab.has_text(css(".errands"), "Extend the")
-  tab.click("Change entry visa")
-  tab.click("It's on its way")
-  tab.click("Remove the one in your hand")
-  tab.click("Save")
-  expect tab.is_visible("Arrives on Mar 15, 2027") and headline(tab) == "Tuesday, March 30, 2027"
-}
-
-test "she can say that a paper is late, after she has marked its errand as done" {
-  tab = newcomer()
-  mark_done(tab, "Ask for an employer's guarantee", "2027-03-01")
-  tab.click("Change: Ask for an employer's guarantee, 2027-03-01")
-  expect tab.is_visible(
-    "Your answer will replace what you marked as done: Ask for an employer's guarantee on Mon, Mar 1."
-  )
-  say_on_its_way(tab, "2027-03-05", "2027-04-04")
-  expect tab.count(css(".visit")) == 0
-  expect tab.texts(css(".way-out"))[0].starts_with("Rent a home on a guarantee on Fri, Mar 5.")
-}
-
 test "a double click on Undo takes back one errand" {
   tab = newcomer()
   mark_done(tab, "Have photos taken", "2027-03-01")

@@ -1,12 +1,15 @@
 // A paper that was due, and hasn't come.
 import json
 import test_tabs { BrowserTab, css, open_tab, wait }
-import ../rules/answers { Answers, Dates, Reply, Visit }
+import ../rules/answers { Answers }
 import ../rules/papers { Paper }
 import ../rules/rondavia { all_ways }
 import ../visitor {
-  answer_all, begin, come_back, example, headline, in_days, mark_done, newcomer, renewing,
-  save_arrival, say_on_its_way,
+  answer_all, begin, come_back, dates_in_form, example, headline, in_days, mark_done, newcomer,
+  passports, renewing, save_arrival, say_on_its_way,
+}
+import ./pasts {
+  Past, days_with_a_visa, open_choices, pasts_with_one_copy, with_a_past, with_an_extension,
 }
 
 with test_tabs
@@ -87,12 +90,9 @@ test "a second passport can be called late once it's due, and she keeps the firs
   tab.click("Change passport")
   expect tab.has_text(css("dialog"), "One was due on Mar 15, 2027, so it counts as in your hand.")
   tab.click("That one hasn't come yet")
-  expect ["In your hand: Valid through", "Arrives on", "Valid through"].map(
-    field => tab.value(field)
-  ) == ["2027-03-20", "", "2037-03-01"]
+  expect dates_in_form(tab) == ["2027-03-20", "", "2037-03-01"]
   save_arrival(tab, "2027-03-25")
-  expect tab.texts(css("[aria-label='Change passport'] small"))
-    == ["Valid through Mar 20, 2027", "New one: Arrives on Mar 25, 2027"]
+  expect passports(tab) == ["Valid through Mar 20, 2027", "New one: Arrives on Mar 25, 2027"]
 }
 
 test "a visa that she said was in hand can be called late through its last day, and not after" {
@@ -118,62 +118,91 @@ test "a form that's open at midnight doesn't take the day that has just begun" {
   expect tab.is_visible(too_early) and tab.count(css(".held")) == 0
 }
 
+test "saying that an extension is late keeps the visa in her hand" {
+  tab = newcomer(visa_expires: "2027-03-18")
+  mark_done(tab, "Extend the entry visa", "2027-02-25")
+  expect tab.count(css("dialog")) == 0
+  tab.click("Change: Extend the entry visa, 2027-02-25")
+  expect tab.is_visible(
+    "Your answer will replace what you marked as done: Extend the entry visa on Thu, Feb 25."
+  )
+  say_on_its_way(tab, "2027-03-29", "2027-04-27")
+  answer_all(tab, [])
+  expect headline(tab) == "Monday, March 29, 2027" and tab.count(css(".visit")) == 0
+}
+
+test "an extension that's overdue isn't kept as the visa in her hand" {
+  tab = newcomer(visa_expires: "2027-03-18")
+  mark_done(tab, "Extend the entry visa", "2027-02-25")
+  wait(48h)
+  tab.click("Change: Extend the entry visa, 2027-02-25")
+  tab.click("It's on its way")
+  expect tab.has_text(css("dialog"), "One was due on Mar 2, 2027, so it counts as in your hand.")
+  expect tab.value("In your hand: Valid through") == "2027-03-31"
+  tab.click("That one hasn't come yet")
+  save_arrival(tab, "2027-03-29")
+  expect days_with_a_visa(tab) == List.filled_by(18, day => day) + [28, 29, 30]
+}
+
+// The extension was due on March 7, in time for the Migration Bureau on the 9th. With the late one
+// alone, she can only go on Tuesday the 16th, and the residence card takes 14 days.
+test "a visa that she says is late isn't counted on because its extension was marked as done" {
+  tab = newcomer(visa_expires: "2027-03-07")
+  wait(24h)
+  mark_done(tab, "Ask for an employer's guarantee", "2027-03-01")
+  mark_done(tab, "Extend the entry visa", "2027-03-02")
+  expect headline(tab) == "Monday, March 29, 2027"
+  tab.click("Change entry visa")
+  say_on_its_way(tab, "2027-03-15", "2027-04-13")
+
+  // She still has the old visa, so she can ask for another extension today.
+  expect tab.is_visible("New one: Arrives on Mar 15, 2027") and tab.count(css(".visit")) == 1
+  expect headline(tab) == "Monday, March 29, 2027" and tab.has_text(css(".errands"), "Extend the")
+  tab.click("Change entry visa")
+  tab.click("It's on its way")
+  tab.click("Remove the one in your hand")
+  tab.click("Save")
+  expect tab.is_visible("Arrives on Mar 15, 2027") and headline(tab) == "Tuesday, March 30, 2027"
+}
+
+test "she can say that a paper is late, after she has marked its errand as done" {
+  tab = newcomer()
+  mark_done(tab, "Ask for an employer's guarantee", "2027-03-01")
+  tab.click("Change: Ask for an employer's guarantee, 2027-03-01")
+  expect tab.is_visible(
+    "Your answer will replace what you marked as done: Ask for an employer's guarantee on Mon, Mar 1."
+  )
+  say_on_its_way(tab, "2027-03-05", "2027-04-04")
+  expect tab.count(css(".visit")) == 0
+  expect tab.texts(css(".way-out"))[0].starts_with("Rent a home on a guarantee on Fri, Mar 5.")
+}
+
+test "however the page came to count on her only copy, she types just one date to say it's late" {
+  days_left = each(20, 29)
+  tab = come_back(with_an_extension(each(pasts_with_one_copy), days_left))
+  _ = open_choices(tab, :visa)
+  expect tab.is_focused(css("dialog [aria-label=Yes]"))
+  tab.click("That one hasn't come yet")
+  save_arrival(tab, "2027-03-06")
+  expect days_with_a_visa(tab) == List.filled_by(days_left - 4, day => day + 5)
+}
+
 // Days from today.
 type Near = Int where -2 <= it <= 2
-
-// What the page has been told of a paper so far.
-type Past = nothing | in_hand | due(Near) | in_hand_and_due(Near) | errand_due(Near)
 
 // The buttons that lead to "Arrives on".
 type Route = on_its_way | hasnt_come | second_copy
 
-fn with_a_past(paper: Paper, past: Past) -> Answers {
-  var told = Answers { first_day: in_days(0) }
-  held = Dates { expires: if paper.can_expire { in_days(9) } else { none } }
-  match past {
-    :nothing => {}
-    :in_hand => told.replies.push(Reply { paper, dates: held })
-    :due(days) =>
-      told.replies.push(Reply { paper, dates: Dates { ..held, arrives: in_days(days) } })
-    :in_hand_and_due(days) => told.replies.push(Reply {
-      paper,
-      dates: held,
-      renewal: if paper.can_expire {
-        Dates { arrives: in_days(days), expires: in_days(30) }
-      } else {
-        none
-      },
-    })
-    :errand_due(days) => if all_ways.first_where(way => way.gives == paper) is some(way) {
-      told.visits.push(Visit { way_id: way.id, date: in_days(min(0, days - way.wait)) })
-    }
-  }
-
-  told
-}
-
-// She uses the folder if it has the paper, and otherwise waits to be asked. Returns where the
-// choices are.
-fn open_choices(tab: BrowserTab, paper: Paper) -> Text {
-  change = css("[aria-label=\"Change {paper.noun()}\"], [aria-label^='Change: ']")
-  while tab.count(change) == 0 {
-    if headline(tab) == "Do you have {paper.with_article()}?" { return ".question" }
-    tab.click("No")
-  }
-
-  tab.click(change)
-  "dialog"
-}
-
 test "however she comes to say that a copy is on its way, it's saved just if it's due after today" (
   paper: Paper,
   past: Past,
+  due: Near,
   route: Route,
   typed: Near?,
 ) {
   set_time_limit(120s)
   if paper == :file { return }
-  tab = come_back(with_a_past(paper, past))
+  tab = come_back(with_a_past(paper, past, due))
   place = open_choices(tab, paper)
   if route == :hasnt_come and tab.is_visible("That one hasn't come yet") {
     tab.click("That one hasn't come yet")
@@ -225,16 +254,17 @@ test "a copy that she said was in hand is given no day on which it was due" {
 
 test "whichever buttons she presses, the form names no day but the one that a copy was due" (
   past: Past,
+  due: Near,
   presses: [u8; 4],
 ) {
   set_time_limit(120s)
-  due = match past {
-    :due(days) | :in_hand_and_due(days) | :errand_due(days) =>
-      ["Feb 27", "Feb 28", "Mar 1", "Mar 2", "Mar 3"][days + 2]
+  due_on = match past {
+    :due | :in_hand_and_due | :errand_due =>
+      ["Feb 27", "Feb 28", "Mar 1", "Mar 2", "Mar 3"][due + 2]
     :nothing | :in_hand => "no day"
   }
 
-  tab = come_back(with_a_past(:passport, past))
+  tab = come_back(with_a_past(:passport, past, due))
   place = open_choices(tab, :passport)
   tab.click(css("{place} button", text: "It's on its way"))
   for press in presses {
@@ -244,7 +274,7 @@ test "whichever buttons she presses, the form names no day but the one that a co
     ].filter(label => tab.is_visible(label))
     tab.click(buttons[press % buttons.size])
     for line in tab.texts(css("{place} p")).filter(line => line.contains("due on")) {
-      expect line.contains("due on {due}, 2027")
+      expect line.contains("due on {due_on}, 2027")
     }
   }
 }

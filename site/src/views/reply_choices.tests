@@ -1,11 +1,10 @@
-import json
-import test_tabs { BrowserTab, css, wait }
+import test_tabs { css }
 import ../rules/answers { Answers, Dates, Reply, Visit }
-import ../rules/rondavia { all_ways }
 import ../visitor {
-  answer_all, begin, come_back, headline, in_days, mark_done, newcomer, renewing, save_arrival,
-  say_on_its_way,
+  answer_all, begin, come_back, dates_in_form, headline, in_days, newcomer, passports, renewing,
+  save_arrival, say_on_its_way,
 }
+import ./pasts { days_with_a_visa, open_choices, pasts_with_one_copy, with_an_extension }
 
 with test_tabs
 
@@ -17,23 +16,6 @@ test "a new passport on its way doesn't take the place of the one in her hand" {
   answer_all(tab, [])
   expect headline(tab) == "Monday, March 29, 2027"
   expect not tab.has_text(css(".errands"), "new passport")
-}
-
-test "saying that an extension is late keeps the visa in her hand" {
-  tab = newcomer(visa_expires: "2027-03-18")
-  mark_done(tab, "Extend the entry visa", "2027-02-25")
-  expect tab.count(css("dialog")) == 0
-  tab.click("Change: Extend the entry visa, 2027-02-25")
-  expect tab.is_visible(
-    "Your answer will replace what you marked as done: Extend the entry visa on Thu, Feb 25."
-  )
-  say_on_its_way(tab, "2027-03-29", "2027-04-27")
-  answer_all(tab, [])
-  expect headline(tab) == "Monday, March 29, 2027" and tab.count(css(".visit")) == 0
-}
-
-fn passports(tab: BrowserTab) -> List<Text> {
-  tab.texts(css("[aria-label='Change passport'] small"))
 }
 
 test "she can give both copies in the interview, and they're still there after a reload" {
@@ -123,9 +105,7 @@ test "the form starts from the copies that last longest, whatever her first day 
 
   tab.click("Change entry visa")
   tab.click(css("dialog [aria-label=Yes]"))
-  expect ["In your hand: Valid through", "Arrives on", "Valid through"].map(
-    field => tab.value(field)
-  ) == ["2027-03-29", "2027-03-05", "2027-06-02"]
+  expect dates_in_form(tab) == ["2027-03-29", "2027-03-05", "2027-06-02"]
 }
 
 test "a paper that can't expire has one copy, whose day she can correct" {
@@ -141,69 +121,13 @@ test "a paper that can't expire has one copy, whose day she can correct" {
   expect tab.texts(css(".held small")) == ["Arrives on Mar 4, 2027"]
 }
 
-// The days, counted from today, on which the planner now takes her to have a visa.
-fn days_with_a_visa(tab: BrowserTab) -> List<Int> {
-  told = json.decode<Answers>(tab.stored(:local, "answers") else panic("she has begun"))
-  situation = told.situation(all_ways, in_days(0).day_number())
-  List
-    .filled_by(100, day => day)
-    .filter(day => situation.will_have([], :visa, situation.start + day))
-}
-
-type Source = typed | typed_as_on_its_way | errand
-
-// Someone whose visa has arrived, and is valid for `days_left` more days.
-fn with_a_visa(source: Source, days_left: Int) -> Answers {
-  expires = in_days(days_left)
-  var told = Answers { first_day: in_days(0) }
-  match source {
-    :typed => told.replies.push(Reply { paper: :visa, dates: Dates { expires } })
-    :typed_as_on_its_way => told.replies.push(Reply {
-      paper: :visa,
-      dates: Dates { arrives: in_days(days_left - 29), expires },
-    })
-
-    // An extension takes 5 days, and lasts for 30.
-    :errand => told.visits.push(Visit { way_id: "visa-extension", date: in_days(days_left - 34) })
-  }
-
-  told
-}
-
-fn change_visa(tab: BrowserTab) {
-  tab.click(css("[aria-label='Change entry visa'], [aria-label^='Change: Extend']"))
-}
-
 test "however the page came to count on a copy, one on its way adds just its own days" {
   set_time_limit(120s)
   days_left = each(-1, 0, 9, 29)
   (first, last) = each((1, 1), (5, 20), (10, 40), (11, 40))
-  tab = come_back(with_a_visa(each(Source.all), days_left))
-  change_visa(tab)
+  tab = come_back(with_an_extension(each(pasts_with_one_copy), days_left))
+  _ = open_choices(tab, :visa)
   say_on_its_way(tab, "{in_days(first)}", "{in_days(last)}")
   expect days_with_a_visa(tab)
     == List.filled_by(100, day => day).filter(day => day <= days_left or first <= day <= last)
-}
-
-test "however the page came to count on her only copy, she types just one date to say it's late" {
-  days_left = each(20, 29)
-  tab = come_back(with_a_visa(each(Source.all), days_left))
-  change_visa(tab)
-  expect tab.is_focused(css("dialog [aria-label=Yes]"))
-  tab.click("That one hasn't come yet")
-  save_arrival(tab, "2027-03-06")
-  expect days_with_a_visa(tab) == List.filled_by(days_left - 4, day => day + 5)
-}
-
-test "an extension that's overdue isn't kept as the visa in her hand" {
-  tab = newcomer(visa_expires: "2027-03-18")
-  mark_done(tab, "Extend the entry visa", "2027-02-25")
-  wait(48h)
-  tab.click("Change: Extend the entry visa, 2027-02-25")
-  tab.click("It's on its way")
-  expect tab.has_text(css("dialog"), "One was due on Mar 2, 2027, so it counts as in your hand.")
-  expect tab.value("In your hand: Valid through") == "2027-03-31"
-  tab.click("That one hasn't come yet")
-  save_arrival(tab, "2027-03-29")
-  expect days_with_a_visa(tab) == List.filled_by(18, day => day) + [28, 29, 30]
 }
