@@ -1,9 +1,9 @@
 import json
-import test_tabs { BrowserTab, css, open_blank_tab, open_tab, role }
+import test_tabs { BrowserTab, css, open_blank_tab, open_tab, role, wait }
 import ./rules/answers { Visit }
 import ./rules/days_off { Trip }
 import ./rules/examples { Example }
-import ./visitor { begin, come_back, entries, headline, in_days, newcomer }
+import ./visitor { begin, come_back, entries, headline, in_days, newcomer, rule_out }
 
 with test_tabs
 
@@ -20,6 +20,32 @@ test "a newcomer's answers lead to a date, which is still there after a reload" 
   expect tab.is_visible("Monday, March 29, 2027")
   tab.reload()
   expect tab.is_visible("Monday, March 29, 2027")
+}
+
+test "the example in README.md runs as shown, whatever today is" {
+  wait(24h * each(0, 4000))
+  tab = newcomer(
+    first_day: "2100-03-01",
+    passport_expires: "2104-01-01",
+    visa_expires: "2100-05-30",
+  )
+  expect headline(tab) == "Monday, March 29, 2100"
+  expect tab.texts(css(".day h3, .step h4")) == [
+    "Mon, Mar 1", "1. Have photos taken", "2. Ask for an employer's guarantee",
+    "3. Have a medical exam",
+    "Wed, Mar 3", "4. Rent a home on a guarantee",
+    "Tue, Mar 9", "5. Apply for a tax number", "6. Apply for a residence card",
+    "Mon, Mar 15", "7. Have a medical exam", "8. Open a bank account",
+    "Wed, Mar 24", "9. Join the Health Fund",
+    "Mon, Mar 29", "10. Finish the file",
+  ]
+  expect tab.has_text(css(".way-out"), "takes an employer's guarantee in place of a payslip")
+  tab.click("I can't do this: errand 2")
+  expect headline(tab) == "Tuesday, March 30, 2100"
+  rule_out(tab, "Check in at the guesthouse")
+  expect tab.texts(css(".circle.main")) == [
+    "To get a bank account you need a lease, which needs a payslip, which needs a bank account.",
+  ]
 }
 
 test "a question shows the branch that led to it" {
